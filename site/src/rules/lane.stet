@@ -35,34 +35,35 @@ pub fn Lane.of(from: Viewpoint, light: Sun, point: Point, depths: Span) -> Lane?
   Lane { near: ends[0], far: ends[1] }
 }
 
-// How far along the lane's picture its closest point to `shadow` is, from 0 to 1.
+// How far along the lane's picture `shadow` is. It's from 0 to 1 unless that's beyond an end.
 fn Lane.share_beside(self, shadow: Point) -> F64 {
   along = @far.shadow - @near.shadow
-  if along.length_squared() < 1e-12 { return 0.0 }
-  ((shadow - @near.shadow).dot(along) / along.length_squared()).clamp(0.0, 1.0)
+  (shadow - @near.shadow).dot(along) / max(along.length_squared(), 1e-12)
 }
+
+fn Lane.point_at(self, share: F64) -> Point { @near.shadow.mix(@far.shadow, share) }
 
 // Perspective squeezes the far part of a lane, so half way along its picture isn't half as deep.
 fn Lane.depth_at(self, share: F64) -> F64 {
-  weight = share * @near.shadow_depth
-  mix(@near.depth, @far.depth, weight / (weight + (1.0 - share) * @far.shadow_depth))
+  within = share.clamp(0.0, 1.0)
+  weight = within * @near.shadow_depth
+  mix(@near.depth, @far.depth, weight / (weight + (1.0 - within) * @far.shadow_depth))
 }
 
 pub fn Lane.closest_to(self, shadow: Point) -> Point {
-  @near.shadow.mix(@far.shadow, @share_beside(shadow))
+  @point_at(@share_beside(shadow).clamp(0.0, 1.0))
 }
 
 pub fn Lane.miss(self, shadow: Point) -> F64 { (@closest_to(shadow) - shadow).length() }
-
-pub fn Lane.is_explained_by(self, shadow: Point) -> Bool { @miss(shadow) <= reach }
 
 // The depth at which the wire's shadow falls closest to the drawn one.
 pub fn Lane.best_depth(self, shadow: Point) -> F64 { @depth_at(@share_beside(shadow)) }
 
 // The least and the greatest depth at which it falls within reach of the drawn one.
 pub fn Lane.fair_depths(self, shadow: Point) -> (F64, F64) {
-  length = max((@far.shadow - @near.shadow).length(), 1e-6)
-  slack = max(reach * reach - @miss(shadow).powi(2), 0.0).sqrt() / length
   share = @share_beside(shadow)
-  (@depth_at(max(share - slack, 0.0)), @depth_at(min(share + slack, 1.0)))
+  aside = (@point_at(share) - shadow).length()
+  length = max((@far.shadow - @near.shadow).length(), 1e-6)
+  slack = max(reach * reach - aside * aside, 0.0).sqrt() / length
+  (@depth_at(share - slack), @depth_at(share + slack))
 }

@@ -16,9 +16,9 @@ test "a shadow that's nearer the horizon puts its point further away" {
 }
 
 test "a shadow explains nothing if it's out of reach of the lane, or up in the sky" {
-  expect lane_straight_ahead().is_explained_by(vec2(212.0, 188.0))
-  expect not lane_straight_ahead().is_explained_by(vec2(213.0, 187.0))
-  expect not lane_straight_ahead().is_explained_by(vec2(-50.0, -50.0))
+  expect lane_straight_ahead().miss(vec2(212.0, 188.0)) <= reach
+  expect lane_straight_ahead().miss(vec2(213.0, 187.0)) > reach
+  expect lane_straight_ahead().miss(vec2(-50.0, -50.0)) > reach
 }
 
 test "a true shadow gives back the true depth" (setting: Setting, spot: Spot, deep: u8) {

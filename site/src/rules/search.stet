@@ -51,6 +51,13 @@ pub fn propose(misses: [Misses], stage: Stage) -> Proposal {
   Proposal { partners: trace_back(links, best_end), cost: best_cost }
 }
 
+// Whether the shadow was drawn from the wire's end to its start. A loop fits about as well either
+// way, and then it's taken as it was drawn.
+pub fn runs_backward(misses: [Misses], stage: Stage) -> Bool {
+  forward = propose(misses, stage).cost
+  propose(misses.reversed(), stage).cost < forward - 0.1 * forward.abs()
+}
+
 fn stride_cost(stride: Int) -> F64 { F64(max(stride - free_stride, 0)) * skip_cost }
 
 // The cheapest route to each point of the shadow, from an earlier match or from none at all.

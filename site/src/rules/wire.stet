@@ -1,0 +1,136 @@
+// A wire is a sketch that has been given depth. The three rules of the page are claims here.
+import ./depths { Clue }
+import ./lane { Lane, reach }
+import ./matching { Partner, is_in_turn, never_doubles_back }
+import ./search
+import ./sketch { Sketch, miss_of, misses_of }
+import ./space { Place, Point }
+import ./span { Span }
+import ./viewpoint { Depth }
+
+pub type Wire {
+  pub readonly sketch: Sketch,
+
+  // The drawn shadow, turned around if it was drawn from the wire's other end.
+  pub readonly shadow: List<Point>,
+
+  // These have an item for each point of the drawn line.
+  pub readonly partners: List<Partner>,
+  pub readonly places: List<Place>,
+
+  // This has an item for each link from one point to the next.
+  pub readonly guesses: List<Bool>,
+}
+  claim @places.size == @sketch.line.size() and @partners.size == @places.size
+  claim @guesses.size == @places.size - 1 and @guesses.size >= 1
+  // From the original viewpoint, the wire looks as it was drawn.
+  claim every at, place in @places { @sketch.from.sees_at(place, @sketch.line.points[at]) }
+  // Points are matched to the shadow in order.
+  claim never_doubles_back(@partners)
+  claim is_either_way(@shadow, @sketch.shadow.points)
+  // The wire is marked as a guess on both sides of a point that has no match.
+  claim every at, is_guess in @guesses {
+    is_guess or (@partners[at] is not none and @partners[at + 1] is not none)
+  }
+
+spec fn is_either_way(turned: [Point], drawn: [Point]) -> Bool {
+  identical(turned, drawn) or identical(turned, drawn.reversed()[..])
+}
+
+pub fn Wire.new(drawn: Sketch) -> Wire {
+  require drawn.line.size() >= 2
+  claim identical(result.sketch, drawn)
+  claim is_honest(drawn.lanes(), result.shadow, result.partners)
+
+  lanes = drawn.lanes()
+  (shadow, partners) = match_up(lanes, drawn.shadow.points)
+  places = places_at(drawn, depths_from(drawn, lanes, shadow, partners))
+  guesses = List.filled_by(places.size - 1, at => {
+    (some(first), some(last)) = (partners[at], partners[at + 1]) else return true
+    not is_covered(drawn, places[at], places[at + 1], shadow[first..last + 1])
+  })
+
+  Wire { sketch: drawn, shadow, partners, places, guesses }
+}
+
+// A point has a match only if that explains it, and has none only if nothing in turn explains it.
+pub spec fn is_honest(lanes: [Lane?], shadow: [Point], partners: [Partner]) -> Bool {
+  partners.size == lanes.size and every at, partner in partners {
+    if partner is some(index) {
+      0 <= index < shadow.size and miss_of(lanes[at], shadow[index]) <= 1.0
+    } else {
+      every index, point in shadow {
+        not (miss_of(lanes[at], point) <= 1.0 and is_in_turn(partners, at, index))
+      }
+    }
+  }
+}
+
+fn match_up(lanes: [Lane?], drawn: [Point]) -> (List<Point>, List<Partner>) {
+  claim is_either_way(result.0, drawn)
+  claim never_doubles_back(result.1) and is_honest(lanes, result.0, result.1)
+
+  is_backward = search.runs_backward(misses_of(lanes, drawn), :finished)
+  shadow: List<Point> = if is_backward { drawn.reversed() } else { drawn }
+  misses = misses_of(lanes, shadow)
+  proposed = search.even_out(misses, search.propose(misses, :finished).partners)
+  (shadow, matching.settle(misses, proposed))
+}
+
+fn depths_from(drawn: Sketch, lanes: [Lane?], shadow: [Point], partners: [Partner]) -> List<Depth> {
+  spans = drawn.spans()
+  clues = List.filled_by(spans.size, at => {
+    clue_from(spans[at], lanes[at], partners[at].map(index => shadow[index]))
+  })
+
+  depths.solve(clues, drawn.likely_depth)
+}
+
+fn clue_from(allowed: Span, lane: Lane?, partner: Point?) -> Clue {
+  (some(path), some(shadow)) = (lane, partner) else return Clue { allowed }
+  (near, far) = path.fair_depths(shadow)
+  Clue { allowed: allowed.narrowed(near, far), best: path.best_depth(shadow) }
+}
+
+fn places_at(drawn: Sketch, found: [Depth]) -> List<Place> {
+  require found.size == drawn.line.size()
+  claim result.size == found.size
+  claim every at, place in result { drawn.from.sees_at(place, drawn.line.points[at]) }
+
+  (from, points) = (drawn.from, drawn.line.points)
+  prove every at in 0..found.size {
+    from.sees_at(from.place(points[at], found[at]), points[at])
+  } by {
+    viewpoint.depth_is_invisible(from, points[at], found[at])
+  }
+
+  List.filled_by(found.size, at => from.place(points[at], found[at]))
+}
+
+// Two neighbors in the drawing can be far apart in depth. The link between them is then a stretch
+// of its own, which is only explained if its shadow runs along the drawn one.
+fn is_covered(drawn: Sketch, start: Place, end: Place, shadow: [Point]) -> Bool {
+  first = drawn.from.see(drawn.light.shadow_of(start)) else return false
+  last = drawn.from.see(drawn.light.shadow_of(end)) else return false
+  steps = (last - first).length().ceil().to_int_clamped(1, 100_000)
+  for step in 1..steps {
+    cast = first.mix(last, F64(step) / F64(steps))
+    if not shadow.any(point => (point - cast).length() <= reach) { return false }
+  }
+
+  true
+}
+
+// How much of the drawn line is a guess, rounded so that only none is 0 and only all is 100.
+pub fn Wire.percent_guessed(self) -> Int {
+  if not @guesses.has(true) { return 0 }
+  if not @guesses.has(false) { return 100 }
+
+  points = @sketch.line.points
+  var length = 0.0
+  for at, is_guess in @guesses {
+    if is_guess { length += (points[at + 1] - points[at]).length() }
+  }
+
+  (100.0 * length / @sketch.line.length()).round().to_int_clamped(1, 99)
+}

@@ -1,0 +1,122 @@
+import math { tau }
+import vectors { vec2, vec3 }
+import ./samples { Setting, Spot }
+import ./stroke { Stroke }
+import ./sun { morning }
+import ./viewpoint { home }
+
+// A spring of three coils, which each ray crosses six times.
+const spring: List<Place> = List.filled_by(301, step => {
+  angle = F64(step) / 100.0 * tau + 0.7
+  vec3(110.0 * angle.cos(), 140.0 + F64(step), 110.0 * angle.sin())
+})
+
+// A shadow's points are up to 6.5 apart in the picture, which is 20 in depth behind the spring.
+const half_a_step = 10.0
+
+fn seen(places: [Place]) -> Stroke { Stroke.through(places.filter_map(place => home.see(place))) }
+fn cast(places: [Place]) -> Stroke { seen(places.map(place => morning.shadow_of(place))) }
+
+// How far the wire strays from a curve, at worst.
+fn Wire.error_from(self, curve: [Place]) -> F64 {
+  @places.filter_map(place => curve.map(other => (other - place).length()).min()).max() else 0.0
+}
+
+fn level_rod(left: F64, right: F64, z: F64) -> List<Place> {
+  [vec3(left, 300.0, z), vec3(right, 300.0, z)]
+}
+
+test "a spring is recovered from its line and its shadow" {
+  wire = Wire(Sketch { line: seen(spring), shadow: cast(spring) })
+  expect wire.percent_guessed() == 0
+  expect wire.error_from(spring) < half_a_step
+}
+
+test "the shadow may be drawn from the other end" {
+  wire = Wire(Sketch { line: seen(spring), shadow: cast(spring.reversed()) })
+  expect wire.percent_guessed() == 0
+  expect wire.error_from(spring) < half_a_step
+}
+
+test "a shaky shadow that's a little off still gives a spring" {
+  exact = cast(spring).points
+  shaky = List.filled_by(exact.size, at => {
+    exact[at] + vec2(5.0 + 6.0 * (F64(at) / 7.0).sin(), 3.0 * (F64(at) / 3.0).cos())
+  })
+
+  wire = Wire(Sketch { line: seen(spring), shadow: Stroke.through(shaky) })
+  expect wire.percent_guessed() == 0
+  expect wire.error_from(spring) < 30.0
+}
+
+test "a shadow that stops half way leaves the rest as a guess, but for one reach" {
+  wire = Wire(Sketch {
+    line: seen(level_rod(-200.0, 200.0, 0.0)),
+    shadow: cast(level_rod(-200.0, 0.0, 0.0)),
+  })
+
+  expect 45 <= wire.percent_guessed() <= 47
+  expect wire.guesses == wire.guesses.sorted()
+}
+
+test "a wire with no shadow is all guess, and hangs at the likely depth" {
+  wire = Wire(Sketch { line: seen(spring), likely_depth: 700.0 })
+  expect wire.percent_guessed() == 100
+  expect wire.places.all(place => home.to_local(place).z.is_near(700.0, 0.001))
+}
+
+test "a leap in depth is a guess if the shadow goes a long way round" {
+  line = Stroke.through([vec2(-100.0, -60.0), vec2(100.0, -60.0)])
+  (near, far) = (home.place(vec2(0.0, -60.0), 600.0), home.place(vec2(0.0, -60.0), 1300.0))
+  (aside, start) = (vec3(-400.0, 0.0, 0.0), home.place(vec2(-100.0, -60.0), 600.0))
+  end = home.place(vec2(100.0, -60.0), 1300.0)
+  wire = Wire(Sketch { line, shadow: cast([start, near, near + aside, far + aside, far, end]) })
+  expect is_true_to_its_shadow(wire)
+  expect wire.percent_guessed() < 10
+}
+
+// This casts real shadows from all along the solid links, and doesn't ask the lanes.
+fn is_true_to_its_shadow(wire: Wire) -> Bool {
+  drawn = wire.sketch
+  for at, is_guess in wire.guesses {
+    if is_guess { continue }
+    for share in [0.0, 0.3, 0.5, 1.0] {
+      place = wire.places[at].mix(wire.places[at + 1], share)
+      shadow = drawn.from.see(drawn.light.shadow_of(place)) else return false
+
+      // A link is checked at each unit of its shadow, so between those it may stray a little.
+      limit = if share == 0.0 or share == 1.0 { 18.01 } else { 18.5 }
+      if not drawn.shadow.points.any(point => (point - shadow).length() <= limit) { return false }
+    }
+  }
+
+  true
+}
+
+fn scribble(setting: Setting, line: [Spot], shadow: [Spot]) -> Sketch {
+  Sketch {
+    from: setting.from(),
+    light: setting.light(),
+    line: Stroke.through(line.map(spot => spot.point())),
+    shadow: Stroke.through(shadow.map(spot => spot.point())),
+  }
+}
+
+test "smoothing keeps a point within reach of a shadow that's past the end of its lane" {
+  setting = Setting { heading: 1, tilt: 0, eye_height: 0, sun_bearing: 0, sun_height: 0 }
+  line = [Spot { x: 0, y: 0 }, Spot { x: 0, y: 2 }, Spot { x: 1, y: 4 }]
+  shadow = [Spot { x: 0, y: 0 }, Spot { x: 1, y: 0 }, Spot { x: 0, y: 2 }]
+  expect is_true_to_its_shadow(Wire(scribble(setting, line, shadow)))
+}
+
+test "whatever is drawn, the solid parts cast the drawn shadow, and nothing is under the clouds" (
+  setting: Setting,
+  line: [Spot; 3],
+  shadow: [Spot; 4],
+) {
+  drawn = scribble(setting, line, shadow)
+  if drawn.line.size() < 2 { return }
+  wire = Wire(drawn)
+  expect is_true_to_its_shadow(wire)
+  expect wire.places.all(place => place.y > -0.001)
+}
