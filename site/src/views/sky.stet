@@ -1,0 +1,34 @@
+// The canvas at the back, which has the sky and the clouds.
+import browser
+import ../sky/backdrop { Backdrop }
+import ../sky/billows { Billows }
+
+// The backdrop is rough while it moves, and is painted finely once it has rested.
+const rough_pixels = 70_000.0
+const fine_pixels = 500_000.0
+
+pub view Sky(shown: Backdrop) {
+  var clouds = Billows()
+
+  task keep_painted {
+    restart on shown
+
+    await next_draw()
+    paint(shown.render(@clouds, rough_pixels))
+    await sleep(250ms)
+    paint(shown.render(@clouds, fine_pixels))
+  }
+
+  <canvas id="sky" aria-hidden="true"></canvas>
+}
+
+fn paint(bitmap: backdrop.Bitmap) {
+  canvas = document.element("canvas#sky")
+  pen = canvas.get_context("2d") else return
+  if canvas.width != bitmap.columns or canvas.height != bitmap.rows {
+    canvas.width = bitmap.columns
+    canvas.height = bitmap.rows
+  }
+
+  pen.put_image_data(ImageData(Uint8ClampedArray(bitmap.bytes), bitmap.columns), 0, 0)
+}
