@@ -1,12 +1,19 @@
 @import "stet/look";
 
-@palette { color: #b4481c }
+@palette { color: #343d7c }
+
+:root {
+  --font-heading: "Iowan Old Style", "Palatino Linotype", Palatino, Georgia, "Liberation Serif", serif;
+  --on-sky: 0 1px 2px rgb(20 34 90 / 0.55), 0 0 16px rgb(20 34 90 / 0.5);
+}
 
 main {
   position: fixed;
   inset: 0;
   overflow: hidden;
   background: linear-gradient(#4a7cc4, #f4e4de 31%, #cfd0e4);
+  -webkit-user-select: none;
+  user-select: none;
 }
 
 canvas {
@@ -14,4 +21,21 @@ canvas {
   inset: 0;
   width: 100%;
   height: 100%;
+}
+
+#stage {
+  /* This keeps the white words at the top readable when they lie over cloud. */
+  background: linear-gradient(rgb(22 44 116 / 0.5), rgb(22 44 116 / 0.22) 45%, transparent) top / 100% 13rem no-repeat;
+  cursor: crosshair;
+  touch-action: none;
+}
+
+h1 {
+  position: absolute;
+  inset: 1.1rem auto auto 1.25rem;
+  margin: 0;
+  color: white;
+  font: 400 1.2rem/1.5 var(--font-heading);
+  text-shadow: 0.3em 0.75em 2px rgb(20 30 80 / 0.3);
+  pointer-events: none;
 }

@@ -7,11 +7,24 @@ import ./stroke { Stroke }
 import ./sun { Sun }
 import ./viewpoint { Depth, Viewpoint }
 
+pub table Metal | label: Str  | hue: Int | saturation: Int | lightness: F64 {
+  copper        | "Copper"    | 18       | 76              | 50.0
+  brass         | "Brass"     | 43       | 82              | 50.0
+  verdigris     | "Verdigris" | 168      | 58              | 39.0
+  iron          | "Iron"      | 228      | 18              | 31.0
+}
+
+// The metal's color in CSS, made lighter by this many points out of 100.
+pub fn Metal.shade(self, lighter: F64) -> Text {
+  "hsl({@hue} {@saturation}% {(@lightness + lighter).round()}%)"
+}
+
 pub data Sketch {
   from: Viewpoint = viewpoint.home,
   light: Sun = sun.morning,
   line: Stroke = Stroke(),
   shadow: Stroke = Stroke(),
+  metal: Metal = :copper,
 
   // The wire hangs at this depth if nothing says otherwise.
   likely_depth: Depth = 880.0,

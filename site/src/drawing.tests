@@ -1,0 +1,66 @@
+import test_tabs { open_tab }
+import ./hand {
+  draw, draw_wire, half_shadow, is_guess_near, mark_at, prompt, rod, rod_shadow, stage, wire_count,
+}
+
+with test_tabs
+
+test "a line and its shadow make a wire, which shows where it was drawn" {
+  tab = open_tab("/")
+  expect prompt(tab) == "Draw a wire in the air"
+  draw(tab, rod)
+  expect prompt(tab) == "Now draw its shadow on the clouds"
+  expect mark_at(tab, 600.0, 300.0) == :flat_line and wire_count(tab) == 0
+
+  draw(tab, rod_shadow)
+  expect wire_count(tab) == 1
+  for x in [441.0, 600.0, 759.0] { expect mark_at(tab, x, 300.0) == :copper }
+  for x in [560.0, 700.0, 830.0] { expect mark_at(tab, x, 560.0) == :shadow }
+  expect mark_at(tab, 600.0, 307.0) == :nothing and mark_at(tab, 768.0, 300.0) == :nothing
+}
+
+test "the stretch that the shadow doesn't reach is dotted" {
+  tab = open_tab("/")
+  draw_wire(tab, rod, half_shadow)
+  expect prompt(tab) == "The pink dots are a guess"
+  expect mark_at(tab, 570.0, 300.0) == :copper and not is_guess_near(tab, 560.0, 300.0)
+  expect is_guess_near(tab, 620.0, 300.0) and is_guess_near(tab, 740.0, 300.0)
+}
+
+test "a shadow in the sky explains nothing" {
+  tab = open_tab("/")
+  draw_wire(tab, rod, [(400.0, 200.0), (800.0, 200.0)])
+  for x in [440.0, 600.0, 745.0] { expect is_guess_near(tab, x, 300.0) }
+}
+
+test "a stray click is neither a wire nor a shadow" {
+  tab = open_tab("/")
+  draw(tab, [(500.0, 300.0), (503.0, 300.0)])
+  expect prompt(tab) == "Draw a wire in the air"
+  draw(tab, rod)
+  draw(tab, [(600.0, 560.0)])
+  expect prompt(tab) == "Now draw its shadow on the clouds" and wire_count(tab) == 0
+}
+
+test "a wire that has no shadow yet can be discarded, or left to a guess" {
+  tab = open_tab("/")
+  draw(tab, rod)
+  tab.click("Discard the wire")
+  expect mark_at(tab, 600.0, 300.0) == :nothing and wire_count(tab) == 0
+
+  draw(tab, rod)
+  tab.click("Just guess")
+  expect is_guess_near(tab, 500.0, 300.0) and wire_count(tab) == 1
+}
+
+test "an interrupted shadow is dropped, and its wire waits for another" {
+  tab = open_tab("/")
+  draw(tab, rod)
+  tab.finger_down(stage(), 550.0, 620.0)
+  tab.finger_move(stage(), 700.0, 620.0)
+  expect mark_at(tab, 640.0, 620.0) == :shadow
+  tab.cancel_touch()
+  expect mark_at(tab, 640.0, 620.0) != :shadow and wire_count(tab) == 0
+  draw(tab, rod_shadow)
+  expect wire_count(tab) == 1
+}

@@ -1,0 +1,54 @@
+// What the page tests draw with, and how they read the picture. Positions are in pixels of a window
+// that's 1280 by 800, where the horizon is at 246.
+import test_tabs { BrowserTab, css }
+
+pub type Pixel = (F64, F64)
+
+// The rays slant down to the right, so this shadow lies under all of this wire.
+pub const rod: List<Pixel> = [(440.0, 300.0), (760.0, 300.0)]
+pub const rod_shadow: List<Pixel> = [(550.0, 560.0), (840.0, 560.0)]
+pub const half_shadow: List<Pixel> = [(550.0, 560.0), (677.0, 560.0)]
+
+pub fn stage() -> Text { css("#stage") }
+
+// Presses at the first pixel and drags through the rest, without letting go.
+pub fn begin(tab: BrowserTab, path: [Pixel]) {
+  for at, (x, y) in path {
+    tab.point_at(stage(), x, y)
+    if at == 0 { tab.pointer_down() }
+  }
+}
+
+pub fn draw(tab: BrowserTab, path: [Pixel]) {
+  begin(tab, path)
+  tab.pointer_up()
+}
+
+pub fn draw_wire(tab: BrowserTab, line: [Pixel], shadow: [Pixel]) {
+  draw(tab, line)
+  draw(tab, shadow)
+}
+
+pub fn prompt(tab: BrowserTab) -> Text { tab.texts(css(".prompt h2")).join("") }
+
+pub fn wire_count(tab: BrowserTab) -> Int? { tab.name_of(stage()).cut(' ').0.to_int() }
+
+pub type Mark = nothing | copper | green | guess | flat_line | shadow | other
+
+pub fn mark_at(tab: BrowserTab, x: F64, y: F64) -> Mark {
+  color = tab.color_at(stage(), x, y)
+  if color.a == 0 { return :nothing }
+  if color.a < 250 {
+    return if color.a > 90 and color.b > color.r + 15 { :shadow } else { :other }
+  }
+
+  if color.r > 240 and color.g > 240 and color.b > 240 { return :flat_line }
+  if color.r > color.b and color.b > color.g + 40 { return :guess }
+  if color.r > color.g + 25 and color.g > color.b { return :copper }
+  if color.g > color.r + 25 { :green } else { :other }
+}
+
+// A guess is dotted, so this looks along a short level stretch for one of its dots.
+pub fn is_guess_near(tab: BrowserTab, x: F64, y: F64) -> Bool {
+  [0.0, 3.0, 6.0, 9.0].any(offset => mark_at(tab, x + offset, y) == :guess)
+}

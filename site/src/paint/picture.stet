@@ -1,0 +1,31 @@
+// Paints all that's in front of the sky and the clouds.
+import browser
+import ../rules/frame { Frame }
+import ../rules/scene { Scene }
+import ./drafting
+import ./shadows
+import ./wires
+
+pub fn paint(canvas: HTMLCanvasElement, size: Frame, shown: Scene) {
+  pen = canvas.get_context("2d") else return
+  ratio = window.device_pixel_ratio
+  (width, height) = ((size.width * ratio).round(), (size.height * ratio).round())
+  if F64(canvas.width) != width or F64(canvas.height) != height {
+    canvas.width = width
+    canvas.height = height
+  }
+
+  pen.reset_transform()
+  pen.clear_rect(0, 0, width, height)
+  pen.set_transform(size.scale() * ratio, 0, 0, size.scale() * ratio, width / 2.0, height / 2.0)
+  pen.line_cap = :round
+  pen.line_join = :round
+
+  shadows.paint(pen, shown)
+  wires.paint(pen, shown)
+  if shown.draft is some(current) {
+    drafting.paint(pen, current)
+  } else {
+    wires.tag_guesses(pen, shown)
+  }
+}

@@ -1,0 +1,65 @@
+// Takes the sketcher through a wire's two strokes.
+import widgets/toasts
+import ../rules/draft { Draft, shortest_line, shortest_shadow }
+import ../rules/sketch { Sketch }
+import ../rules/space { Point }
+import ../rules/stroke { Stroke }
+import ./studio
+
+pub var current: Draft? = none
+
+pub live step = @current?.step
+
+pub fn press(point: Point) {
+  if edit @current is some(it) {
+    it.sketch.shadow = Stroke.through([point])
+    it.step = :drawing_shadow
+  } else {
+    @current = Draft { sketch: Sketch { line: Stroke.through([point]) } }
+  }
+}
+
+pub fn drag(point: Point) {
+  if edit @current is some(it) { it.draw_to(point) }
+}
+
+pub fn lift(point: Point) {
+  it = @current else return
+  match it.step {
+    :drawing_line => end_line(it.sketch, point)
+    :awaiting_shadow => {}
+    :drawing_shadow => end_shadow(it.sketch, point)
+  }
+}
+
+fn end_line(take drawn: Sketch, point: Point) {
+  drawn.line.end_at(point)
+  if drawn.line.is_full() { toasts.show("That's as long as one wire gets.") }
+  if drawn.line.length() < shortest_line { discard() } else { await_shadow(drawn) }
+}
+
+fn end_shadow(take drawn: Sketch, point: Point) {
+  drawn.shadow.end_at(point)
+  if drawn.shadow.length() < shortest_shadow { await_shadow(drawn) } else { finish(drawn) }
+}
+
+fn await_shadow(take drawn: Sketch) {
+  @current = Draft { sketch: Sketch { ..drawn, shadow: Stroke() }, step: :awaiting_shadow }
+}
+
+fn finish(take drawn: Sketch) {
+  studio.add(drawn)
+  discard()
+}
+
+// Drops the stroke that's under way. A finished line is kept.
+pub fn interrupt() {
+  it = @current else return
+  if it.step == :drawing_line { discard() } else { await_shadow(it.sketch) }
+}
+
+pub fn skip_shadow() {
+  if @current is some(it) and it.step == :awaiting_shadow { finish(it.sketch) }
+}
+
+pub fn discard() { @current = none }

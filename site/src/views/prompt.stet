@@ -1,0 +1,31 @@
+// Says what to do next.
+import ../state/pencil
+import ../state/studio
+
+table Advice | title: Str                          | detail: Str {
+  first_wire | "Draw a wire in the air"            | "Any line will do. Its shadow comes next."
+  shadow     | "Now draw its shadow on the clouds" | "Lower down is nearer, and higher up is further away."
+  next_wire  | "Draw another wire"                 | "Each one gets a shadow of its own."
+  guessed    | "The pink dots are a guess"         | "No part of the shadow could explain them."
+}
+
+live advice: Advice = if pencil.step is some(:awaiting_shadow | :drawing_shadow) {
+  :shadow
+} else if studio.work.pieces.last() is some(latest) {
+  if latest.wire.percent_guessed() > 0 { :guessed } else { :next_wire }
+} else {
+  :first_wire
+}
+
+pub view Prompt() {
+  <div class="prompt">
+    <div role="status">
+      <h2>{@advice.title}</h2>
+      <p>{@advice.detail}</p>
+    </div>
+    if pencil.step == :awaiting_shadow {
+      <button on.click={pencil.discard()}>"Discard the wire"</button>
+      <button on.click={pencil.skip_shadow()}>"Just guess"</button>
+    }
+  </div>
+}
