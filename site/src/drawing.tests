@@ -64,3 +64,12 @@ test "an interrupted shadow is dropped, and its wire waits for another" {
   draw(tab, rod_shadow)
   expect wire_count(tab) == 1
 }
+
+test "the line fills with metal as far as its shadow has got" {
+  tab = open_tab("/")
+  draw(tab, rod)
+  hand.begin(tab, half_shadow)
+  expect mark_at(tab, 540.0, 300.0) == :copper and mark_at(tab, 640.0, 300.0) == :flat_line
+  tab.point_at(stage(), 800.0, 560.0)
+  expect mark_at(tab, 640.0, 300.0) == :copper and mark_at(tab, 755.0, 300.0) == :flat_line
+}

@@ -1,15 +1,89 @@
-// Paints the wire that's being drawn, which is still flat.
+// Paints the wire that's being drawn, which is still flat, and the rays that guide its shadow.
 import browser
 import ../rules/draft { Draft }
+import ../rules/guide { Guide, Stop }
+import ../rules/lane { reach }
+import ../rules/sketch { Sketch }
+import ../rules/space { Point }
 import ./ink { Pen }
 import ./shadows
 
+const width = 6.5
+
+// Tags that are closer than this would overlap.
+const tag_spacing = 130.0
+
 pub fn paint(pen: Pen, current: Draft) {
   drawn = current.sketch
+  if current.step == :drawing_line { return paint_line(pen, drawn, []) }
+
+  help = Guide(drawn)
+  paint_rays(pen, drawn.line.points, help)
   pen.begin_path()
   ink.add_path(pen, drawn.shadow.points)
-  shadows.stroke_softly(pen, 6.5)
+  shadows.stroke_softly(pen, width)
+  paint_line(pen, drawn, help.explained)
+  if help.tip is some(at) and drawn.shadow.points.last() is some(end) {
+    paint_pairing(pen, drawn.line.points[at], end)
+  }
 
-  ink.line(pen, drawn.line.points, drawn.metal.shade(-24.0), 6.5)
-  ink.line(pen, drawn.line.points, "white", 3.8)
+  tag_stops(pen, drawn, help)
+}
+
+// The line is hollow, and fills with metal as its shadow explains it.
+fn paint_line(pen: Pen, drawn: Sketch, explained: [Bool]) {
+  points = drawn.line.points
+  ink.line(pen, points, drawn.metal.shade(-24.0), width)
+  ink.line(pen, points, "white", width * 0.6)
+  pen.begin_path()
+  for at in 1..explained.size {
+    if explained[at - 1] and explained[at] { ink.add_path(pen, points[at - 1..at + 1]) }
+  }
+
+  ink.stroke_path(pen, drawn.metal.shade(2.0), width * 0.7)
+}
+
+fn paint_rays(pen: Pen, points: [Point], help: Guide) {
+  for spread in [2.0, 1.5, 1.0, 0.5] {
+    ink.line(pen, ray(points, help, help.next.at), "rgb(255 226 130 / 0.3)", reach * spread)
+  }
+
+  for at in 0..points.size by 3 + points.size / 100 {
+    ink.line(pen, ray(points, help, at), "rgb(250 180 50 / 0.2)", 1.0)
+  }
+
+  for stop in help.stops {
+    ink.line(pen, ray(points, help, stop.at), "rgb(240 160 20 / 0.8)", 1.4)
+  }
+}
+
+// The sun's ray from a point of the line, down to the near end of its lane.
+fn ray(points: [Point], help: Guide, at: Int) -> List<Point> {
+  if help.lanes[at] is some(path) { [points[at], path.near.shadow] } else { [] }
+}
+
+// Shows which point of the wire casts the shadow that's under the pen.
+fn paint_pairing(pen: Pen, point: Point, shadow: Point) {
+  ink.dotted_line(pen, [point, shadow], ink.night, 2.2, 6.0)
+  for end in [point, shadow] {
+    ink.disc(pen, end, 7.0, "white")
+    ink.disc(pen, end, 4.5, ink.night)
+  }
+}
+
+fn tag_stops(pen: Pen, drawn: Sketch, help: Guide) {
+  next = tag_point(drawn, help, help.next) else return
+  ink.tag(pen, next, help.next.landmark.words, ink.night)
+  if help.next.landmark != :start { return }
+
+  last = help.stops[help.stops.size - 1]
+  end = tag_point(drawn, help, last) else return
+  if (end - next).length() > tag_spacing { ink.tag(pen, end, last.landmark.words, "#666d9c") }
+}
+
+// A tag sits on its lane, where the shadow would fall if the wire hung at a likely depth.
+fn tag_point(drawn: Sketch, help: Guide, stop: Stop) -> Point? {
+  path = try help.lanes[stop.at]
+  depth = max(min(drawn.likely_depth, path.far.depth * 0.85), path.near.depth)
+  drawn.from.see(drawn.light.shadow_of(drawn.from.place(drawn.line.points[stop.at], depth)))
 }

@@ -4,7 +4,7 @@ import ../state/studio
 
 table Advice | title: Str                          | detail: Str {
   first_wire | "Draw a wire in the air"            | "Any line will do. Its shadow comes next."
-  shadow     | "Now draw its shadow on the clouds" | "Lower down is nearer, and higher up is further away."
+  shadow     | "Now draw its shadow on the clouds" | "Go from one bright ray to the next. Dip down to bring the wire nearer."
   next_wire  | "Draw another wire"                 | "Each one gets a shadow of its own."
   guessed    | "The pink dots are a guess"         | "No part of the shadow could explain them."
 }
