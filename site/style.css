@@ -4,6 +4,7 @@
 
 :root {
   --font-heading: "Iowan Old Style", "Palatino Linotype", Palatino, Georgia, "Liberation Serif", serif;
+  --night: #232a55;
   --on-sky: 0 1px 2px rgb(20 34 90 / 0.55), 0 0 16px rgb(20 34 90 / 0.5);
 }
 
@@ -30,6 +31,9 @@ canvas {
   touch-action: none;
 }
 
+#stage.walking { cursor: grab; }
+#stage.walking:active { cursor: grabbing; }
+
 h1 {
   position: absolute;
   inset: 1.1rem auto auto 1.25rem;
@@ -38,4 +42,11 @@ h1 {
   font: 400 1.2rem/1.5 var(--font-heading);
   text-shadow: 0.3em 0.75em 2px rgb(20 30 80 / 0.3);
   pointer-events: none;
+}
+
+.glass {
+  border-radius: 1.05rem;
+  background: rgb(255 253 251 / 0.88);
+  box-shadow: 0 0 0 1px rgb(35 42 85 / 0.07), 0 8px 24px rgb(35 42 85 / 0.18);
+  color: var(--night);
 }

@@ -1,4 +1,4 @@
-import test_tabs { open_tab }
+import test_tabs
 import ./hand {
   draw, draw_wire, half_shadow, is_guess_near, mark_at, prompt, rod, rod_shadow, stage, wire_count,
 }
@@ -6,7 +6,7 @@ import ./hand {
 with test_tabs
 
 test "a line and its shadow make a wire, which shows where it was drawn" {
-  tab = open_tab("/")
+  tab = hand.open_still()
   expect prompt(tab) == "Draw a wire in the air"
   draw(tab, rod)
   expect prompt(tab) == "Now draw its shadow on the clouds"
@@ -20,7 +20,7 @@ test "a line and its shadow make a wire, which shows where it was drawn" {
 }
 
 test "the stretch that the shadow doesn't reach is dotted" {
-  tab = open_tab("/")
+  tab = hand.open_still()
   draw_wire(tab, rod, half_shadow)
   expect prompt(tab) == "The pink dots are a guess"
   expect mark_at(tab, 570.0, 300.0) == :copper and not is_guess_near(tab, 560.0, 300.0)
@@ -28,13 +28,13 @@ test "the stretch that the shadow doesn't reach is dotted" {
 }
 
 test "a shadow in the sky explains nothing" {
-  tab = open_tab("/")
+  tab = hand.open_still()
   draw_wire(tab, rod, [(400.0, 200.0), (800.0, 200.0)])
   for x in [440.0, 600.0, 745.0] { expect is_guess_near(tab, x, 300.0) }
 }
 
 test "a stray click is neither a wire nor a shadow" {
-  tab = open_tab("/")
+  tab = hand.open_still()
   draw(tab, [(500.0, 300.0), (503.0, 300.0)])
   expect prompt(tab) == "Draw a wire in the air"
   draw(tab, rod)
@@ -43,7 +43,7 @@ test "a stray click is neither a wire nor a shadow" {
 }
 
 test "a wire that has no shadow yet can be discarded, or left to a guess" {
-  tab = open_tab("/")
+  tab = hand.open_still()
   draw(tab, rod)
   tab.click("Discard the wire")
   expect mark_at(tab, 600.0, 300.0) == :nothing and wire_count(tab) == 0
@@ -54,7 +54,7 @@ test "a wire that has no shadow yet can be discarded, or left to a guess" {
 }
 
 test "an interrupted shadow is dropped, and its wire waits for another" {
-  tab = open_tab("/")
+  tab = hand.open_still()
   draw(tab, rod)
   tab.finger_down(stage(), 550.0, 620.0)
   tab.finger_move(stage(), 700.0, 620.0)
@@ -66,7 +66,7 @@ test "an interrupted shadow is dropped, and its wire waits for another" {
 }
 
 test "the line fills with metal as far as its shadow has got" {
-  tab = open_tab("/")
+  tab = hand.open_still()
   draw(tab, rod)
   hand.begin(tab, half_shadow)
   expect mark_at(tab, 540.0, 300.0) == :copper and mark_at(tab, 640.0, 300.0) == :flat_line

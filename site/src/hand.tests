@@ -1,6 +1,6 @@
 // What the page tests draw with, and how they read the picture. Positions are in pixels of a window
 // that's 1280 by 800, where the horizon is at 246.
-import test_tabs { BrowserTab, css }
+import test_tabs { BrowserTab, css, open_blank_tab }
 
 pub type Pixel = (F64, F64)
 
@@ -8,6 +8,19 @@ pub type Pixel = (F64, F64)
 pub const rod: List<Pixel> = [(440.0, 300.0), (760.0, 300.0)]
 pub const rod_shadow: List<Pixel> = [(550.0, 560.0), (840.0, 560.0)]
 pub const half_shadow: List<Pixel> = [(550.0, 560.0), (677.0, 560.0)]
+
+// These were worked out apart from the page, for a rod from (-150, 300, -200) to (150, 300, 200).
+// So were the pixels where the tests expect to find that rod from other sides, and its shadow.
+pub const slant: List<Pixel> = [(459.0, 344.0), (754.0, 308.0)]
+pub const slant_shadow: List<Pixel> = [(591.0, 656.0), (817.0, 516.0)]
+
+// The page makes no moves of its own in this tab, so the picture can be read at once.
+pub fn open_still(address: Str = "/", browser: Str = "tab") -> BrowserTab {
+  tab = open_blank_tab(browser: browser)
+  tab.set_reduced_motion(true)
+  tab.visit(address)
+  tab
+}
 
 pub fn stage() -> Text { css("#stage") }
 

@@ -1,5 +1,7 @@
 // A sculpture is its wires, in the order that they were drawn.
+import vectors { vec3 }
 import ./sketch { Sketch }
+import ./space { Place }
 import ./wire { Wire }
 
 // A wire keeps its number when others are removed. It's frozen so that copies of a sculpture, such
@@ -18,4 +20,15 @@ pub fn Sculpture.add(edit self, drawn: Sketch) {
   require drawn.line.size() >= 2
 
   @pieces.push(Piece { number: @next_number(), wire: Frozen.of(Wire(drawn)) })
+}
+
+pub fn Sculpture.places(self) -> List<Place> { @pieces.flat_map(piece => piece.wire.places) }
+
+// The middle of the box around it. An empty one's is where a first wire is likely to hang.
+pub fn Sculpture.middle(self) -> Place {
+  places = @places()
+  var low = places.first() else return vec3(0.0, 215.0, 0.0)
+  var high = low
+  for place in places { (low, high) = (low.min(place), high.max(place)) }
+  low.mix(high, 0.5)
 }

@@ -57,3 +57,9 @@ proof fn stays_close(angle: Angle, a: F64, b: F64, near_a: F64, near_b: F64, err
 pub fn wrapped(radians: F64) -> F64 { (radians + pi).floor_mod(tau) - pi }
 
 pub fn mix(from: F64, to: F64, share: F64) -> F64 { from + (to - from) * share }
+
+// Goes from 0 to 1 as `share` does, starting and stopping gently.
+pub fn eased(share: F64) -> F64 {
+  within = share.clamp(0.0, 1.0)
+  within * within * (3.0 - 2.0 * within)
+}

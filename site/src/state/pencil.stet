@@ -3,7 +3,9 @@ import widgets/toasts
 import ../rules/draft { Draft, shortest_line, shortest_shadow }
 import ../rules/sketch { Sketch }
 import ../rules/space { Point }
+import ../rules/span
 import ../rules/stroke { Stroke }
+import ./camera
 import ./studio
 
 pub var current: Draft? = none
@@ -15,7 +17,10 @@ pub fn press(point: Point) {
     it.sketch.shadow = Stroke.through([point])
     it.step = :drawing_shadow
   } else {
-    @current = Draft { sketch: Sketch { line: Stroke.through([point]) } }
+    likely_depth = span.any_depth.closest(camera.from.to_local(camera.pivot).z)
+    @current = Draft {
+      sketch: Sketch { from: camera.from, line: Stroke.through([point]), likely_depth },
+    }
   }
 }
 
@@ -50,6 +55,7 @@ fn await_shadow(take drawn: Sketch) {
 fn finish(take drawn: Sketch) {
   studio.add(drawn)
   discard()
+  camera.show_depth(studio.work.pieces.size == 1)
 }
 
 // Drops the stroke that's under way. A finished line is kept.
@@ -63,3 +69,11 @@ pub fn skip_shadow() {
 }
 
 pub fn discard() { @current = none }
+
+// Says why the view won't move. The wait keeps one drag from saying so over and over.
+pub action remind() {
+  skip if running
+
+  toasts.show("This wire is still flat. Draw its shadow, and then you can walk around it.")
+  await sleep(5s)
+}

@@ -1,28 +1,67 @@
 // Decides what each press, drag and lift on the picture is for.
+import extra/gestures
+import ../rules/orbit { Stride }
+import ./camera
 import ./pencil
 import ./screen
 
-// The pointer that holds the pencil. No other can add to its stroke, or end it.
-var drawing: Int? = none
+const radians_a_pixel = 0.006
+
+pub type Tool = draw | walk
+
+pub var tool = Tool.draw
+
+// The press that took up the pencil. No other pointer can add to its stroke, or end it.
+var drawing: PointerEvent? = none
+var held = gestures.Pointers.new()
+
+pub fn choose(chosen: Tool) { @tool = chosen }
 
 pub fn press(event: PointerEvent) {
-  if event.button != 0 or @drawing is not none { return }
-  @drawing = event.id
-  pencil.press(screen.size.point_at(event.x, event.y))
+  if @drawing is some(first) {
+    // A palm may rest on the screen while a stylus draws, but a second finger starts a walk.
+    if event.touch and not first.touch { return }
+    drop_pencil()
+  }
+
+  @held.press(event)
+  camera.stand_still()
+  if @tool == :draw and event.button == 0 and not event.shift and @held.count() == 1 {
+    @drawing = event
+    pencil.press(screen.size.point_at(event.x, event.y))
+  }
 }
 
 pub fn move(event: PointerEvent) {
-  if @drawing == event.id { pencil.drag(screen.size.point_at(event.x, event.y)) }
+  motion = @held.move(event)
+  if @drawing?.id == event.id {
+    pencil.drag(screen.size.point_at(event.x, event.y))
+  } else if @drawing is none and motion is some(it) {
+    walk(Stride { left: it.dx * radians_a_pixel, up: it.dy * radians_a_pixel, zoom: it.scale })
+  }
 }
 
 pub fn lift(event: PointerEvent) {
-  if @drawing != event.id { return }
+  @held.lift(event)
+  if @drawing?.id != event.id { return }
   @drawing = none
   pencil.lift(screen.size.point_at(event.x, event.y))
 }
 
 pub fn cancel(event: PointerEvent) {
-  if @drawing != event.id { return }
+  @held.cancel(event)
+  if @drawing?.id == event.id { drop_pencil() }
+}
+
+pub fn turn_wheel(event: PointerEvent) {
+  walk(Stride { zoom: gestures.wheel(event, always_zooms: true).scale })
+}
+
+fn walk(step: Stride) {
+  if pencil.current is none { camera.walk(step) } else { pencil.remind() }
+}
+
+fn drop_pencil() {
   @drawing = none
   pencil.interrupt()
 }

@@ -14,3 +14,5 @@ task follow_window {
     @size = measure()
   }
 }
+
+pub fn prefers_stillness() -> Bool { Window.matches_media("(prefers-reduced-motion: reduce)") }

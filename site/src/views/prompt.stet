@@ -1,16 +1,20 @@
 // Says what to do next.
 import ../state/pencil
+import ../state/pointers
 import ../state/studio
 
 table Advice | title: Str                          | detail: Str {
   first_wire | "Draw a wire in the air"            | "Any line will do. Its shadow comes next."
   shadow     | "Now draw its shadow on the clouds" | "Go from one bright ray to the next. Dip down to bring the wire nearer."
-  next_wire  | "Draw another wire"                 | "Each one gets a shadow of its own."
+  next_wire  | "Walk around it, or draw another"   | "Each one gets a shadow of its own."
+  walking    | "Drag to walk around it"            | "Scroll or pinch to step closer."
   guessed    | "The pink dots are a guess"         | "No part of the shadow could explain them."
 }
 
 live advice: Advice = if pencil.step is some(:awaiting_shadow | :drawing_shadow) {
   :shadow
+} else if pointers.tool == :walk {
+  :walking
 } else if studio.work.pieces.last() is some(latest) {
   if latest.wire.percent_guessed() > 0 { :guessed } else { :next_wire }
 } else {

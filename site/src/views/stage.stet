@@ -16,11 +16,14 @@ pub view Stage(shown: Scene) {
 
   <canvas
     id="stage"
+    class.walking={pointers.tool == :walk}
     role="img"
     aria-label="{studio.work.pieces.size.with_noun("wire", "wires")} above a sea of cloud"
     on.pointerdown={pointers.press(event)}
     on.pointermove={pointers.move(event)}
     on.pointerup={pointers.lift(event)}
     on.pointercancel={pointers.cancel(event)}
+    on.wheel.prevent={pointers.turn_wheel(event)}
+    on.contextmenu={event.prevent_default()}
   ></canvas>
 }

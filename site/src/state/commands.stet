@@ -1,0 +1,65 @@
+// What the buttons and the keys can ask for. Both go through `run`, so they can't disagree about
+// what's allowed.
+import widgets/shortcuts
+import ../rules/orbit { Stride }
+import ../rules/viewpoint
+import ./camera
+import ./pencil
+import ./pointers
+import ./studio
+
+const step = 0.13
+
+pub table Command | label: Str         | keys: Str {
+  draw            | "Draw"             | "d"
+  walk            | "Walk"             | "w"
+  stroll          | "Stroll"           | "s"
+  as_drawn        | "As drawn"         | "a"
+  walk_left       | "Walk left"        | "left"
+  walk_right      | "Walk right"       | "right"
+  rise            | "Rise"             | "up"
+  sink            | "Sink"             | "down"
+  step_in         | "Step closer"      | "plus"
+  step_back       | "Step back"        | "-"
+  discard         | "Discard the wire" | "escape"
+}
+
+pub fn Command.shortcut(self) -> shortcuts.Command<Command> {
+  shortcuts.Command { id: self, label: @label, keys: @keys }
+}
+
+pub fn is_allowed(command: Command) -> Bool {
+  is_drafting = pencil.step is not none
+  match command {
+    :draw => true
+    :discard => is_drafting
+
+    // A line has no depth until it has a shadow, so it can't be seen from anywhere else.
+    :walk | :stroll | :as_drawn => not is_drafting
+    :walk_left | :walk_right | :rise | :sink | :step_in | :step_back => not is_drafting
+  }
+}
+
+pub fn run(command: Command) {
+  if not is_allowed(command) { return }
+  match command {
+    :draw => pointers.choose(:draw)
+    :walk => pointers.choose(:walk)
+    :stroll => camera.toggle_stroll()
+    :as_drawn => camera.glide_to(studio.work.pieces.last()?.wire.sketch.from else viewpoint.home)
+    :walk_left => camera.walk(Stride { left: step })
+    :walk_right => camera.walk(Stride { left: -step })
+    :rise => camera.walk(Stride { up: step })
+    :sink => camera.walk(Stride { up: -step })
+    :step_in => camera.walk(Stride { zoom: 1.0 + step })
+    :step_back => camera.walk(Stride { zoom: 1.0 / (1.0 + step) })
+    :discard => pencil.discard()
+  }
+}
+
+var listener = shortcuts.Listener()
+
+pub fn press_key(event: KeyEvent) {
+  allowed = Command.all.filter(is_allowed).map(command => command.shortcut())
+  if @listener.press(event, allowed) is some(command) { run(command) }
+}

@@ -1,0 +1,26 @@
+// The row of buttons along the bottom.
+import icons { Icon }
+import ../state/camera
+import ../state/commands { Command }
+import ../state/pointers
+
+pub view Toolbar() {
+  <div class="toolbar glass" role="group" aria-label="Tools">
+    <Button command={:draw} is_on={pointers.tool == :draw}><Icon name={icons.pencil}/></Button>
+    <Button command={:walk} is_on={pointers.tool == :walk}><Icon name={icons.footprints}/></Button>
+    <hr/>
+    <Button command={:stroll} is_on={camera.is_strolling}><Icon name={icons.orbit}/></Button>
+    <Button command={:as_drawn}><Icon name={icons.scan_eye}/></Button>
+  </div>
+}
+
+view Button(command: Command, is_on: Bool? = none, children: view()) {
+  <button
+    aria-pressed={is_on}
+    disabled={not commands.is_allowed(command)}
+    on.click={commands.run(command)}
+  >
+    children()
+    <span>{command.label}</span>
+  </button>
+}

@@ -1,0 +1,99 @@
+import test_tabs { BrowserTab, css, open_tab, wait }
+import ./hand { draw, draw_wire, mark_at, open_still, rod, rod_shadow, stage, wire_count }
+
+with test_tabs
+
+fn shows_rod(tab: BrowserTab) -> Bool {
+  [442.0, 758.0].all(x => mark_at(tab, x, 300.0) == :copper)
+    and [432.0, 768.0].all(x => mark_at(tab, x, 300.0) == :nothing)
+}
+
+test "from the side, the end whose shadow was drawn lower is the nearer one" {
+  tab = open_still()
+
+  draw_wire(tab, hand.slant, hand.slant_shadow)
+
+  // A quarter turn to the left puts the near end on the right.
+  tab.click("Walk")
+  draw(tab, [(300.0, 450.0), (562.0, 450.0)])
+  for (x, y) in [(813.0, 334.0), (640.0, 322.0), (509.0, 313.0)] {
+    expect mark_at(tab, x, y) == :copper
+  }
+
+  expect wire_count(tab) == 1
+}
+
+test "As drawn comes back from any walk" {
+  tab = open_still()
+  draw_wire(tab, rod, rod_shadow)
+  for key in ["left", "left", "left", "up", "-"] { tab.press(key) }
+  expect not shows_rod(tab)
+  tab.click("As drawn")
+  expect shows_rod(tab)
+
+  tab.scroll_by(stage(), 0.0, 200.0)
+  expect not shows_rod(tab)
+  tab.press("a")
+  expect shows_rod(tab)
+}
+
+test "a wire that's drawn from another side shows as it was drawn there" {
+  tab = open_still()
+  for key in ["right", "right", "up"] { tab.press(key) }
+  draw_wire(tab, rod, [(450.0, 560.0), (900.0, 560.0)])
+  expect shows_rod(tab)
+}
+
+test "the view leans to show a new wire, and comes back" {
+  tab = open_tab("/")
+  tab.set_frame_rate(5)
+  draw_wire(tab, rod, rod_shadow)
+  wait(1400ms)
+  expect not shows_rod(tab)
+  wait(3s)
+  expect shows_rod(tab)
+}
+
+test "a stroll goes on until the pencil touches the picture" {
+  tab = open_still()
+  tab.set_frame_rate(5)
+  draw_wire(tab, rod, rod_shadow)
+  tab.click("Stroll")
+  wait(2s)
+  expect not shows_rod(tab) and tab.attribute("Stroll", "aria-pressed") == "true"
+  draw(tab, [(300.0, 200.0), (400.0, 200.0)])
+  expect tab.attribute("Stroll", "aria-pressed") == "false"
+}
+
+test "the view stays put while a wire waits for its shadow" {
+  tab = open_still()
+  draw(tab, rod)
+  expect tab.is_disabled("Walk") and tab.is_disabled("Stroll")
+  for key in ["left", "w", "s"] { tab.press(key) }
+  tab.scroll_by(stage(), 0.0, 200.0)
+  expect tab.has_text(css(".toast"), "This wire is still flat.")
+  draw(tab, rod_shadow)
+  expect shows_rod(tab)
+}
+
+test "Escape in the middle of a stroke drops it, and the rest of the drag does nothing" {
+  tab = open_still()
+  draw_wire(tab, rod, rod_shadow)
+  hand.begin(tab, [(300.0, 200.0), (400.0, 200.0)])
+  tab.press("escape")
+  tab.point_at(stage(), 600.0, 200.0)
+  tab.pointer_up()
+  expect shows_rod(tab) and mark_at(tab, 350.0, 200.0) == :nothing
+}
+
+test "a second finger turns a stroke into a walk" {
+  tab = open_still()
+  draw_wire(tab, rod, rod_shadow)
+  tab.finger_down(stage(), 300.0, 450.0)
+  tab.finger_move(stage(), 340.0, 450.0)
+  tab.finger_down(stage(), 340.0, 600.0, finger: 2)
+  tab.finger_move(stage(), 500.0, 600.0, finger: 2)
+  tab.finger_up(finger: 2)
+  tab.finger_up()
+  expect not shows_rod(tab) and tab.is_enabled("Walk") and wire_count(tab) == 1
+}
