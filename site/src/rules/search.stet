@@ -19,7 +19,7 @@ pub table Stage | gap_cost: F64 {
 pub data Proposal { partners: List<Partner>, cost: F64 }
 
 // The cheapest way found to get somewhere, and the partner of the match before it.
-data Route { cost: F64 = F64.infinity(), last: Partner = none }
+data Route { cost: F64, last: Partner = none }
 
 // The point `at` of the wire is matched to the point `index` of the shadow.
 data Pair { at: Int, index: Int }
@@ -33,11 +33,11 @@ pub fn propose(misses: [Misses], stage: Stage) -> Proposal {
   var best_cost = 0.0
   var best_end: Pair? = none
   for at, row in misses {
-    routes = routes_from(costs, F64(at) * stage.gap_cost)
-    for index, route in routes {
-      costs[index] += stage.gap_cost
+    routes = routes_to(row, costs, F64(at) * stage.gap_cost)
+    for edit cost in costs { cost += stage.gap_cost }
+    for (index, route) in routes {
       cost = route.cost + row[index] * row[index] - match_reward
-      if not explains(row, index) or cost >= costs[index] { continue }
+      if cost >= costs[index] { continue }
 
       costs[index] = cost
       links[at][index] = route.last
@@ -60,22 +60,29 @@ pub fn runs_backward(misses: [Misses], stage: Stage) -> Bool {
 
 fn stride_cost(stride: Int) -> F64 { F64(max(stride - free_stride, 0)) * skip_cost }
 
-// The cheapest route to each point of the shadow, from an earlier match or from none at all.
-fn routes_from(costs: [F64], unmatched_cost: F64) -> List<Route> {
-  var routes = List<Route>()
-  var long_stride = Route { cost: unmatched_cost }
-  for index in 0..costs.size {
-    var route = long_stride
-    for last in max(index - free_stride, 0)..=index {
-      if costs[last] < route.cost { route = Route { cost: costs[last], last } }
-      if last == index - free_stride { long_stride = route }
-    }
+// The cheapest route to each point of the shadow that explains this row's point of the wire, from
+// an earlier match or from none at all.
+fn routes_to(row: [F64], costs: [F64], unmatched_cost: F64) -> List<(Int, Route)> {
+  var routes = List<(Int, Route)>()
 
-    routes.push(route)
-    long_stride.cost += skip_cost
+  // Of the points that are a free stride or more behind, this is the best one to come from.
+  var launch = 0
+  for index in 0..costs.size {
+    behind = max(index - free_stride, 0)
+    if costs[behind] < costs[launch] + F64(behind - launch) * skip_cost { launch = behind }
+    if not explains(row, index) { continue }
+
+    var route = Route { cost: unmatched_cost + F64(index) * skip_cost }
+    route.improve(costs[launch] + stride_cost(index - launch), launch)
+    for last in behind..=index { route.improve(costs[last], last) }
+    routes.push((index, route))
   }
 
   routes
+}
+
+fn Route.improve(edit self, cost: F64, last: Int) {
+  if cost < @cost { (@cost, @last) = (cost, last) }
 }
 
 // `links[at]` has each match of the point `at` that beat a gap, with the partner before it.

@@ -5,8 +5,11 @@ import ../rules/space { mix }
 const size = 512
 const world_units_per_cell = 4.5
 
+// Heights are kept in this many steps to a unit, so that they fit in the processor's cache.
+const levels = 50_000.0
+
 // A square of heights from about 0 to 1, which repeats in both directions.
-pub type Billows { heights: List<F64> }
+pub type Billows { heights: List<u16> }
 
 // Each layer is a crowd of domes, and the small ones ride on the large ones.
 pub fn Billows.new() -> Billows {
@@ -17,7 +20,7 @@ pub fn Billows.new() -> Billows {
     for at, height in layer { heights[at] += height * weight }
   }
 
-  Billows { heights }
+  Billows { heights: heights.map(height => u16((height * levels).to_int_clamped(0, 65535))) }
 }
 
 fn domes(edit rng: random.Rng, widest: F64) -> List<F64> {
@@ -46,7 +49,7 @@ pub fn Billows.height_at(self, x: F64, z: F64) -> F64 {
   (across, down) = (u - u.floor(), v - v.floor())
   column = u.floor().to_int_clamped(-1_000_000, 1_000_000)
   row = v.floor().to_int_clamped(-1_000_000, 1_000_000)
-  near = mix(@heights[cell(column, row)], @heights[cell(column + 1, row)], across)
-  far = mix(@heights[cell(column, row + 1)], @heights[cell(column + 1, row + 1)], across)
-  mix(near, far, down)
+  near = mix(F64(@heights[cell(column, row)]), F64(@heights[cell(column + 1, row)]), across)
+  far = mix(F64(@heights[cell(column, row + 1)]), F64(@heights[cell(column + 1, row + 1)]), across)
+  mix(near, far, down) / levels
 }

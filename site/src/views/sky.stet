@@ -4,7 +4,7 @@ import ../sky/backdrop { Backdrop }
 import ../sky/billows { Billows }
 
 // The backdrop is rough while it moves, and is painted finely once it has rested.
-const rough_pixels = 70_000.0
+const rough_pixels = 60_000.0
 const fine_pixels = 500_000.0
 
 pub view Sky(shown: Backdrop) {
