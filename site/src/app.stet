@@ -7,12 +7,19 @@ import ./state/commands
 import ./state/pencil
 import ./state/screen
 import ./state/studio
+import ./state/weather
+import ./views/dial { Dial }
 import ./views/prompt { Prompt }
 import ./views/sky { Sky }
 import ./views/stage { Stage }
 import ./views/toolbar { Toolbar }
 
-live shown = Scene { from: camera.from, work: studio.work, draft: pencil.current }
+live shown = Scene {
+  from: camera.from,
+  light: weather.light,
+  work: studio.work,
+  draft: pencil.current,
+}
 
 view Page() {
   <main class="light" on.keydown={commands.press_key(event)}>
@@ -21,6 +28,7 @@ view Page() {
     <h1>"Draw the Shadow Too"</h1>
     <Prompt/>
     <Toolbar/>
+    <Dial/>
     <toasts.ToastList/>
   </main>
 }

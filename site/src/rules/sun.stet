@@ -1,6 +1,7 @@
 // The sun is so far away that its rays are parallel.
-import vectors { vec3 }
-import ./space { Place, wrapped }
+import math { pi }
+import vectors { vec2, vec3 }
+import ./space { Place, Point, mix, wrapped }
 
 // The sun stays between about 11 and 88 degrees up, since a lower one's shadows have no end.
 pub const lowest = 0.2
@@ -27,4 +28,16 @@ pub fn Sun.moved(self, around: F64, up: F64) -> Sun {
 pub fn Sun.shadow_of(self, place: Place) -> Place {
   length = place.y / @toward.y
   vec3(place.x - @toward.x * length, 0.0, place.z - @toward.z * length)
+}
+
+// The dial is the sky as it's seen from above, with the way that the sketcher faces at the top. Its
+// middle is overhead, and its rim, at a radius of 1, is as low as the sun goes.
+pub fn Sun.on_dial(self, heading: F64) -> Point {
+  radius = (pi / 2.0 - @height) / (pi / 2.0 - lowest)
+  vec2((@bearing - heading).sin(), -(@bearing - heading).cos()) * radius
+}
+
+pub fn Sun.from_dial(point: Point, heading: F64) -> Sun {
+  height = mix(pi / 2.0, lowest, point.length()).clamp(lowest, highest)
+  Sun(wrapped(heading + point.x.atan2(-point.y)), height)
 }

@@ -1,10 +1,12 @@
 // Where the sketcher is standing, and the moves that the page makes for them.
 import math { tau }
 import ../rules/orbit { Stride }
+import ../rules/sketch { Sketch }
 import ../rules/space { eased }
 import ../rules/viewpoint { Viewpoint }
 import ./screen
 import ./studio
+import ./weather
 
 const stroll_radians_a_second = 0.4
 
@@ -30,8 +32,11 @@ pub fn toggle_stroll() {
   @is_strolling = not @is_strolling
 }
 
-pub fn glide_to(to: Viewpoint) {
+// Goes back to where a wire was drawn from, and puts the sun back where it was then.
+pub fn return_to(drawn: Sketch) {
   stand_still()
+  weather.put_sun(drawn.light)
+  to = drawn.from
   if screen.prefers_stillness() or to == @from { @from = to } else { play(:glide(to)) }
 }
 

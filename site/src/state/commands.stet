@@ -2,26 +2,31 @@
 // what's allowed.
 import widgets/shortcuts
 import ../rules/orbit { Stride }
-import ../rules/viewpoint
+import ../rules/sketch { Sketch }
 import ./camera
 import ./pencil
 import ./pointers
 import ./studio
+import ./weather
 
 const step = 0.13
 
-pub table Command | label: Str         | keys: Str {
-  draw            | "Draw"             | "d"
-  walk            | "Walk"             | "w"
-  stroll          | "Stroll"           | "s"
-  as_drawn        | "As drawn"         | "a"
-  walk_left       | "Walk left"        | "left"
-  walk_right      | "Walk right"       | "right"
-  rise            | "Rise"             | "up"
-  sink            | "Sink"             | "down"
-  step_in         | "Step closer"      | "plus"
-  step_back       | "Step back"        | "-"
-  discard         | "Discard the wire" | "escape"
+pub table Command | label: Str           | keys: Str {
+  draw            | "Draw"               | "d"
+  walk            | "Walk"               | "w"
+  stroll          | "Stroll"             | "s"
+  as_drawn        | "As drawn"           | "a"
+  walk_left       | "Walk left"          | "left"
+  walk_right      | "Walk right"         | "right"
+  rise            | "Rise"               | "up"
+  sink            | "Sink"               | "down"
+  step_in         | "Step closer"        | "plus"
+  step_back       | "Step back"          | "-"
+  sun_left        | "Turn the sun left"  | "shift+left"
+  sun_right       | "Turn the sun right" | "shift+right"
+  sun_up          | "Raise the sun"      | "shift+up"
+  sun_down        | "Lower the sun"      | "shift+down"
+  discard         | "Discard the wire"   | "escape"
 }
 
 pub fn Command.shortcut(self) -> shortcuts.Command<Command> {
@@ -31,7 +36,7 @@ pub fn Command.shortcut(self) -> shortcuts.Command<Command> {
 pub fn is_allowed(command: Command) -> Bool {
   is_drafting = pencil.step is not none
   match command {
-    :draw => true
+    :draw | :sun_left | :sun_right | :sun_up | :sun_down => true
     :discard => is_drafting
 
     // A line has no depth until it has a shadow, so it can't be seen from anywhere else.
@@ -46,13 +51,17 @@ pub fn run(command: Command) {
     :draw => pointers.choose(:draw)
     :walk => pointers.choose(:walk)
     :stroll => camera.toggle_stroll()
-    :as_drawn => camera.glide_to(studio.work.pieces.last()?.wire.sketch.from else viewpoint.home)
+    :as_drawn => camera.return_to(studio.work.pieces.last()?.wire.sketch else Sketch {})
     :walk_left => camera.walk(Stride { left: step })
     :walk_right => camera.walk(Stride { left: -step })
     :rise => camera.walk(Stride { up: step })
     :sink => camera.walk(Stride { up: -step })
     :step_in => camera.walk(Stride { zoom: 1.0 + step })
     :step_back => camera.walk(Stride { zoom: 1.0 / (1.0 + step) })
+    :sun_left => pencil.move_sun(weather.light.moved(-step, 0.0))
+    :sun_right => pencil.move_sun(weather.light.moved(step, 0.0))
+    :sun_up => pencil.move_sun(weather.light.moved(0.0, step))
+    :sun_down => pencil.move_sun(weather.light.moved(0.0, -step))
     :discard => pencil.discard()
   }
 }

@@ -5,8 +5,10 @@ import ../rules/sketch { Sketch }
 import ../rules/space { Point }
 import ../rules/span
 import ../rules/stroke { Stroke }
+import ../rules/sun { Sun }
 import ./camera
 import ./studio
+import ./weather
 
 pub var current: Draft? = none
 
@@ -19,7 +21,12 @@ pub fn press(point: Point) {
   } else {
     likely_depth = span.any_depth.closest(camera.from.to_local(camera.pivot).z)
     @current = Draft {
-      sketch: Sketch { from: camera.from, line: Stroke.through([point]), likely_depth },
+      sketch: Sketch {
+        from: camera.from,
+        light: weather.light,
+        line: Stroke.through([point]),
+        likely_depth,
+      },
     }
   }
 }
@@ -62,6 +69,13 @@ fn finish(take drawn: Sketch) {
 pub fn interrupt() {
   it = @current else return
   if it.step == :drawing_line { discard() } else { await_shadow(it.sketch) }
+}
+
+// A wire that's waiting for its shadow takes the new sun, but a shadow is drawn under just one.
+pub fn move_sun(moved: Sun) {
+  if @step == :drawing_shadow { return }
+  weather.put_sun(moved)
+  if edit @current is some(it) { it.sketch.light = moved }
 }
 
 pub fn skip_shadow() {
