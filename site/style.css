@@ -24,9 +24,15 @@ canvas {
   height: 100%;
 }
 
+/* This keeps the white words at the top readable. It deepens as the view tilts down to the clouds. */
+.shade {
+  position: absolute;
+  inset: 0 0 auto;
+  height: 14rem;
+  background: linear-gradient(rgb(22 44 116 / 0.85), rgb(22 44 116 / 0.55) 35%, rgb(22 44 116 / 0.14) 72%, transparent);
+}
+
 #stage {
-  /* This keeps the white words at the top readable when they lie over cloud. */
-  background: linear-gradient(rgb(22 44 116 / 0.5), rgb(22 44 116 / 0.22) 45%, transparent) top / 100% 13rem no-repeat;
   cursor: crosshair;
   touch-action: none;
 }

@@ -21,9 +21,15 @@ live shown = Scene {
   draft: pencil.current,
 }
 
+live behind = Backdrop.of(@shown, screen.size)
+
 view Page() {
   <main class="light" on.keydown={commands.press_key(event)}>
-    <Sky shown={Backdrop { from: @shown.from, light: @shown.light, frame: screen.size }}/>
+    <Sky shown={@behind}/>
+    <div
+      class="shade"
+      style.opacity="{(@shown.from.tilt.radians * 4.0 - 0.6).clamp(0.15, 1.0)}"
+    ></div>
     <Stage shown={@shown}/>
     <h1>"Draw the Shadow Too"</h1>
     <Prompt/>

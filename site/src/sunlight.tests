@@ -43,3 +43,23 @@ test "the keys move the sun, but not while a shadow is half drawn" {
   tab.press("shift+down")
   expect tab.is_visible("Sun 62° up")
 }
+
+// The clouds are white or blue, so only the halo's gold ring has much less blue than red.
+fn has_gold_between(tab: BrowserTab, left: Int, right: Int, y: F64) -> Bool {
+  for x in left..right by 8 {
+    color = tab.color_at(css("#sky"), F64(x), y)
+    if color.g > color.b + 25 and color.r > color.b + 45 { return true }
+  }
+
+  false
+}
+
+test "a halo appears on both sides of the shadow, and follows it" {
+  tab = open_still()
+  expect not has_gold_between(tab, 900, 1100, 572.0)
+  draw_wire(tab, slant, slant_shadow)
+  expect has_gold_between(tab, 360, 560, 572.0) and has_gold_between(tab, 900, 1100, 572.0)
+
+  put_sun_on_the_right(tab)
+  expect has_gold_between(tab, 560, 760, 584.0) and not has_gold_between(tab, 900, 1100, 572.0)
+}

@@ -25,7 +25,7 @@ pub fn paint(pen: Pen, shown: Scene) {
 
 // Not every browser's canvas can blur, so this piles up faint strokes.
 pub fn stroke_softly(pen: Pen, width: F64) {
-  for (spread, opacity) in [(2.2, 0.05), (1.6, 0.09), (1.1, 0.2), (0.65, 0.3)] {
+  for (spread, opacity) in [(1.9, 0.04), (1.6, 0.07), (1.3, 0.12), (1.0, 0.2), (0.7, 0.24)] {
     ink.stroke_path(pen, "rgb(52 58 122 / {opacity})", width * spread)
   }
 }

@@ -1,12 +1,15 @@
 // Works out the sky and the sea of cloud, a pixel at a time. They're soft, so a small picture of
 // them can be stretched over the window.
-import vectors { vec2 }
+import vectors { vec2, vec3 }
 import ../rules/frame { Frame }
+import ../rules/halo { Halo }
+import ../rules/scene { Scene }
 import ../rules/space { Place, mix }
 import ../rules/sun { Sun }
 import ../rules/viewpoint { Viewpoint, focal_length }
 import ./billows { Billows }
 import ./daylight { Color, Daylight }
+import ./glory
 
 // How far the crests stand above the troughs, and the height of the level that shadows fall on.
 const swell = 95.0
@@ -15,7 +18,12 @@ const sea_level = 0.6
 // The haze hides half of the clouds' shading at this depth.
 const haze_depth = 4200.0
 
-pub data Backdrop { from: Viewpoint, light: Sun, frame: Frame }
+pub data Backdrop { from: Viewpoint, light: Sun, ring: Halo?, frame: Frame }
+
+pub fn Backdrop.of(shown: Scene, size: Frame) -> Backdrop {
+  ring = Halo.around(shown.work.places(), shown.light)
+  Backdrop { from: shown.from, light: shown.light, ring, frame: size }
+}
 
 // Each pixel has four bytes, which are red, green, blue and opacity.
 pub data Bitmap { columns: Int, rows: Int, bytes: List<u8> }
@@ -33,6 +41,7 @@ pub fn Backdrop.render(self, clouds: Billows, pixel_count: F64) -> Bitmap {
   var bitmap = Bitmap { columns, rows, bytes: List.filled(columns * rows * 4, u8(255)) }
   @add_sky(edit bitmap)
   @add_clouds(edit bitmap, clouds)
+  @add_halo(edit bitmap)
   bitmap
 }
 
@@ -45,6 +54,11 @@ fn Backdrop.row(self, bitmap: Bitmap, y: Int) -> Row {
 
 fn Row.sight(self, x: Int) -> Place { @first + @step * F64(x) }
 
+fn Bitmap.get(self, x: Int, y: Int) -> Color {
+  at = (y * @columns + x) * 4
+  vec3(F64(@bytes[at]), F64(@bytes[at + 1]), F64(@bytes[at + 2]))
+}
+
 fn Bitmap.set(edit self, x: Int, y: Int, color: Color) {
   at = (y * @columns + x) * 4
   @bytes[at] = u8(color.x.to_int_clamped(0, 255))
@@ -55,7 +69,7 @@ fn Bitmap.set(edit self, x: Int, y: Int, color: Color) {
 // How much of the sun's glare there is along a line of sight, from 0 to 1.
 fn Backdrop.glare(self, sight: Place) -> F64 {
   away = 1.0 - sight.dot(@light.toward) / sight.length_squared().sqrt()
-  min(0.55 / (1.0 + away * 22.0) + 0.0004 / (away + 1e-6), 1.0)
+  min(0.55 / (1.0 + away * 22.0) + 0.00025 / (away + 1e-6), 1.0)
 }
 
 fn Backdrop.add_sky(self, edit bitmap: Bitmap) {
@@ -76,10 +90,10 @@ fn Backdrop.add_sky(self, edit bitmap: Bitmap) {
 fn Backdrop.add_clouds(self, edit bitmap: Bitmap, clouds: Billows) {
   colors = Daylight.under(@light)
   sunward = vec2(@light.bearing.sin(), @light.bearing.cos()) * 16.0
-  contrast = 1.3 + 1.7 * @light.height.cos()
+  contrast = 1.3 + 1.0 * @light.height.cos()
   pixels_per_unit = @frame.scale() * F64(bitmap.rows) / @frame.height
   relief = min(swell, @from.eye.y * 0.3) * @from.tilt.cos * focal_length * pixels_per_unit
-  clearing = min(0.3 / pixels_per_unit, 1.0)
+  clearing = min(0.22 / pixels_per_unit, 0.7)
 
   first_row = bitmap.rows * 5 / 4
   var columns = List.filled(bitmap.columns, Column { top: first_row, edge: F64(first_row) })
@@ -103,13 +117,27 @@ fn Backdrop.add_clouds(self, edit bitmap: Bitmap, clouds: Billows) {
       brightness = (height + 0.04 + slope * contrast).clamp(-0.2, 1.04)
       while F64(column.top - 1) >= edge and column.top > 0 {
         column.top -= 1
-        share = (column.edge - F64(column.top)) / (column.edge - edge)
+        share = (column.edge - F64(column.top)) / max(column.edge - edge, 1.0)
         column.mist = mix(column.mist, mix(column.brightness, brightness, share), clearing)
         if column.top >= bitmap.rows { continue }
         bitmap.set(x, column.top, shaded.mix(lit, column.mist).mix(colors.glow, @glare(sight)))
       }
 
       (column.edge, column.brightness) = (edge, brightness)
+    }
+  }
+}
+
+// The halo lies on the flat sea and ignores the billows, as the shadow does.
+fn Backdrop.add_halo(self, edit bitmap: Bitmap) {
+  ring = @ring else return
+  for y in 0..bitmap.rows {
+    row = @row(bitmap, y)
+    if row.first.y >= 0.0 { continue }
+    depth = @from.eye.y / -row.first.y
+    for x in 0..bitmap.columns {
+      distance = ring.distance(@from.eye + row.sight(x) * depth)
+      if distance < glory.outer_edge { bitmap.set(x, y, glory.tint(bitmap.get(x, y), distance)) }
     }
   }
 }

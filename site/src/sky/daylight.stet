@@ -8,7 +8,7 @@ pub type Color = Vec3<F64>
 pub data Daylight { zenith: Color, sky: Color, haze: Color, lit: Color, shaded: Color, glow: Color }
 
 const noon = Daylight {
-  zenith: vec3(44.0, 96.0, 178.0),
+  zenith: vec3(30.0, 76.0, 162.0),
   sky: vec3(134.0, 182.0, 230.0),
   haze: vec3(244.0, 228.0, 222.0),
   lit: vec3(254.0, 247.0, 242.0),
@@ -22,7 +22,7 @@ const dusk = Daylight {
   haze: vec3(255.0, 196.0, 156.0),
   lit: vec3(255.0, 210.0, 178.0),
   shaded: vec3(140.0, 122.0, 180.0),
-  glow: vec3(255.0, 232.0, 172.0),
+  glow: vec3(255.0, 238.0, 200.0),
 }
 
 pub fn Daylight.under(light: Sun) -> Daylight {
@@ -39,5 +39,5 @@ pub fn Daylight.under(light: Sun) -> Daylight {
 
 // The sky's color, where `rise` is the sine of the angle above the horizon.
 pub fn Daylight.sky_at(self, rise: F64) -> Color {
-  @haze.mix(@sky, 1.0 - (-rise * 16.0).exp()).mix(@zenith, 1.0 - (-rise * rise * 11.0).exp())
+  @haze.mix(@sky, 1.0 - (-rise * 16.0).exp()).mix(@zenith, 1.0 - (-rise * rise * 15.0).exp())
 }
