@@ -5,6 +5,7 @@ import ./sky/backdrop { Backdrop }
 import ./state/camera
 import ./state/commands
 import ./state/pencil
+import ./state/pointers
 import ./state/screen
 import ./state/studio
 import ./state/weather
@@ -19,6 +20,7 @@ live shown = Scene {
   light: weather.light,
   work: studio.work,
   draft: pencil.current,
+  perch: pointers.perch,
 }
 
 live behind = Backdrop.of(@shown, screen.size)

@@ -1,5 +1,6 @@
 // Paints the wire that's being drawn, which is still flat, and the rays that guide its shadow.
 import browser
+import vectors { vec2 }
 import ../rules/draft { Draft }
 import ../rules/guide { Guide, Stop }
 import ../rules/lane { reach }
@@ -73,12 +74,27 @@ fn paint_pairing(pen: Pen, point: Point, shadow: Point) {
 
 fn tag_stops(pen: Pen, drawn: Sketch, help: Guide) {
   next = tag_point(drawn, help, help.next) else return
-  ink.tag(pen, next, help.next.landmark.words, ink.night)
+  tag_stop(pen, help, help.next, next)
   if help.next.landmark != :start { return }
 
   last = help.stops[help.stops.size - 1]
   end = tag_point(drawn, help, last) else return
-  if (end - next).length() > tag_spacing { ink.tag(pen, end, last.landmark.words, "#666d9c") }
+  if (end - next).length() > tag_spacing { tag_stop(pen, help, last, end) }
+}
+
+// A hooked end has just one depth, so its lane is a single spot.
+fn tag_stop(pen: Pen, help: Guide, stop: Stop, point: Point) {
+  if help.lanes[stop.at] is some(path) and path.near.depth == path.far.depth {
+    paint_target(pen, point, "{stop.landmark.name} here")
+  } else {
+    ink.tag(pen, point, "{stop.landmark.name} on this ray", ink.night)
+  }
+}
+
+pub fn paint_target(pen: Pen, point: Point, words: Str) {
+  ink.ring(pen, point, 12.0, "white", 5.0)
+  ink.ring(pen, point, 12.0, ink.night, 2.5)
+  ink.tag(pen, point - vec2(0.0, 34.0), words, ink.night)
 }
 
 // A tag sits on its lane, where the shadow would fall if the wire hung at a likely depth.

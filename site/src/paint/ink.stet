@@ -39,6 +39,12 @@ pub fn disc(pen: Pen, center: Point, radius: F64, color: Str) {
   pen.fill()
 }
 
+pub fn ring(pen: Pen, center: Point, radius: F64, color: Str, width: F64) {
+  pen.begin_path()
+  pen.arc(center.x, center.y, radius, 0, tau)
+  stroke_path(pen, color, width)
+}
+
 // A few words on a rounded tag. They're the same size in any window, so that they can be read.
 pub fn tag(pen: Pen, center: Point, words: Str, color: Str) {
   zoom = window.device_pixel_ratio / pen.get_transform().a

@@ -23,6 +23,7 @@ pub fn paint(canvas: HTMLCanvasElement, size: Frame, shown: Scene) {
 
   shadows.paint(pen, shown)
   wires.paint(pen, shown)
+  if shown.perch is some(point) { drafting.paint_target(pen, point, "hook on") }
   if shown.draft is some(current) {
     drafting.paint(pen, current)
   } else {

@@ -4,77 +4,110 @@ import vectors { vec2 }
 import ../rules/scene { Scene }
 import ../rules/sketch { Metal }
 import ../rules/sun { Sun }
+import ../rules/space { Point }
+import ../rules/viewpoint { Viewpoint }
+import ../rules/wire { Wire }
 import ./ink { Pen }
 import ./stretch { Dot, Stretch, points_of, stretches }
 
-pub const thickness = 7.5
+const thickness = 7.5
 
 // A wire is sorted by depth in bits of this many links.
 const links_per_bit = 3
 
-// The dots from `first` to `last` of one of the solid stretches.
-data Bit { stretch: Int, first: Int, last: Int, scale: F64 }
+// The glint of a bit runs on for this many links into the bits on each side.
+const glint_overlap = 2
+
+type Shape = bit(dots: List<Dot>, glint: List<Point>) | hook(Point)
+
+data Part { shape: Shape, metal: Metal, scale: F64 }
 
 pub fn paint(pen: Pen, shown: Scene) {
-  var solids = List<(Metal, Stretch)>()
+  var parts = List<Part>()
   for piece in shown.work.pieces {
-    for part in stretches(shown.from, piece.wire.places, piece.wire.guesses) {
-      if part.is_guess {
-        paint_guess(pen, part)
+    parts += hooks_of(piece.wire.value, shown.from)
+    for run in stretches(shown.from, piece.wire.places, piece.wire.guesses) {
+      if run.is_guess {
+        paint_guess(pen, run)
       } else {
-        solids.push((piece.wire.sketch.metal, part))
+        parts += bits_of(run.dots, piece.wire.sketch.metal)
       }
     }
   }
 
-  var bits = List<Bit>()
-  for index, (_, part) in solids {
-    for first in 0..part.dots.size - 1 by links_per_bit {
-      last = min(first + links_per_bit, part.dots.size - 1)
-      scale = (part.dots[first].scale + part.dots[last].scale) / 2.0
-      bits.push(Bit { stretch: index, first, last, scale })
+  parts.sort_by(part => part.scale)
+  for part in parts {
+    match part.shape {
+      :bit(dots, glint) => paint_bit(pen, part, dots, glint, shown.light)
+      :hook(point) => paint_hook(pen, part, point)
+    }
+  }
+}
+
+fn bits_of(dots: [Dot], metal: Metal) -> List<Part> {
+  var parts = List<Part>()
+  for first in 0..dots.size - 1 by links_per_bit {
+    end = min(first + links_per_bit + 1, dots.size)
+    glint = points_of(dots[max(first - glint_overlap, 0)..min(end + glint_overlap, dots.size)])
+    scale = (dots[first].scale + dots[end - 1].scale) / 2.0
+    parts.push(Part { shape: :bit(dots[first..end], glint), metal, scale })
+  }
+
+  parts
+}
+
+// A hook counts as a little nearer than it is, so that it wraps over the wires that it joins.
+fn hooks_of(hung: Wire, from: Viewpoint) -> List<Part> {
+  var parts = List<Part>()
+  for (hook, at) in [(hung.sketch.start_hook, 0), (hung.sketch.end_hook, hung.places.size - 1)] {
+    if hook is not none and Dot.of(from, hung.places[at]) is some(dot) {
+      parts.push(Part {
+        shape: :hook(dot.point),
+        metal: hung.sketch.metal,
+        scale: dot.scale * 1.04,
+      })
     }
   }
 
-  for bit in bits.sorted_by(it => it.scale) {
-    (metal, part) = solids[bit.stretch]
-    paint_bit(pen, bit, part.dots, metal, shown.light)
-  }
+  parts
 }
 
 pub fn width_at(scale: F64) -> F64 { (thickness * scale).clamp(2.5, 22.0) }
 
-fn paint_bit(pen: Pen, bit: Bit, dots: [Dot], metal: Metal, light: Sun) {
-  width = width_at(bit.scale)
-  points = points_of(dots[bit.first..bit.last + 1])
+fn paint_bit(pen: Pen, part: Part, dots: [Dot], glint: [Point], light: Sun) {
+  (metal, width) = (part.metal, width_at(part.scale))
 
   // Wire that lies across the rays catches the most light.
-  along = (dots[bit.last].place - dots[bit.first].place).normalize_or_zero()
+  along = (dots[dots.size - 1].place - dots[0].place).normalize_or_zero()
   shine = 1.0 - along.dot(light.toward).powi(2)
 
   // The dark edge has square ends, so that it doesn't cut into the bits on each side.
   pen.line_cap = :butt
-  ink.line(pen, points, metal.shade(-24.0), width)
+  ink.line(pen, points_of(dots), metal.shade(-24.0), width)
   pen.line_cap = :round
   ink.stroke_path(pen, metal.shade(shine * 12.0 - 8.0), width * 0.72)
 
-  // The glint runs on into those bits, since the round ends have just covered part of theirs.
-  glint = dots[max(bit.first - 2, 0)..min(bit.last + 3, dots.size)]
   offset = vec2(-0.1, -0.14) * width
-  ink.line(pen, glint.map(dot => dot.point + offset), metal.shade(shine * 24.0 + 8.0), width * 0.22)
+  ink.line(pen, glint.map(point => point + offset), metal.shade(shine * 24.0 + 8.0), width * 0.22)
 }
 
-fn paint_guess(pen: Pen, part: Stretch) {
-  width = width_at(part.middle().scale)
-  ink.dotted_line(pen, points_of(part.dots), "white", width + 2.0, width * 1.5 + 1.0)
-  ink.dotted_line(pen, points_of(part.dots), ink.guess_color, width - 0.5, width * 1.5 + 1.0)
+fn paint_hook(pen: Pen, part: Part, point: Point) {
+  width = width_at(part.scale)
+  ink.ring(pen, point, width * 0.85, part.metal.shade(-24.0), width * 0.6)
+  ink.ring(pen, point, width * 0.85, part.metal.shade(14.0), width * 0.32)
+}
+
+fn paint_guess(pen: Pen, run: Stretch) {
+  width = width_at(run.middle().scale)
+  ink.dotted_line(pen, points_of(run.dots), "white", width + 2.0, width * 1.5 + 1.0)
+  ink.dotted_line(pen, points_of(run.dots), ink.guess_color, width - 0.5, width * 1.5 + 1.0)
 }
 
 // Only each wire's longest guess gets a tag, so that the tags don't hide the sculpture.
 pub fn tag_guesses(pen: Pen, shown: Scene) {
   for piece in shown.work.pieces {
-    parts = stretches(shown.from, piece.wire.places, piece.wire.guesses)
-    longest = parts.filter(part => part.is_guess).max_by(part => part.dots.size) else continue
+    runs = stretches(shown.from, piece.wire.places, piece.wire.guesses)
+    longest = runs.filter(run => run.is_guess).max_by(run => run.dots.size) else continue
     point = longest.middle().point
     ink.line(pen, [point, point + vec2(24.0, -34.0)], ink.guess_color, 1.0)
     ink.tag(pen, point + vec2(24.0, -34.0), "guess", ink.guess_color)

@@ -1,6 +1,9 @@
 // A wire that's being drawn.
+import ./sculpture { Sculpture }
 import ./sketch { Sketch }
 import ./space { Point }
+import ./span
+import ./stroke { Stroke }
 
 // A shorter stroke is taken for a stray tap.
 pub const shortest_line = 14.0
@@ -9,6 +12,22 @@ pub const shortest_shadow = 5.0
 pub type Step = drawing_line | awaiting_shadow | drawing_shadow
 
 pub data Draft { sketch: Sketch, step: Step = :drawing_line }
+
+// Starts the line of a blank sketch at this point, or on a wire that's near it.
+pub fn begin_line(edit drawn: Sketch, work: Sculpture, point: Point) {
+  perch = work.perch_near(drawn.from, point)
+  drawn.line = Stroke.through([perch?.point else point])
+  drawn.start_hook = perch?.hook
+  drawn.likely_depth = span.any_depth.closest(drawn.from.to_local(work.middle()).z)
+}
+
+// Ends it in the same way. A line that runs out before it gets to a wire isn't hooked onto that.
+pub fn end_line(edit drawn: Sketch, work: Sculpture, point: Point) {
+  perch = work.perch_near(drawn.from, point)
+  drawn.line.end_at(perch?.point else point)
+  if not drawn.line.is_full() { drawn.end_hook = perch?.hook }
+  drawn.likely_depth = drawn.start_hook?.depth else drawn.end_hook?.depth else drawn.likely_depth
+}
 
 pub fn Draft.draw_to(edit self, point: Point) {
   match @step {

@@ -7,11 +7,7 @@ import ./sketch { Sketch, misses_of }
 import ./space { Point }
 import ./viewpoint { focal_length }
 
-pub table Landmark | words: Str {
-  start            | "start on this ray"
-  turn             | "turn on this ray"
-  end              | "end on this ray"
-}
+pub type Landmark = start | turn | end
 
 // The shadow has to touch the lane of the line's point `at`.
 pub data Stop { at: Int, landmark: Landmark }

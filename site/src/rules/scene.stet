@@ -1,6 +1,7 @@
 // All that the picture shows at one moment.
 import ./draft { Draft }
 import ./sculpture { Sculpture }
+import ./space { Point }
 import ./sun { Sun }
 import ./viewpoint { Viewpoint }
 
@@ -9,4 +10,7 @@ pub data Scene {
   light: Sun = sun.morning,
   work: Sculpture = Sculpture(),
   draft: Draft? = none,
+
+  // Where the pen would hook on, if it began or ended a line now.
+  perch: Point? = none,
 }

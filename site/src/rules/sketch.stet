@@ -19,12 +19,21 @@ pub fn Metal.shade(self, lighter: F64) -> Text {
   "hsl({@hue} {@saturation}% {(@lightness + lighter).round()}%)"
 }
 
+// An end of a wire that hangs on the wire with this number, and so has this depth.
+pub data Hook { number: Int, depth: Depth }
+
+// From one point to the next, a wire may leave a hook's depth by this share of it. So a shadow that
+// disagrees with a hook bends the wire, and doesn't tear it off.
+const hook_slope = 0.03
+
 pub data Sketch {
   from: Viewpoint = viewpoint.home,
   light: Sun = sun.morning,
   line: Stroke = Stroke(),
   shadow: Stroke = Stroke(),
   metal: Metal = :copper,
+  start_hook: Hook? = none,
+  end_hook: Hook? = none,
 
   // The wire hangs at this depth if nothing says otherwise.
   likely_depth: Depth = 880.0,
@@ -32,9 +41,35 @@ pub data Sketch {
 
 // The depths that each point of the line may take, whatever the shadow says.
 pub fn Sketch.spans(self) -> List<Span> {
+  require @line.size() >= 2
   claim result.size == @line.size()
+  claim if @start_hook is some(hook) { identical(result[0], hook.only()) }
+  claim if @end_hook is some(hook) { identical(result[result.size - 1], hook.only()) }
 
-  @line.points.map(point => span.above_clouds(@from, point))
+  last = @line.size() - 1
+  var spans = List.filled_by(last + 1, at => {
+    free = span.above_clouds(@from, @line.points[at])
+    @tethered(@tethered(free, @start_hook, at), @end_hook, last - at)
+  })
+
+  if @start_hook is some(hook) { spans[0] = hook.only() }
+  if @end_hook is some(hook) { spans[last] = hook.only() }
+  spans
+}
+
+fn Hook.only(self) -> Span { Span { near: @depth, far: @depth } }
+
+// The part of a span that the wire can reach in this many links from a hook. A short wire between
+// two distant hooks is allowed to be as steep as it needs.
+fn Sketch.tethered(self, free: Span, hook: Hook?, links: Int) -> Span {
+  depth = hook?.depth else return free
+  gap = ((@start_hook?.depth else depth) - (@end_hook?.depth else depth)).abs()
+  slack = F64(links) * max(depth * hook_slope, 1.5 * gap / F64(@line.size() - 1))
+  free.narrowed(depth - slack, depth + slack)
+}
+
+pub fn Sketch.hangs_on(self, number: Int) -> Bool {
+  @start_hook?.number == number or @end_hook?.number == number
 }
 
 pub fn Sketch.lanes(self) -> List<Lane?> {

@@ -3,7 +3,7 @@ import ./depths { Clue }
 import ./lane { Lane, reach }
 import ./matching { Partner, is_in_turn, never_doubles_back }
 import ./search
-import ./sketch { Sketch, miss_of, misses_of }
+import ./sketch { Hook, Sketch, miss_of, misses_of }
 import ./space { Place, Point }
 import ./span { Span }
 import ./viewpoint { Depth }
@@ -41,6 +41,8 @@ pub fn Wire.new(drawn: Sketch) -> Wire {
   require drawn.line.size() >= 2
   claim identical(result.sketch, drawn)
   claim is_honest(drawn.lanes(), result.shadow, result.partners)
+  claim is_held(drawn, result.places, 0, drawn.start_hook)
+  claim is_held(drawn, result.places, drawn.line.size() - 1, drawn.end_hook)
 
   lanes = drawn.lanes()
   (shadow, partners) = match_up(lanes, drawn.shadow.points)
@@ -66,6 +68,14 @@ pub spec fn is_honest(lanes: [Lane?], shadow: [Point], partners: [Partner]) -> B
   }
 }
 
+// A hooked end is at its hook's depth, whatever the shadow says.
+spec fn is_held(drawn: Sketch, places: [Place], at: Int, hook: Hook?) -> Bool {
+  require 0 <= at < places.size, places.size == drawn.line.size()
+
+  depth = hook?.depth else return true
+  identical(places[at], drawn.from.place(drawn.line.points[at], depth))
+}
+
 fn match_up(lanes: [Lane?], drawn: [Point]) -> (List<Point>, List<Partner>) {
   claim is_either_way(result.0, drawn)
   claim never_doubles_back(result.1) and is_honest(lanes, result.0, result.1)
@@ -78,6 +88,11 @@ fn match_up(lanes: [Lane?], drawn: [Point]) -> (List<Point>, List<Partner>) {
 }
 
 fn depths_from(drawn: Sketch, lanes: [Lane?], shadow: [Point], partners: [Partner]) -> List<Depth> {
+  require drawn.line.size() >= 2
+  claim result.size == drawn.line.size()
+  claim if drawn.start_hook is some(hook) { identical(result[0], hook.depth) }
+  claim if drawn.end_hook is some(hook) { identical(result[result.size - 1], hook.depth) }
+
   spans = drawn.spans()
   clues = List.filled_by(spans.size, at => {
     clue_from(spans[at], lanes[at], partners[at].map(index => shadow[index]))
@@ -87,7 +102,11 @@ fn depths_from(drawn: Sketch, lanes: [Lane?], shadow: [Point], partners: [Partne
 }
 
 fn clue_from(allowed: Span, lane: Lane?, partner: Point?) -> Clue {
-  (some(path), some(shadow)) = (lane, partner) else return Clue { allowed }
+  (some(path), some(shadow)) = (lane, partner) else {
+    // A hook tells a depth as surely as a shadow does.
+    return Clue { allowed, best: if allowed.near == allowed.far { allowed.near } else { none } }
+  }
+
   (near, far) = path.fair_depths(shadow)
   Clue { allowed: allowed.narrowed(near, far), best: path.best_depth(shadow) }
 }
@@ -95,6 +114,10 @@ fn clue_from(allowed: Span, lane: Lane?, partner: Point?) -> Clue {
 fn places_at(drawn: Sketch, found: [Depth]) -> List<Place> {
   require found.size == drawn.line.size()
   claim result.size == found.size
+  claim every at, place in result {
+    identical(place, drawn.from.place(drawn.line.points[at], found[at]))
+  }
+
   claim every at, place in result { drawn.from.sees_at(place, drawn.line.points[at]) }
 
   (from, points) = (drawn.from, drawn.line.points)

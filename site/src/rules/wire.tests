@@ -109,12 +109,20 @@ test "smoothing keeps a point within reach of a shadow that's past the end of it
   expect is_true_to_its_shadow(Wire(scribble(setting, line, shadow)))
 }
 
+fn hook_at(drawn: Sketch, end: Spot, deep: u8) -> sketch.Hook {
+  free = span.above_clouds(drawn.from, end.point())
+  sketch.Hook { number: 1, depth: free.closest(samples.scatter(deep, free.near, free.far * 0.95)) }
+}
+
 test "whatever is drawn, the solid parts cast the drawn shadow, and nothing is under the clouds" (
   setting: Setting,
   line: [Spot; 3],
   shadow: [Spot; 4],
+  hooks: [u8?; 2],
 ) {
-  drawn = scribble(setting, line, shadow)
+  var drawn = scribble(setting, line, shadow)
+  drawn.start_hook = hooks[0].map(deep => hook_at(drawn, line[0], deep))
+  drawn.end_hook = hooks[1].map(deep => hook_at(drawn, line[2], deep))
   if drawn.line.size() < 2 { return }
   wire = Wire(drawn)
   expect is_true_to_its_shadow(wire)

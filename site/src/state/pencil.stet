@@ -3,7 +3,6 @@ import widgets/toasts
 import ../rules/draft { Draft, shortest_line, shortest_shadow }
 import ../rules/sketch { Sketch }
 import ../rules/space { Point }
-import ../rules/span
 import ../rules/stroke { Stroke }
 import ../rules/sun { Sun }
 import ./camera
@@ -19,15 +18,9 @@ pub fn press(point: Point) {
     it.sketch.shadow = Stroke.through([point])
     it.step = :drawing_shadow
   } else {
-    likely_depth = span.any_depth.closest(camera.from.to_local(camera.pivot).z)
-    @current = Draft {
-      sketch: Sketch {
-        from: camera.from,
-        light: weather.light,
-        line: Stroke.through([point]),
-        likely_depth,
-      },
-    }
+    var drawn = Sketch { from: camera.from, light: weather.light }
+    draft.begin_line(edit drawn, studio.work, point)
+    @current = Draft { sketch: drawn }
   }
 }
 
@@ -45,7 +38,7 @@ pub fn lift(point: Point) {
 }
 
 fn end_line(take drawn: Sketch, point: Point) {
-  drawn.line.end_at(point)
+  draft.end_line(edit drawn, studio.work, point)
   if drawn.line.is_full() { toasts.show("That's as long as one wire gets.") }
   if drawn.line.length() < shortest_line { discard() } else { await_shadow(drawn) }
 }

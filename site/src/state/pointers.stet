@@ -1,9 +1,11 @@
 // Decides what each press, drag and lift on the picture is for.
 import extra/gestures
 import ../rules/orbit { Stride }
+import ../rules/space { Point }
 import ./camera
 import ./pencil
 import ./screen
+import ./studio
 
 const radians_a_pixel = 0.006
 
@@ -14,6 +16,17 @@ pub var tool = Tool.draw
 // The press that took up the pencil. No other pointer can add to its stroke, or end it.
 var drawing: PointerEvent? = none
 var held = gestures.Pointers.new()
+
+// Where the pointer is, if it's over the picture.
+var hovering: Point? = none
+
+pub live perch: Point? = if @tool == :draw
+    and pencil.step is none | some(:drawing_line)
+    and @hovering is some(point) {
+  studio.work.perch_near(camera.from, point)?.point
+} else {
+  none
+}
 
 pub fn choose(chosen: Tool) { @tool = chosen }
 
@@ -34,6 +47,7 @@ pub fn press(event: PointerEvent) {
 
 pub fn move(event: PointerEvent) {
   motion = @held.move(event)
+  @hovering = screen.size.point_at(event.x, event.y)
   if @drawing?.id == event.id {
     pencil.drag(screen.size.point_at(event.x, event.y))
   } else if @drawing is none and motion is some(it) {
@@ -43,6 +57,7 @@ pub fn move(event: PointerEvent) {
 
 pub fn lift(event: PointerEvent) {
   @held.lift(event)
+  leave()
   if @drawing?.id != event.id { return }
   @drawing = none
   pencil.lift(screen.size.point_at(event.x, event.y))
@@ -52,6 +67,8 @@ pub fn cancel(event: PointerEvent) {
   @held.cancel(event)
   if @drawing?.id == event.id { drop_pencil() }
 }
+
+pub fn leave() { @hovering = none }
 
 pub fn turn_wheel(event: PointerEvent) {
   walk(Stride { zoom: gestures.wheel(event, always_zooms: true).scale })

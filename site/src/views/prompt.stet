@@ -6,7 +6,7 @@ import ../state/studio
 table Advice | title: Str                          | detail: Str {
   first_wire | "Draw a wire in the air"            | "Any line will do. Its shadow comes next."
   shadow     | "Now draw its shadow on the clouds" | "Go from one bright ray to the next. Dip down to bring the wire nearer."
-  next_wire  | "Walk around it, or draw another"   | "Each one gets a shadow of its own."
+  next_wire  | "Walk around it, or draw another"   | "Begin or end a line on a wire to hook it on."
   walking    | "Drag to walk around it"            | "Scroll or pinch to step closer, and try moving the sun."
   guessed    | "The pink dots are a guess"         | "No part of the shadow could explain them."
 }

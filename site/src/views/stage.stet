@@ -23,6 +23,7 @@ pub view Stage(shown: Scene) {
     on.pointermove={pointers.move(event)}
     on.pointerup={pointers.lift(event)}
     on.pointercancel={pointers.cancel(event)}
+    on.pointerleave={pointers.leave()}
     on.wheel.prevent={pointers.turn_wheel(event)}
     on.contextmenu={event.prevent_default()}
   ></canvas>

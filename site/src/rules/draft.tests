@@ -1,0 +1,50 @@
+import vectors { vec2, vec3 }
+import ./orbit { Stride }
+import ./viewpoint { Viewpoint, home }
+import ./wire { Wire }
+
+// Two level rods, which have no shadows and so hang at these depths.
+fn rods(first_y: F64, second_y: F64) -> Sculpture {
+  var work = Sculpture()
+  for (y, depth) in [(first_y, 1100.0), (second_y, 700.0)] {
+    work.add(Sketch { line: Stroke.through([vec2(-60.0, y), vec2(60.0, y)]), likely_depth: depth })
+  }
+
+  work
+}
+
+fn line_between(work: Sculpture, from: Viewpoint, start: Point, end: Point) -> Sketch {
+  var drawn = Sketch { from }
+  begin_line(edit drawn, work, start)
+  end_line(edit drawn, work, end)
+  drawn
+}
+
+fn touches(place: space.Place, work: Sculpture, index: Int) -> Bool {
+  work.pieces[index].wire.places.any(other => (other - place).length() < 0.5)
+}
+
+test "an end hooks onto a wire that's near it, and not onto one that's further off" {
+  drawn = line_between(rods(-200.0, 0.0), home, vec2(0.0, -190.0), vec2(0.0, -16.0))
+  expect drawn.start_hook?.number == 1 and drawn.line.points[0].y == -200.0
+  expect drawn.end_hook is none and drawn.line.points.last() == vec2(0.0, -16.0)
+}
+
+test "where two wires overlap, the nearer one is hooked" {
+  expect line_between(rods(0.0, 1.0), home, vec2(0.0, 0.0), vec2(0.0, 90.0)).start_hook?.number == 2
+}
+
+test "a wire that's drawn from the side touches both its hooks, even with a shadow that disagrees" {
+  work = rods(-200.0, 0.0)
+  from = orbit.walk(home, vec3(0.0, 300.0, 0.0), Stride { left: 1.0, up: 0.2 })
+  ends = work.pieces.filter_map(piece => from.see(piece.wire.places[4]))
+  var drawn = line_between(work, from, ends[0], ends[1])
+  drawn.shadow = Stroke.through([vec2(-300.0, 330.0), vec2(300.0, 330.0)])
+  places = Wire(drawn).places
+  expect touches(places[0], work, 0) and touches(places[places.size - 1], work, 1)
+}
+
+test "with no shadow, a wire runs evenly from one hook's depth to the other's" {
+  places = Wire(line_between(rods(-208.0, 0.0), home, vec2(-60.0, -208.0), vec2(-60.0, 0.0))).places
+  expect places.size == 33 and home.to_local(places[8]).z.is_near(1000.0, 0.01)
+}
