@@ -14,14 +14,14 @@ import ./views/prompt { Prompt }
 import ./views/sky { Sky }
 import ./views/stage { Stage }
 import ./views/toolbar { Toolbar }
+import ./views/wire_list { WireList }
 
 live shown = Scene {
   from: camera.from,
   light: weather.light,
   work: studio.work,
-  draft: pencil.current,
   perch: pointers.perch,
-}
+}.with_draft(pencil.current)
 
 live behind = Backdrop.of(@shown, screen.size)
 
@@ -36,6 +36,7 @@ view Page() {
     <h1>"Draw the Shadow Too"</h1>
     <Prompt/>
     <Toolbar/>
+    <WireList/>
     <Dial/>
     <toasts.ToastList/>
   </main>

@@ -11,14 +11,15 @@ pub const shortest_shadow = 5.0
 
 pub type Step = drawing_line | awaiting_shadow | drawing_shadow
 
-pub data Draft { sketch: Sketch, step: Step = :drawing_line }
+// If the sculpture has a wire with this number, the draft gives that one a new shadow.
+pub data Draft { number: Int, sketch: Sketch, step: Step = :drawing_line }
 
 // Starts the line of a blank sketch at this point, or on a wire that's near it.
 pub fn begin_line(edit drawn: Sketch, work: Sculpture, point: Point) {
   perch = work.perch_near(drawn.from, point)
   drawn.line = Stroke.through([perch?.point else point])
   drawn.start_hook = perch?.hook
-  drawn.likely_depth = span.any_depth.closest(drawn.from.to_local(work.middle()).z)
+  drawn.likely_depth = span.any_depth.closest(drawn.from.to_local(work.middle(drawn.from)).z)
 }
 
 // Ends it in the same way. A line that runs out before it gets to a wire isn't hooked onto that.

@@ -7,7 +7,10 @@ import ./wire { Wire }
 fn rods(first_y: F64, second_y: F64) -> Sculpture {
   var work = Sculpture()
   for (y, depth) in [(first_y, 1100.0), (second_y, 700.0)] {
-    work.add(Sketch { line: Stroke.through([vec2(-60.0, y), vec2(60.0, y)]), likely_depth: depth })
+    work.add(work.next_number(), Sketch {
+      line: Stroke.through([vec2(-60.0, y), vec2(60.0, y)]),
+      likely_depth: depth,
+    })
   }
 
   work

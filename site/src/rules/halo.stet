@@ -14,12 +14,7 @@ pub data Halo { bearing: Angle, middle: Vec2<F64>, radii: Vec2<F64> }
 pub fn Halo.around(places: [Place], light: Sun) -> Halo? {
   bearing = Angle(light.bearing)
   shadow = places.map(place => light.shadow_of(place))
-  var low = on_axes(bearing, try shadow.first())
-  var high = low
-  for place in shadow {
-    (low, high) = (low.min(on_axes(bearing, place)), high.max(on_axes(bearing, place)))
-  }
-
+  (low, high) = try space.bounds(shadow.map(place => on_axes(bearing, place)))
   half = (high - low) / 2.0
   least = max(max(half.x, half.y) * roundness, smallest_radius)
   snug = Halo { bearing, middle: low + half, radii: half.max(vec2(least, least)) }

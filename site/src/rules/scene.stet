@@ -14,3 +14,9 @@ pub data Scene {
   // Where the pen would hook on, if it began or ended a line now.
   perch: Point? = none,
 }
+
+// A wire that's getting a new shadow is shown only as its draft.
+pub fn Scene.with_draft(take self, current: Draft?) -> Scene {
+  if current is some(it) { @work.remove(it.number) }
+  Scene { ..self, draft: current }
+}

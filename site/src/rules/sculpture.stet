@@ -1,5 +1,5 @@
 // A sculpture is its wires, in the order that they were drawn.
-import vectors { vec3 }
+import vectors { vec2 }
 import ./sketch { Hook, Sketch }
 import ./space { Place, Point }
 import ./viewpoint { Depth, Viewpoint }
@@ -9,26 +9,63 @@ import ./wire { Wire }
 // as those that Undo keeps, can share it.
 pub data Piece { key number: Int, wire: Frozen<Wire> }
 
+// Every wire is matched again when a sculpture is opened, so this keeps that quick.
+pub const most_wires = 60
+
 pub type Sculpture { pub readonly pieces: List<Piece> }
+  claim @pieces.size <= most_wires
+  // No wire is left hooked onto one that isn't there.
+  claim every piece in @pieces { has_hooks_for(@pieces, piece.wire.sketch) }
+
+fn has(pieces: [Piece], number: Int) -> Bool { pieces.any(piece => piece.number == number) }
+
+fn has_hooks_for(pieces: [Piece], drawn: Sketch) -> Bool {
+  can_hold(pieces, drawn.start_hook) and can_hold(pieces, drawn.end_hook)
+}
+
+fn can_hold(pieces: [Piece], hook: Hook?) -> Bool { has(pieces, hook?.number else return true) }
 
 pub fn Sculpture.new() -> Sculpture { Sculpture { pieces: [] } }
 
 pub fn Sculpture.is_empty(self) -> Bool { @pieces.is_empty() }
+pub fn Sculpture.is_full(self) -> Bool { @pieces.size == most_wires }
 
-pub fn Sculpture.next_number(self) -> Int { (@pieces.last()?.number else 0) + 1 }
+pub fn Sculpture.next_number(self) -> Int { (@pieces.map(piece => piece.number).max() else 0) + 1 }
 
-pub fn Sculpture.add(edit self, drawn: Sketch) {
-  require drawn.line.size() >= 2
+pub fn Sculpture.can_add(self, number: Int, drawn: Sketch) -> Bool {
+  not @is_full()
+    and not has(@pieces, number)
+    and drawn.line.size() >= 2
+    and has_hooks_for(@pieces, drawn)
+}
 
-  @pieces.push(Piece { number: @next_number(), wire: Frozen.of(Wire(drawn)) })
+pub fn Sculpture.add(edit self, number: Int, drawn: Sketch) {
+  require @can_add(number, drawn)
+
+  // A new wire never moves an earlier one.
+  claim @pieces.size == old @pieces.size + 1
+  claim every at, piece in old @pieces { identical(@pieces[at], piece) }
+
+  @pieces.push(Piece { number, wire: Frozen.of(Wire(drawn)) })
+}
+
+pub fn Sculpture.is_load_bearing(self, number: Int) -> Bool {
+  @pieces.any(piece => piece.wire.sketch.hangs_on(number))
+}
+
+// This does nothing if there's no such wire.
+pub fn Sculpture.remove(edit self, number: Int) {
+  require not @is_load_bearing(number)
+
+  @pieces.retain(piece => piece.number != number)
 }
 
 pub fn Sculpture.places(self) -> List<Place> { @pieces.flat_map(piece => piece.wire.places) }
 
-// The middle of the box around it. An empty one's is where a first wire is likely to hang.
-pub fn Sculpture.middle(self) -> Place {
+// The middle of the box around it. An empty one's is straight ahead of the sketcher.
+pub fn Sculpture.middle(self, from: Viewpoint) -> Place {
   places = @places()
-  var low = places.first() else return vec3(0.0, 215.0, 0.0)
+  var low = places.first() else return from.place(vec2(0.0, 0.0), sketch.usual_depth)
   var high = low
   for place in places { (low, high) = (low.min(place), high.max(place)) }
   low.mix(high, 0.5)

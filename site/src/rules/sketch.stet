@@ -26,6 +26,8 @@ pub data Hook { number: Int, depth: Depth }
 // disagrees with a hook bends the wire, and doesn't tear it off.
 const hook_slope = 0.03
 
+pub const usual_depth = 880.0
+
 pub data Sketch {
   from: Viewpoint = viewpoint.home,
   light: Sun = sun.morning,
@@ -36,7 +38,7 @@ pub data Sketch {
   end_hook: Hook? = none,
 
   // The wire hangs at this depth if nothing says otherwise.
-  likely_depth: Depth = 880.0,
+  likely_depth: Depth = usual_depth,
 }
 
 // The depths that each point of the line may take, whatever the shadow says.

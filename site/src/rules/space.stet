@@ -63,3 +63,11 @@ pub fn eased(share: F64) -> F64 {
   within = share.clamp(0.0, 1.0)
   within * within * (3.0 - 2.0 * within)
 }
+
+// The least and the greatest corner of the box around some points.
+pub fn bounds(points: [Vec2<F64>]) -> (Vec2<F64>, Vec2<F64>)? {
+  var low = try points.first()
+  var high = low
+  for point in points { (low, high) = (low.min(point), high.max(point)) }
+  (low, high)
+}

@@ -15,7 +15,7 @@ type Move = glide(to: Viewpoint) | sway(radians: F64, seconds: F64)
 pub var from = viewpoint.home
 pub var is_strolling = false
 
-pub live pivot = studio.work.middle()
+live pivot = studio.work.middle(@from)
 
 pub fn stand_still() {
   play.stop()
@@ -33,11 +33,11 @@ pub fn toggle_stroll() {
 }
 
 // Goes back to where a wire was drawn from, and puts the sun back where it was then.
-pub fn return_to(drawn: Sketch) {
+pub fn return_to(drawn: Sketch, at_once: Bool = false) {
   stand_still()
   weather.put_sun(drawn.light)
   to = drawn.from
-  if screen.prefers_stillness() or to == @from { @from = to } else { play(:glide(to)) }
+  if at_once or screen.prefers_stillness() or to == @from { @from = to } else { play(:glide(to)) }
 }
 
 // A new wire looks just as flat as its drawing, so the view leans each way to show its depth.

@@ -16,6 +16,8 @@ pub table Command | label: Str           | keys: Str {
   walk            | "Walk"               | "w"
   stroll          | "Stroll"             | "s"
   as_drawn        | "As drawn"           | "a"
+  undo            | "Undo"               | "mod+z"
+  redo            | "Redo"               | "mod+shift+z"
   walk_left       | "Walk left"          | "left"
   walk_right      | "Walk right"         | "right"
   rise            | "Rise"               | "up"
@@ -38,6 +40,8 @@ pub fn is_allowed(command: Command) -> Bool {
   match command {
     :draw | :sun_left | :sun_right | :sun_up | :sun_down => true
     :discard => is_drafting
+    :undo => is_drafting or studio.history.can_undo()
+    :redo => not is_drafting and studio.history.can_redo()
 
     // A line has no depth until it has a shadow, so it can't be seen from anywhere else.
     :walk | :stroll | :as_drawn => not is_drafting
@@ -52,6 +56,8 @@ pub fn run(command: Command) {
     :walk => pointers.choose(:walk)
     :stroll => camera.toggle_stroll()
     :as_drawn => camera.return_to(studio.work.pieces.last()?.wire.sketch else Sketch {})
+    :undo => if pencil.step is none { studio.undo_change() } else { pencil.discard() }
+    :redo => studio.redo_change()
     :walk_left => camera.walk(Stride { left: step })
     :walk_right => camera.walk(Stride { left: -step })
     :rise => camera.walk(Stride { up: step })

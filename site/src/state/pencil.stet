@@ -1,7 +1,8 @@
 // Takes the sketcher through a wire's two strokes.
 import widgets/toasts
 import ../rules/draft { Draft, shortest_line, shortest_shadow }
-import ../rules/sketch { Sketch }
+import ../rules/sculpture { Piece }
+import ../rules/sketch { Metal, Sketch }
 import ../rules/space { Point }
 import ../rules/stroke { Stroke }
 import ../rules/sun { Sun }
@@ -10,17 +11,21 @@ import ./studio
 import ./weather
 
 pub var current: Draft? = none
+pub var metal = Metal.copper
 
 pub live step = @current?.step
+pub live is_redrawing = @current is some(it) and it.number != studio.work.next_number()
 
 pub fn press(point: Point) {
   if edit @current is some(it) {
     it.sketch.shadow = Stroke.through([point])
     it.step = :drawing_shadow
+  } else if studio.work.is_full() {
+    toasts.show("A sculpture holds {sculpture.most_wires} wires. Remove one to draw another.")
   } else {
-    var drawn = Sketch { from: camera.from, light: weather.light }
+    var drawn = Sketch { from: camera.from, light: weather.light, metal: @metal }
     draft.begin_line(edit drawn, studio.work, point)
-    @current = Draft { sketch: drawn }
+    @current = Draft { number: studio.work.next_number(), sketch: drawn }
   }
 }
 
@@ -31,37 +36,51 @@ pub fn drag(point: Point) {
 pub fn lift(point: Point) {
   it = @current else return
   match it.step {
-    :drawing_line => end_line(it.sketch, point)
+    :drawing_line => end_line(it, point)
     :awaiting_shadow => {}
-    :drawing_shadow => end_shadow(it.sketch, point)
+    :drawing_shadow => end_shadow(it, point)
   }
 }
 
-fn end_line(take drawn: Sketch, point: Point) {
-  draft.end_line(edit drawn, studio.work, point)
-  if drawn.line.is_full() { toasts.show("That's as long as one wire gets.") }
-  if drawn.line.length() < shortest_line { discard() } else { await_shadow(drawn) }
+fn end_line(take it: Draft, point: Point) {
+  draft.end_line(edit it.sketch, studio.work, point)
+  if it.sketch.line.is_full() { toasts.show("That's as long as one wire gets.") }
+  if it.sketch.line.length() < shortest_line { discard() } else { await_shadow(it) }
 }
 
-fn end_shadow(take drawn: Sketch, point: Point) {
-  drawn.shadow.end_at(point)
-  if drawn.shadow.length() < shortest_shadow { await_shadow(drawn) } else { finish(drawn) }
+fn end_shadow(take it: Draft, point: Point) {
+  it.sketch.shadow.end_at(point)
+  if it.sketch.shadow.is_full() { toasts.show("That's as long as one shadow gets.") }
+  if it.sketch.shadow.length() < shortest_shadow { await_shadow(it) } else { finish(it) }
 }
 
-fn await_shadow(take drawn: Sketch) {
-  @current = Draft { sketch: Sketch { ..drawn, shadow: Stroke() }, step: :awaiting_shadow }
+fn await_shadow(take it: Draft) {
+  it.sketch.shadow = Stroke()
+  @current = Draft { ..it, step: :awaiting_shadow }
 }
 
-fn finish(take drawn: Sketch) {
-  studio.add(drawn)
+fn finish(take it: Draft) {
   discard()
+  studio.put(it.number, it.sketch)
   camera.show_depth(studio.work.pieces.size == 1)
 }
 
 // Drops the stroke that's under way. A finished line is kept.
 pub fn interrupt() {
   it = @current else return
-  if it.step == :drawing_line { discard() } else { await_shadow(it.sketch) }
+  if it.step == :drawing_line { discard() } else { await_shadow(it) }
+}
+
+// The wire stays as it is until the new shadow is finished.
+pub fn redraw_shadow(piece: Piece) {
+  if @current is not none or studio.work.is_load_bearing(piece.number) { return }
+  camera.return_to(piece.wire.sketch, at_once: true)
+  await_shadow(Draft { number: piece.number, sketch: piece.wire.sketch })
+}
+
+pub fn choose_metal(chosen: Metal) {
+  @metal = chosen
+  if edit @current is some(it) { it.sketch.metal = chosen }
 }
 
 // A wire that's waiting for its shadow takes the new sun, but a shadow is drawn under just one.
@@ -72,7 +91,7 @@ pub fn move_sun(moved: Sun) {
 }
 
 pub fn skip_shadow() {
-  if @current is some(it) and it.step == :awaiting_shadow { finish(it.sketch) }
+  if @current is some(it) and it.step == :awaiting_shadow { finish(it) }
 }
 
 pub fn discard() { @current = none }

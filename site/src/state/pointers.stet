@@ -11,7 +11,10 @@ const radians_a_pixel = 0.006
 
 pub type Tool = draw | walk
 
-pub var tool = Tool.draw
+var chosen = Tool.draw
+
+// A wire that's waiting for its shadow always gets the pencil.
+pub live tool: Tool = if pencil.step is none { @chosen } else { :draw }
 
 // The press that took up the pencil. No other pointer can add to its stroke, or end it.
 var drawing: PointerEvent? = none
@@ -28,7 +31,7 @@ pub live perch: Point? = if @tool == :draw
   none
 }
 
-pub fn choose(chosen: Tool) { @tool = chosen }
+pub fn choose(wanted: Tool) { @chosen = wanted }
 
 pub fn press(event: PointerEvent) {
   if @drawing is some(first) {

@@ -35,3 +35,11 @@ hr {
 .toolbar > :global(button[aria-pressed="true"]:enabled) { background: var(--night); color: white; }
 .toolbar > :global(button:disabled) { opacity: 0.35; }
 .toolbar > :global(button svg) { width: 1.2rem; height: 1.2rem; }
+
+.swatch {
+  flex: none;
+  width: 1.2rem;
+  height: 1.2rem;
+  border-radius: 50%;
+  background-image: radial-gradient(circle at 35% 30%, rgb(255 255 255 / 0.65), transparent 45%, rgb(0 0 0 / 0.3));
+}

@@ -1,7 +1,10 @@
 // The row of buttons along the bottom.
 import icons { Icon }
+import widgets/menus
+import ../rules/sketch { Metal }
 import ../state/camera
 import ../state/commands { Command }
+import ../state/pencil
 import ../state/pointers
 
 pub view Toolbar() {
@@ -11,6 +14,10 @@ pub view Toolbar() {
     <hr/>
     <Button command={:stroll} is_on={camera.is_strolling}><Icon name={icons.orbit}/></Button>
     <Button command={:as_drawn}><Icon name={icons.scan_eye}/></Button>
+    <hr/>
+    <MetalMenu/>
+    <Button command={:undo}><Icon name={icons.undo_2}/></Button>
+    <Button command={:redo}><Icon name={icons.redo_2}/></Button>
   </div>
 }
 
@@ -23,4 +30,22 @@ view Button(command: Command, is_on: Bool? = none, children: view()) {
     children()
     <span>{command.label}</span>
   </button>
+}
+
+view MetalMenu() {
+  <menus.Menu>
+    view label() { <Swatch metal={pencil.metal}/>"Metal" }
+    for metal in Metal.all {
+      <menus.RadioItem checked={metal == pencil.metal} on.click={pencil.choose_metal(metal)}>
+        <Swatch metal={metal}/>{metal.label}
+      </menus.RadioItem>
+    }
+  </menus.Menu>
+}
+
+view Swatch(metal: Metal) {
+  <span
+    class="swatch"
+    style.background-color="hsl({metal.hue} {metal.saturation}% {metal.lightness}%)"
+  ></span>
 }

@@ -1,0 +1,35 @@
+ul {
+  position: absolute;
+  inset: auto auto 0 0;
+  display: flex;
+  flex-direction: column;
+  gap: 0.4rem;
+  max-height: calc(100% - 5rem);
+  margin: 0;
+  padding: 1rem;
+  overflow: auto;
+  list-style: none;
+  scrollbar-width: thin;
+}
+
+ul:empty { display: none; }
+li { display: flex; flex: none; margin: 0; }
+
+.tile {
+  flex-direction: column;
+  gap: 0;
+  width: 3.9rem;
+  height: 3.5rem;
+  padding: 0.25rem 0;
+  border: 0;
+  box-shadow: 0 2px 8px rgb(35 42 85 / 0.2);
+}
+
+.tile svg { flex: 1; width: 100%; height: auto; min-height: 0; }
+polyline { fill: none; stroke-width: 2; stroke-linecap: round; stroke-linejoin: round; vector-effect: non-scaling-stroke; }
+small { color: #b0136d; font-size: 0.62rem; line-height: 1.2; white-space: nowrap; }
+p { margin: 0; padding: 0.4rem 0.6rem; color: var(--muted-foreground); font-size: 0.8rem; }
+
+@media (width < 960px) {
+  ul { bottom: 4.5rem; flex-direction: row; max-width: calc(100% - 6.5rem); padding: 0.5rem; }
+}

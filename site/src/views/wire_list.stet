@@ -1,0 +1,59 @@
+// A thumbnail of each wire, which opens a menu of what can be done with it.
+import icons { Icon }
+import widgets/menus { MenuItem }
+import ../rules/sculpture { Piece }
+import ../rules/sketch { Sketch }
+import ../rules/space
+import ../state/camera
+import ../state/pencil
+import ../state/studio
+
+pub view WireList() {
+  <ul aria-label="Wires">
+    for piece in studio.work.pieces.sorted_by(it => it.number) {
+      <li><WireMenu piece={piece}/></li>
+    }
+  </ul>
+}
+
+view WireMenu(piece: Piece) {
+  live percent = piece.wire.percent_guessed()
+  live is_load_bearing = studio.work.is_load_bearing(piece.number)
+
+  <menus.Menu
+    class="glass tile"
+    aria-label="Wire {piece.number}"
+    disabled={pencil.step is not none}
+  >
+    view label() {
+      <Thumbnail drawn={piece.wire.sketch}/>
+      if @percent > 0 { <small>"{@percent}% guess"</small> }
+    }
+    <MenuItem on.click={camera.return_to(piece.wire.sketch)}>
+      <Icon name={icons.scan_eye}/>"See it as drawn"
+    </MenuItem>
+    <MenuItem disabled={@is_load_bearing} on.click={pencil.redraw_shadow(piece)}>
+      <Icon name={icons.pencil}/>"Redraw its shadow"
+    </MenuItem>
+    <MenuItem disabled={@is_load_bearing} on.click={studio.remove(piece.number)}>
+      <Icon name={icons.trash_2}/>"Remove it"
+    </MenuItem>
+    if @is_load_bearing { <p>"Another wire hangs on this one."</p> }
+  </menus.Menu>
+}
+
+view Thumbnail(drawn: Sketch) {
+  (points, metal) = (drawn.line.points, drawn.metal)
+  (low, high) = space.bounds(points) else return
+  (middle, size) = (low.mix(high, 0.5), max((high - low).max_abs_component(), 1.0))
+
+  <svg
+    viewBox="{middle.x - size * 0.6} {middle.y - size * 0.6} {size * 1.2} {size * 1.2}"
+    aria-hidden="true"
+  >
+    <polyline
+      points={points.map(point => "{point.x},{point.y}").join(" ")}
+      stroke="hsl({metal.hue} {metal.saturation}% {metal.lightness - 6.0}%)"
+    />
+  </svg>
+}
