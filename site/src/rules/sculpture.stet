@@ -60,6 +60,9 @@ pub fn Sculpture.remove(edit self, number: Int) {
   @pieces.retain(piece => piece.number != number)
 }
 
+// The sketch of the newest wire, or a blank one.
+pub fn Sculpture.latest_sketch(self) -> Sketch { @pieces.last()?.wire.sketch else Sketch {} }
+
 pub fn Sculpture.places(self) -> List<Place> { @pieces.flat_map(piece => piece.wire.places) }
 
 // The middle of the box around it. An empty one's is straight ahead of the sketcher.

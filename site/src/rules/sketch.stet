@@ -1,4 +1,5 @@
 // All that goes into one wire: the two strokes, where they were drawn from, and under what sun.
+import json { Json }
 import ./lane { Lane, reach }
 import ./matching { Misses }
 import ./space { Point }
@@ -13,6 +14,8 @@ pub table Metal | label: Str  | hue: Int | saturation: Int | lightness: F64 {
   verdigris     | "Verdigris" | 168      | 58              | 39.0
   iron          | "Iron"      | 228      | 18              | 31.0
 }
+
+pub Metal is Json
 
 // The metal's color in CSS, made lighter by this many points out of 100.
 pub fn Metal.shade(self, lighter: F64) -> Text {

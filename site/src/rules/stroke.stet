@@ -44,7 +44,7 @@ pub fn Stroke.draw_to(edit self, point: Point) {
 // Draws all the way to the point, however near it is, unless the stroke fills up.
 pub fn Stroke.end_at(edit self, point: Point) {
   last = @points.last() else return @add(point)
-  steps = ((point - last).length() / longest_step).ceil().to_int_clamped(0, most_points)
+  steps = ((point - last).length() / longest_step).ceil().to_int_clamped(0, 1_000_000)
   for step in 1..=steps { @add(last.mix(point, F64(step) / F64(steps))) }
 }
 

@@ -12,7 +12,7 @@ const stroll_radians_a_second = 0.4
 
 type Move = glide(to: Viewpoint) | sway(radians: F64, seconds: F64)
 
-pub var from = viewpoint.home
+pub var from = studio.work.latest_sketch().from
 pub var is_strolling = false
 
 live pivot = studio.work.middle(@from)

@@ -2,7 +2,6 @@
 // what's allowed.
 import widgets/shortcuts
 import ../rules/orbit { Stride }
-import ../rules/sketch { Sketch }
 import ./camera
 import ./pencil
 import ./pointers
@@ -55,7 +54,7 @@ pub fn run(command: Command) {
     :draw => pointers.choose(:draw)
     :walk => pointers.choose(:walk)
     :stroll => camera.toggle_stroll()
-    :as_drawn => camera.return_to(studio.work.pieces.last()?.wire.sketch else Sketch {})
+    :as_drawn => camera.return_to(studio.work.latest_sketch())
     :undo => if pencil.step is none { studio.undo_change() } else { pencil.discard() }
     :redo => studio.redo_change()
     :walk_left => camera.walk(Stride { left: step })

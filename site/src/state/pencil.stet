@@ -103,3 +103,10 @@ pub action remind() {
   toasts.show("This wire is still flat. Draw its shadow, and then you can walk around it.")
   await sleep(5s)
 }
+
+// If the sculpture changes under a draft, as it can from another tab, its hooks may have gone.
+task drop_stale_draft {
+  restart on studio.work
+
+  discard()
+}

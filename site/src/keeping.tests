@@ -1,0 +1,45 @@
+import test_tabs
+import ./hand { draw, draw_wire, mark_at, open_still, rod, rod_shadow, wire_count }
+
+with test_tabs
+
+test "after a reload, the sculpture shows from where its newest wire was drawn" {
+  tab = open_still()
+  for key in ["right", "right", "shift+down"] { tab.press(key) }
+  draw_wire(tab, rod, [(450.0, 560.0), (950.0, 560.0)])
+  tab.reload()
+  expect mark_at(tab, 442.0, 300.0) == :copper and mark_at(tab, 758.0, 300.0) == :copper
+  expect tab.is_visible("Sun 62° up")
+}
+
+test "a wire that was undone stays gone" {
+  tab = open_still()
+  draw_wire(tab, rod, rod_shadow)
+  tab.click("Undo")
+  tab.reload()
+  expect wire_count(tab) == 0
+}
+
+test "two tabs work on one sculpture, and neither can undo the other's wire" {
+  (first, second) = (open_still(), open_still())
+  draw_wire(first, rod, rod_shadow)
+  draw_wire(second, [(500.0, 200.0), (700.0, 200.0)], rod_shadow)
+  expect wire_count(first) == 2 and first.is_disabled("Undo")
+
+  // This line hangs on a wire that the other tab removes before its shadow is finished.
+  draw(first, [(600.0, 300.0), (700.0, 400.0)])
+  hand.begin(first, rod_shadow)
+  second.click("Wire 1")
+  second.click("Remove it")
+  first.pointer_up()
+  expect wire_count(first) == 1 and wire_count(second) == 1
+}
+
+test "saved text that's damaged leaves an empty sky to draw in" {
+  tab = open_still()
+  tab.store(:local, "sculpture", `{"wires":[{"eye":7}]}`)
+  tab.reload()
+  expect wire_count(tab) == 0
+  draw_wire(tab, rod, rod_shadow)
+  expect wire_count(tab) == 1
+}

@@ -1,0 +1,127 @@
+// A sculpture as it's kept in the browser or in a link. Only what was drawn is saved. The depths
+// are worked out again, so even a link that was written by hand can't break a wire's rules.
+import json { Json }
+import vectors { vec2, vec3 }
+import ./sculpture { Sculpture, most_wires }
+import ./sketch { Hook, Metal, Sketch }
+import ./space { Angle }
+import ./stroke { Stroke, grid }
+import ./sun { Height, Sun }
+import ./viewpoint { Depth, Viewpoint, can_stand_at }
+
+pub data Saved is Json { wires: List<SavedWire> = [] }
+
+pub type Radians = F64 where -7.0 <= it <= 7.0
+
+pub data SavedWire is Json {
+  eye: (F64, F64, F64),
+  heading: Radians,
+  tilt: Radians,
+  sun: (Radians, Height),
+  line: SavedStroke,
+  shadow: SavedStroke?,
+  metal: Metal,
+  start: SavedHook?,
+  end: SavedHook?,
+  depth: Depth,
+}
+
+// `wire` is a position in the list of wires.
+pub data SavedHook is Json { wire: u8, depth: Depth }
+
+// The first point, in steps of the grid, and then two bytes for each move across and down.
+pub data SavedStroke is Json { x: i32, y: i32, moves: List<u8> }
+
+const no_move = 128
+
+pub fn Saved.of(work: Sculpture) -> Saved {
+  Saved { wires: work.pieces.map(piece => save_wire(piece.wire.sketch, work)) }
+}
+
+fn save_wire(drawn: Sketch, work: Sculpture) -> SavedWire {
+  SavedWire {
+    eye: (drawn.from.eye.x, drawn.from.eye.y, drawn.from.eye.z),
+    heading: drawn.from.heading.radians,
+    tilt: drawn.from.tilt.radians,
+    sun: (drawn.light.bearing, drawn.light.height),
+    line: save_stroke(drawn.line) else panic("a wire has a line"),
+    shadow: save_stroke(drawn.shadow),
+    metal: drawn.metal,
+    start: drawn.start_hook.map(hook => save_hook(hook, work)),
+    end: drawn.end_hook.map(hook => save_hook(hook, work)),
+    depth: drawn.likely_depth,
+  }
+}
+
+fn save_hook(hook: Hook, work: Sculpture) -> SavedHook {
+  at = work.pieces.find_where(piece => piece.number == hook.number)
+    else panic("a hook is on a wire")
+  SavedHook { wire: u8(at), depth: hook.depth }
+}
+
+fn save_stroke(drawn: Stroke) -> SavedStroke? {
+  first = try drawn.points.first()
+  var moves = List<u8>()
+  for at in 1..drawn.size() {
+    move = drawn.points[at] - drawn.points[at - 1]
+    moves.extend([u8(no_move + grid_steps(move.x)), u8(no_move + grid_steps(move.y))])
+  }
+
+  SavedStroke { x: i32(grid_steps(first.x)), y: i32(grid_steps(first.y)), moves }
+}
+
+fn grid_steps(length: F64) -> Int {
+  (length * grid).to_int() else panic("a point is on the grid")
+}
+
+// Returns none unless the text holds a sculpture that could have been drawn.
+pub fn Saved.read(text: Str) -> Saved? {
+  found = try json.try_decode<Saved>(text)
+  if found.sketches() is none { none } else { found }
+}
+
+pub fn Saved.restore(self) -> Sculpture? {
+  var work = Sculpture()
+  for at, drawn in try @sketches() { work.add(at + 1, drawn) }
+  work
+}
+
+fn Saved.sketches(self) -> List<Sketch>? {
+  if @wires.size > most_wires { return none }
+  var found = List<Sketch>()
+  for at, kept in @wires {
+    if [kept.start, kept.end].any(hook => hook is some(it) and it.wire >= at) { return none }
+    found.push(try kept.restore())
+  }
+
+  found
+}
+
+fn SavedWire.restore(self) -> Sketch? {
+  (eye, line) = (vec3(@eye.0, @eye.1, @eye.2), try @line.restore())
+  if not can_stand_at(eye) or line.size() < 2 { return none }
+  Sketch {
+    from: Viewpoint { eye, heading: Angle(@heading), tilt: Angle(@tilt) },
+    light: Sun(@sun.0, @sun.1),
+    line,
+    shadow: if @shadow is some(kept) { try kept.restore() } else { Stroke() },
+    metal: @metal,
+    start_hook: @start?.restore(),
+    end_hook: @end?.restore(),
+    likely_depth: @depth,
+  }
+}
+
+fn SavedHook.restore(self) -> Hook { Hook { number: Int(@wire) + 1, depth: @depth } }
+
+fn SavedStroke.restore(self) -> Stroke? {
+  var point = vec2(F64(@x), F64(@y)) / grid
+  var drawn = Stroke.through([point])
+  for at in 0..@moves.size - 1 by 2 {
+    point += vec2(F64(Int(@moves[at]) - no_move), F64(Int(@moves[at + 1]) - no_move)) / grid
+    drawn.add(point)
+  }
+
+  // A stroke leaves out any point that it has no room for, or that's outside the picture.
+  if @moves.size == (drawn.size() - 1) * 2 { drawn } else { none }
+}

@@ -1,0 +1,71 @@
+import ./draft
+import ./samples { Setting, Spot }
+
+data Drawing { setting: Setting, start: Spot, end: Spot, shadow: [Spot; 2]?, metal: Metal }
+
+fn sculpture_of(drawings: [Drawing]) -> Sculpture {
+  var work = Sculpture()
+  for it in drawings {
+    var drawn = Sketch { from: it.setting.from(), light: it.setting.light(), metal: it.metal }
+    draft.begin_line(edit drawn, work, it.start.point())
+    draft.end_line(edit drawn, work, it.end.point())
+    if it.shadow is some(spots) {
+      drawn.shadow = Stroke.through(spots[..].map(spot => spot.point()))
+    }
+
+    if work.can_add(work.next_number(), drawn) { work.add(work.next_number(), drawn) }
+  }
+
+  work
+}
+
+fn read_back(work: Sculpture) -> Sculpture? {
+  (try Saved.read(json.encode(Saved.of(work)))).restore()
+}
+
+test "a sculpture comes back exactly as it was" (drawings: [Drawing; 3]) {
+  work = sculpture_of(drawings)
+  expect read_back(work) == work
+}
+
+// The third wire hangs on the second, and the first is apart from both.
+fn chain() -> Sculpture {
+  setting = Setting { heading: 0, tilt: 0, eye_height: 0, sun_bearing: 0, sun_height: 0 }
+  ends = [
+    (Spot { x: 1, y: 1 }, Spot { x: 1, y: 2 }),
+    (Spot { x: 0, y: 0 }, Spot { x: 2, y: 0 }),
+    (Spot { x: 2, y: 0 }, Spot { x: 2, y: 1 }),
+  ]
+  sculpture_of(ends[..].map(((start, end)) => Drawing {
+    setting,
+    start,
+    end,
+    shadow: none,
+    metal: :iron,
+  }))
+}
+
+test "a hook still names its wire after an earlier one is removed" {
+  var work = chain()
+  work.remove(1)
+  again = read_back(work) else panic("it was just saved")
+  expect again.places() == work.places()
+  expect again.is_load_bearing(1) and not again.is_load_bearing(2)
+}
+
+test "what couldn't have been drawn is refused" {
+  good = Saved.of(chain()).wires
+  for bad in [
+    SavedWire { ..good[0], eye: (0.0, -5.0, 0.0) },
+    SavedWire { ..good[0], start: SavedHook { wire: 0, depth: 500.0 } },
+    SavedWire { ..good[0], line: SavedStroke { x: 0, y: 0, moves: [] } },
+    SavedWire { ..good[0], line: SavedStroke { x: 0, y: 0, moves: [1, 2, 3] } },
+    SavedWire { ..good[0], line: SavedStroke { x: 99_999, y: 0, moves: [1, 2] } },
+    SavedWire { ..good[0], shadow: SavedStroke { x: 0, y: 0, moves: List.filled(1600, u8(129)) } },
+  ] {
+    expect Saved.read(json.encode(Saved { wires: [bad] })) is none
+  }
+
+  expect Saved { wires: List.filled(60, good[0]) }.restore()?.is_full() == true
+  expect Saved { wires: List.filled(61, good[0]) }.restore() is none
+}
