@@ -56,3 +56,15 @@ h1 {
   box-shadow: 0 0 0 1px rgb(35 42 85 / 0.07), 0 8px 24px rgb(35 42 85 / 0.18);
   color: var(--night);
 }
+
+.on-sky {
+  min-height: 2.1rem;
+  padding: 0 0.75rem;
+  border: 1px solid rgb(255 255 255 / 0.4);
+  border-radius: 1.05rem;
+  background: rgb(28 40 96 / 0.45);
+  color: white;
+  font-size: 0.85rem;
+}
+
+.on-sky:hover:enabled { background: rgb(28 40 96 / 0.8); }

@@ -14,6 +14,7 @@ import ./views/prompt { Prompt }
 import ./views/sky { Sky }
 import ./views/stage { Stage }
 import ./views/toolbar { Toolbar }
+import ./views/top_menus { TopMenus }
 import ./views/wire_list { WireList }
 
 live shown = Scene {
@@ -35,6 +36,7 @@ view Page() {
     <Stage shown={@shown}/>
     <h1>"Draw the Shadow Too"</h1>
     <Prompt/>
+    <TopMenus/>
     <Toolbar/>
     <WireList/>
     <Dial/>

@@ -23,12 +23,12 @@ type Shape = bit(dots: List<Dot>, glint: List<Point>) | hook(Point)
 data Part { shape: Shape, metal: Metal, scale: F64 }
 
 pub fn paint(pen: Pen, shown: Scene) {
-  var parts = List<Part>()
+  var parts = List<Part>(), guesses = List<Stretch>()
   for piece in shown.work.pieces {
     parts += hooks_of(piece.wire.value, shown.from)
     for run in stretches(shown.from, piece.wire.places, piece.wire.guesses) {
       if run.is_guess {
-        paint_guess(pen, run)
+        guesses.push(run)
       } else {
         parts += bits_of(run.dots, piece.wire.sketch.metal)
       }
@@ -42,6 +42,9 @@ pub fn paint(pen: Pen, shown: Scene) {
       :hook(point) => paint_hook(pen, part, point)
     }
   }
+
+  // Guesses go on top, so that no other wire can hide the mark.
+  for run in guesses { paint_guess(pen, run) }
 }
 
 fn bits_of(dots: [Dot], metal: Metal) -> List<Part> {

@@ -92,5 +92,5 @@ pub fn Sculpture.perch_near(self, from: Viewpoint, point: Point) -> Perch? {
   }
 
   // Depth counts for a little, so that where two wires cross, the one in front is chosen.
-  found.min_by(perch => (perch.point - point).length() + perch.hook.depth / 50.0)
+  found.min_by(perch => (perch.point - point).length() + perch.hook.depth / 100.0)
 }

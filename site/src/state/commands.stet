@@ -39,8 +39,8 @@ pub fn is_allowed(command: Command) -> Bool {
   match command {
     :draw | :sun_left | :sun_right | :sun_up | :sun_down => true
     :discard => is_drafting
-    :undo => is_drafting or studio.history.can_undo()
-    :redo => not is_drafting and studio.history.can_redo()
+    :undo => is_drafting or studio.can_undo
+    :redo => not is_drafting and studio.can_redo
 
     // A line has no depth until it has a shadow, so it can't be seen from anywhere else.
     :walk | :stroll | :as_drawn => not is_drafting

@@ -1,15 +1,27 @@
 // The sculpture that's on show, and its earlier versions.
 import storage
 import extra/undo { History }
+import widgets/toasts
 import ../rules/saved { Saved }
 import ../rules/sculpture { Sculpture }
 import ../rules/sketch { Sketch }
 
+// A sculpture from elsewhere. Looking at one leaves the sketcher's own as it is.
+pub data Guest { title: Text, work: Sculpture }
+
 live kept =
   storage.slot("sculpture", Saved {}, from_text: Saved.read, on.outside_change: follow_other_tab())
 
-pub var work = restored()
-pub var history = History<Sculpture>.new()
+pub var own = restored()
+pub var guest: Guest? = none
+var history = History<Sculpture>.new()
+
+pub live work = @guest?.work else @own
+pub live can_undo = @guest is none and @history.can_undo()
+pub live can_redo = @guest is none and @history.can_redo()
+
+pub fn show(visitor: Guest) { @guest = visitor }
+pub fn show_own() { @guest = none }
 
 // Adds a wire, in place of any that has the same number.
 pub fn put(number: Int, drawn: Sketch) {
@@ -25,21 +37,28 @@ pub fn remove(number: Int) {
   change_to(changed)
 }
 
+pub fn clear() { change_to(Sculpture()) }
+
 fn change_to(take changed: Sculpture) {
-  @history.record(@work)
-  @work = changed
+  if @guest is not none and not @own.is_empty() {
+    toasts.show("This is your sculpture now. Undo brings back the one that you had.", duration: 10s)
+  }
+
+  @history.record(@own)
+  @own = changed
+  show_own()
   save()
 }
 
 pub fn undo_change() {
-  if @history.undo(edit @work) { save() }
+  if @history.undo(edit @own) { save() }
 }
 
 pub fn redo_change() {
-  if @history.redo(edit @work) { save() }
+  if @history.redo(edit @own) { save() }
 }
 
-fn save() { @kept.set(Saved.of(@work)) }
+fn save() { @kept.set(Saved.of(@own)) }
 
 fn restored() -> Sculpture {
   @kept.value.restore() else panic("it was checked when it was read")
@@ -48,5 +67,5 @@ fn restored() -> Sculpture {
 // Undo would now erase the other tab's work.
 fn follow_other_tab() {
   @history.clear()
-  @work = restored()
+  @own = restored()
 }

@@ -12,19 +12,7 @@
 h2 { margin: 0; font: italic 400 1.75rem/1.2 var(--font-heading); }
 p { margin: 0.2rem 0 0; font-size: 0.95rem; text-wrap: balance; }
 
-button {
-  min-height: 2rem;
-  margin: 0.5rem 0.25rem 0;
-  padding: 0 0.85rem;
-  border: 1px solid rgb(255 255 255 / 0.45);
-  border-radius: 1rem;
-  background: rgb(28 40 96 / 0.5);
-  color: white;
-  font-size: 0.85rem;
-  pointer-events: auto;
-}
-
-button:hover { background: rgb(28 40 96 / 0.8); }
+button { margin: 0.5rem 0.25rem 0; pointer-events: auto; }
 
 @media (width < 960px) {
   .prompt { inset: 3.9rem 1rem auto; }

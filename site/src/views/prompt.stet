@@ -1,39 +1,57 @@
 // Says what to do next.
+import ../state/gallery
 import ../state/pencil
 import ../state/pointers
 import ../state/studio
 
-table Advice | title: Str                          | detail: Str {
-  line       | "Draw a wire in the air"            | "Any line will do. Its shadow comes next."
-  shadow     | "Now draw its shadow on the clouds" | "Go from one bright ray to the next. Dip down to bring the wire nearer."
-  next_wire  | "Walk around it, or draw another"   | "Begin or end a line on a wire to hook it on."
-  walking    | "Drag to walk around it"            | "Scroll or pinch to step closer, and try moving the sun."
-  guessed    | "The pink dots are a guess"         | "No part of the shadow could explain them."
-}
-
-live advice: Advice = if pencil.step is some(:awaiting_shadow | :drawing_shadow) {
-  :shadow
-} else if pointers.tool == :walk {
-  :walking
-} else if pencil.step is none and studio.work.pieces.last() is some(latest) {
-  if latest.wire.percent_guessed() > 0 { :guessed } else { :next_wire }
-} else {
-  :line
-}
-
 pub view Prompt() {
-  <div class="prompt">
-    <div role="status">
-      <h2>{@advice.title}</h2>
-      <p>{@advice.detail}</p>
-    </div>
-    if pencil.step == :awaiting_shadow {
-      <button on.click={pencil.discard()}>
-        if pencil.is_redrawing { "Keep the old shadow" } else { "Discard the wire" }
-      </button>
-      <button on.click={pencil.skip_shadow()}>"Just guess"</button>
-    } else if @advice == :guessed and studio.work.pieces.last() is some(latest) {
-      <button on.click={pencil.redraw_shadow(latest)}>"Try the shadow again"</button>
+  <div class="prompt" role="status">
+    if pencil.step is some(:awaiting_shadow | :drawing_shadow) {
+      <AskForShadow/>
+    } else if pencil.step == :drawing_line or studio.work.is_empty() {
+      <h2>"Draw a wire in the air"</h2>
+      <p>"Any line will do. Its shadow comes next."</p>
+      if pointers.tool == :walk {
+        <button class="on-sky" on.click={pointers.choose(:draw)}>"Pick up the pencil"</button>
+      }
+    } else if studio.guest is some(visitor) {
+      <Introduce title={visitor.title}/>
+    } else if pointers.tool == :walk {
+      <h2>"Drag to walk around it"</h2>
+      <p>"Scroll or pinch to step closer, and try moving the sun."</p>
+    } else if studio.work.pieces.last() is some(latest) and latest.wire.percent_guessed() > 0 {
+      <h2>"The pink dots are a guess"</h2>
+      <p>"The shadow doesn't say how far away they are."</p>
+      <button class="on-sky" on.click={pencil.redraw_shadow(latest)}>"Try the shadow again"</button>
+    } else {
+      <h2>"Walk around it, or draw another"</h2>
+      <p>"Begin or end a line on a wire to hook it on."</p>
     }
   </div>
+}
+
+view AskForShadow() {
+  <h2>"Now draw its shadow on the clouds"</h2>
+  <p>"Go from one bright ray to the next. Dip down to bring the wire nearer."</p>
+  if pencil.step == :awaiting_shadow {
+    <button class="on-sky" on.click={pencil.discard()}>
+      if pencil.is_redrawing { "Keep the old shadow" } else { "Discard the wire" }
+    </button>
+    <button class="on-sky" on.click={pencil.skip_shadow()}>"Just guess"</button>
+  }
+}
+
+view Introduce(title: Str) {
+  <h2>{title}</h2>
+  <p>
+    "Drag to walk around it. "
+    if studio.own.is_empty() {
+      "You can draw on it too."
+    } else {
+      "If you change it, it replaces yours."
+    }
+  </p>
+  <button class="on-sky" on.click={gallery.go_home()}>
+    if studio.own.is_empty() { "Draw my own" } else { "Back to mine" }
+  </button>
 }

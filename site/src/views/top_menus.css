@@ -1,0 +1,10 @@
+nav {
+  position: absolute;
+  inset: 1rem 1rem auto auto;
+  display: flex;
+  gap: 0.4rem;
+}
+
+@media (width < 600px) {
+  span { display: none; }
+}

@@ -1,0 +1,31 @@
+// The menus in the top right corner.
+import icons { Icon }
+import widgets/menus { Menu, MenuItem }
+import ../rules/examples { Example }
+import ../state/gallery
+import ../state/pencil
+import ../state/studio
+
+pub view TopMenus() {
+  live is_drafting = pencil.step is not none
+
+  <nav aria-label="Sculptures">
+    <Menu class="on-sky" aria-label="Examples" disabled={@is_drafting}>
+      view label() { <Icon name={icons.shapes}/><span>"Examples"</span> }
+      for example in Example.all {
+        <MenuItem on.click={gallery.visit(example.title, example.build())}>
+          {example.title}
+        </MenuItem>
+      }
+    </Menu>
+    <Menu class="on-sky" aria-label="More" disabled={@is_drafting}>
+      view label() { <Icon name={icons.ellipsis}/> }
+      <MenuItem
+        disabled={studio.work.is_empty() or studio.guest is not none}
+        on.click={gallery.start_over()}
+      >
+        <Icon name={icons.trash_2}/>"Start over"
+      </MenuItem>
+    </Menu>
+  </nav>
+}
