@@ -1,4 +1,5 @@
 // The page: two canvases, and the controls that float over them.
+import site
 import widgets/toasts
 import ./rules/scene { Scene }
 import ./sky/backdrop { Backdrop }
@@ -16,6 +17,9 @@ import ./views/stage { Stage }
 import ./views/toolbar { Toolbar }
 import ./views/top_menus { TopMenus }
 import ./views/wire_list { WireList }
+
+// The site can be served from any folder.
+const config = site.Config { base: "./" }
 
 live shown = Scene {
   from: camera.from,

@@ -43,3 +43,42 @@ test "starting over can be undone" {
   tab.click("Undo")
   expect wire_count(tab) == 1
 }
+
+fn link_from(tab: BrowserTab) -> Text {
+  pick(tab, "Share", "Copy a link")
+  copied = tab.copied() else panic("a link was copied")
+  "/#{copied.cut('#').1 else ""}"
+}
+
+test "a link shows a friend the same wire, until they go back to their own" {
+  tab = open_still()
+  expect tab.is_disabled("Share")
+  draw_wire(tab, rod, hand.half_shadow)
+  friend = open_still(address: link_from(tab), browser: "friend")
+  expect prompt(friend) == "A sculpture for you"
+  expect mark_at(friend, 442.0, 300.0) == :copper and hand.is_guess_near(friend, 740.0, 300.0)
+  friend.reload()
+  expect wire_count(friend) == 1
+
+  friend.click("Draw my own")
+  friend.reload()
+  expect wire_count(friend) == 0
+}
+
+test "a link that was cut short says so, and harms nothing" {
+  tab = open_still()
+  draw_wire(tab, rod, rod_shadow)
+  tab.visit(link_from(tab).first_bytes(200))
+  expect tab.is_visible("That link is damaged, or was cut short.") and wire_count(tab) == 1
+}
+
+test "a saved picture is a PNG of the window's size" {
+  tab = open_still()
+  draw_wire(tab, rod, rod_shadow)
+  pick(tab, "Share", "Save a picture")
+  expect test_tabs.becomes_true(5s, () => tab.downloads().size == 1)
+  file = tab.downloads()[0]
+  expect file.name == "wire-sculpture.png"
+    and file.body.be32(16) == 1280
+    and file.body.be32(20) == 800
+}

@@ -1,5 +1,6 @@
 // A sculpture as it's kept in the browser or in a link. Only what was drawn is saved. The depths
 // are worked out again, so even a link that was written by hand can't break a wire's rules.
+import codec
 import json { Json }
 import vectors { vec2, vec3 }
 import ./sculpture { Sculpture, most_wires }
@@ -33,6 +34,14 @@ pub data SavedHook is Json { wire: u8, depth: Depth }
 pub data SavedStroke is Json { x: i32, y: i32, moves: List<u8> }
 
 const no_move = 128
+
+// A sculpture as text that's safe in an address.
+pub fn to_code(work: Sculpture) -> Text { codec.base64_url(json.encode(Saved.of(work))) }
+
+pub fn from_code(code: Str) -> Sculpture? {
+  bytes = try codec.from_base64(code)
+  (try json.try_decode<Saved>(try bytes.utf8())).restore()
+}
 
 pub fn Saved.of(work: Sculpture) -> Saved {
   Saved { wires: work.pieces.map(piece => save_wire(piece.wire.sketch, work)) }

@@ -19,13 +19,9 @@ fn sculpture_of(drawings: [Drawing]) -> Sculpture {
   work
 }
 
-fn read_back(work: Sculpture) -> Sculpture? {
-  (try Saved.read(json.encode(Saved.of(work)))).restore()
-}
-
 test "a sculpture comes back exactly as it was" (drawings: [Drawing; 3]) {
   work = sculpture_of(drawings)
-  expect read_back(work) == work
+  expect from_code(to_code(work)) == work
 }
 
 // The third wire hangs on the second, and the first is apart from both.
@@ -48,7 +44,7 @@ fn chain() -> Sculpture {
 test "a hook still names its wire after an earlier one is removed" {
   var work = chain()
   work.remove(1)
-  again = read_back(work) else panic("it was just saved")
+  again = from_code(to_code(work)) else panic("it was just saved")
   expect again.places() == work.places()
   expect again.is_load_bearing(1) and not again.is_load_bearing(2)
 }

@@ -4,6 +4,7 @@ import widgets/menus { Menu, MenuItem }
 import ../rules/examples { Example }
 import ../state/gallery
 import ../state/pencil
+import ../state/sharing
 import ../state/studio
 
 pub view TopMenus() {
@@ -17,6 +18,13 @@ pub view TopMenus() {
           {example.title}
         </MenuItem>
       }
+    </Menu>
+    <Menu class="on-sky" aria-label="Share" disabled={@is_drafting or studio.work.is_empty()}>
+      view label() { <Icon name={icons.share_2}/><span>"Share"</span> }
+      <MenuItem on.click={sharing.copy_link()}><Icon name={icons.link}/>"Copy a link"</MenuItem>
+      <MenuItem on.click={sharing.save_picture()}>
+        <Icon name={icons.image}/>"Save a picture"
+      </MenuItem>
     </Menu>
     <Menu class="on-sky" aria-label="More" disabled={@is_drafting}>
       view label() { <Icon name={icons.ellipsis}/> }
