@@ -10,6 +10,7 @@ import ./state/pointers
 import ./state/screen
 import ./state/studio
 import ./state/weather
+import ./state/welcome
 import ./views/dial { Dial }
 import ./views/prompt { Prompt }
 import ./views/sky { Sky }
@@ -21,13 +22,14 @@ import ./views/wire_list { WireList }
 // The site can be served from any folder.
 const config = site.Config { base: "./" }
 
-live shown = Scene {
+live sketchers_scene = Scene {
   from: camera.from,
   light: weather.light,
   work: studio.work,
   perch: pointers.perch,
 }.with_draft(pencil.current)
 
+live shown = welcome.shown else @sketchers_scene
 live behind = Backdrop.of(@shown, screen.size)
 
 view Page() {

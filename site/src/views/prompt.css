@@ -14,8 +14,23 @@ p { margin: 0.2rem 0 0; font-size: 0.95rem; text-wrap: balance; }
 
 button { margin: 0.5rem 0.25rem 0; pointer-events: auto; }
 
+ol { display: flex; justify-content: center; gap: 0.2rem; margin: 0.6rem 0 0; padding: 0; }
+
+li {
+  margin: 0;
+  padding: 0.2rem 0.75rem;
+  border-radius: 1rem;
+  font-size: 0.85rem;
+  list-style-position: inside;
+  white-space: nowrap;
+  transition: background 0.3s, color 0.3s;
+}
+
+.playing { background: white; color: var(--night); text-shadow: none; }
+
 @media (width < 960px) {
   .prompt { inset: 3.9rem 1rem auto; }
   h2 { font-size: 1.35rem; }
   p { font-size: 0.85rem; }
+  li { padding-inline: 0.45rem; font-size: 0.75rem; }
 }

@@ -1,12 +1,16 @@
 // Says what to do next.
+import ../rules/lesson { Part }
 import ../state/gallery
 import ../state/pencil
 import ../state/pointers
 import ../state/studio
+import ../state/welcome
 
 pub view Prompt() {
   <div class="prompt" role="status">
-    if pencil.step is some(:awaiting_shadow | :drawing_shadow) {
+    if welcome.part is some(part) {
+      <Demonstrate playing={part}/>
+    } else if pencil.step is some(:awaiting_shadow | :drawing_shadow) {
       <AskForShadow/>
     } else if pencil.step == :drawing_line or studio.work.is_empty() {
       <h2>"Draw a wire in the air"</h2>
@@ -28,6 +32,14 @@ pub view Prompt() {
       <p>"Begin or end a line on a wire to hook it on."</p>
     }
   </div>
+}
+
+view Demonstrate(playing: Part) {
+  <h2>"Draw a wire in the air"</h2>
+  <p>"Here's how it goes. Start drawing anywhere to make your own."</p>
+  <ol>
+    for part in Part.all { <li class.playing={part == playing}>{part.words}</li> }
+  </ol>
 }
 
 view AskForShadow() {
