@@ -28,7 +28,7 @@ canvas {
 .shade {
   position: absolute;
   inset: 0 0 auto;
-  height: 14rem;
+  height: min(14rem, 30vh);
   background: linear-gradient(rgb(22 44 116 / 0.85), rgb(22 44 116 / 0.55) 35%, rgb(22 44 116 / 0.14) 72%, transparent);
 }
 
@@ -68,3 +68,5 @@ h1 {
 }
 
 .on-sky:hover:enabled { background: rgb(28 40 96 / 0.8); }
+
+.toasts { --toasts-inset: auto 1rem 12.5rem auto; }

@@ -35,3 +35,34 @@ test "drawing ends the demonstration for good, even in the middle of its walk" {
   wait(1s)
   expect tab.count(css(".playing")) == 0
 }
+
+test "the help can be read while a wire waits for its shadow" {
+  tab = hand.open_still()
+  hand.draw(tab, hand.rod)
+  tab.click("More")
+  tab.click("How it works")
+  expect tab.has_text(css("dialog"), "Follow the rays.")
+  tab.press("escape")
+  tab.click("Metal")
+  tab.press("escape")
+  expect tab.count(css("dialog")) == 0 and hand.mark_at(tab, 600.0, 300.0) == :flat_line
+}
+
+test "a wire keeps its shape when the window changes, and the controls fit a phone" {
+  tab = hand.open_still()
+  hand.draw_wire(tab, hand.rod, hand.rod_shadow)
+
+  // The picture is now three fifths of the size, about a middle at (180, 360).
+  tab.resize(360, 720, pixel_ratio: 2.0)
+  wait(100ms)
+  expect hand.mark_at(tab, 61.0, 300.0) == :copper and hand.mark_at(tab, 251.0, 300.0) == :copper
+  expect hand.mark_at(tab, 54.0, 300.0) == :nothing and hand.mark_at(tab, 258.0, 300.0) == :nothing
+  hand.draw(tab, [(100.0, 230.0), (200.0, 230.0)])
+  expect hand.mark_at(tab, 198.0, 230.0) == :flat_line
+
+  boxes = tab.bounding_boxes(css("h1, nav, .prompt, .toolbar, .tile, figure"))
+  for at, box in boxes {
+    expect box.x >= 0.0 and box.x + box.width <= 360.0
+    expect not boxes[..at].any(other => other.overlaps(box))
+  }
+}

@@ -16,6 +16,9 @@ svg { display: block; width: 8rem; cursor: grab; touch-action: none; }
 .sun { fill: #ffc933; stroke: white; stroke-width: 1.5; }
 
 @media (width < 960px) {
-  figure { inset: auto 0.5rem 5rem auto; }
   svg { width: 5.2rem; }
+}
+
+@media (width < 680px) {
+  figure { inset: auto 0.5rem 5rem auto; }
 }

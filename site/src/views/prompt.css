@@ -34,3 +34,10 @@ li {
   p { font-size: 0.85rem; }
   li { padding-inline: 0.45rem; font-size: 0.75rem; }
 }
+
+/* A phone on its side has little sky, so the words go between the title and the menus. */
+@media (height < 500px) and (width >= 600px) {
+  .prompt { inset: 0.5rem 12.5rem auto; }
+  h2 { font-size: 1.1rem; }
+  p { display: none; }
+}

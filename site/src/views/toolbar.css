@@ -43,3 +43,9 @@ hr {
   border-radius: 50%;
   background-image: radial-gradient(circle at 35% 30%, rgb(255 255 255 / 0.65), transparent 45%, rgb(0 0 0 / 0.3));
 }
+
+@media (width < 500px) {
+  .toolbar { inset: auto 0.5rem 0.6rem; translate: none; gap: 0; }
+  .toolbar > :global(button) { flex: auto; min-width: 0; padding: 0; font-size: 0.68rem; }
+  hr { margin: 0 0.1rem; }
+}

@@ -5,6 +5,6 @@ nav {
   gap: 0.4rem;
 }
 
-@media (width < 600px) {
+@media (width < 600px) or (height < 500px) {
   span { display: none; }
 }

@@ -6,8 +6,10 @@ import ../state/gallery
 import ../state/pencil
 import ../state/sharing
 import ../state/studio
+import ./help { Help }
 
 pub view TopMenus() {
+  var shows_help = false
   live is_drafting = pencil.step is not none
 
   <nav aria-label="Sculptures">
@@ -26,14 +28,16 @@ pub view TopMenus() {
         <Icon name={icons.image}/>"Save a picture"
       </MenuItem>
     </Menu>
-    <Menu class="on-sky" aria-label="More" disabled={@is_drafting}>
+    <Menu class="on-sky" aria-label="More">
       view label() { <Icon name={icons.ellipsis}/> }
+      <MenuItem on.click={@shows_help = true}><Icon name={icons.info}/>"How it works"</MenuItem>
       <MenuItem
-        disabled={studio.work.is_empty() or studio.guest is not none}
+        disabled={@is_drafting or studio.work.is_empty() or studio.guest is not none}
         on.click={gallery.start_over()}
       >
         <Icon name={icons.trash_2}/>"Start over"
       </MenuItem>
     </Menu>
   </nav>
+  if @shows_help { <Help on.close={@shows_help = false}/> }
 }

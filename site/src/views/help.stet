@@ -1,0 +1,40 @@
+// How the page works, and its keys.
+import widgets/dialog
+import widgets/shortcuts
+import ../state/commands { Command }
+
+pub view Help(on.close) {
+  <dialog.Dialog class="help" aria-label="How it works" on.close={on.close()}>
+    <header>
+      <h2>"How it works"</h2>
+      <button type="button" on.click={on.close()}>"Close"</button>
+    </header>
+    <div class="columns">
+      <div class="stack">
+        <p>
+          "A line can't say how far away it is, but its shadow can. Each point of your wire slides "
+          "toward you or away until its shadow lands on the one that you drew."
+        </p>
+        <p>
+          <strong>"Follow the rays. "</strong>
+          "Draw the shadow in one stroke, from either end, and turn back wherever the wire does. "
+          "Lower on the page is nearer. Try a zigzag with a looping shadow."
+        </p>
+        <p>
+          <strong>"Pink dots are a guess. "</strong>
+          "They mark a stretch that the shadow didn't explain. To try again, pick the wire's "
+          "thumbnail."
+        </p>
+        <p>
+          <strong>"Hook wires together "</strong>
+          "by beginning or ending a line on an earlier one, from any side."
+        </p>
+        <p>
+          <strong>"To walk with the pencil in hand, "</strong>
+          "drag with the right button, with Shift or with two fingers."
+        </p>
+      </div>
+      <shortcuts.Sheet class="wide-only" commands={Command.all.map(command => command.shortcut())}/>
+    </div>
+  </dialog.Dialog>
+}
