@@ -2,6 +2,7 @@
 import browser
 import vectors { vec2 }
 import ../rules/draft { Draft }
+import ../rules/frame { Frame }
 import ../rules/guide { Guide, Stop }
 import ../rules/lane { reach }
 import ../rules/sketch { Sketch }
@@ -11,10 +12,10 @@ import ./shadows
 
 const width = 6.5
 
-// Tags that are closer than this would overlap.
+// Tags that are fewer pixels apart than this would overlap.
 const tag_spacing = 130.0
 
-pub fn paint(pen: Pen, current: Draft) {
+pub fn paint(pen: Pen, current: Draft, size: Frame) {
   drawn = current.sketch
   if current.step == :drawing_line { return paint_line(pen, drawn, []) }
 
@@ -24,11 +25,10 @@ pub fn paint(pen: Pen, current: Draft) {
   ink.add_path(pen, drawn.shadow.points)
   shadows.stroke_softly(pen, width)
   paint_line(pen, drawn, help.explained)
+  tag_stops(pen, drawn, help, size)
   if help.tip is some(at) and drawn.shadow.points.last() is some(end) {
     paint_pairing(pen, drawn.line.points[at], end)
   }
-
-  tag_stops(pen, drawn, help)
 }
 
 // The line is hollow, and fills with metal as its shadow explains it.
@@ -72,19 +72,18 @@ fn paint_pairing(pen: Pen, point: Point, shadow: Point) {
   }
 }
 
-fn tag_stops(pen: Pen, drawn: Sketch, help: Guide) {
-  next = tag_point(drawn, help, help.next) else return
+fn tag_stops(pen: Pen, drawn: Sketch, help: Guide, size: Frame) {
+  next = help.signpost(drawn, help.next, size) else return
   tag_stop(pen, help, help.next, next)
   if help.next.landmark != :start { return }
 
   last = help.stops[help.stops.size - 1]
-  end = tag_point(drawn, help, last) else return
-  if (end - next).length() > tag_spacing { tag_stop(pen, help, last, end) }
+  end = help.signpost(drawn, last, size) else return
+  if (end - next).length() * size.scale() > tag_spacing { tag_stop(pen, help, last, end) }
 }
 
-// A hooked end has just one depth, so its lane is a single spot.
 fn tag_stop(pen: Pen, help: Guide, stop: Stop, point: Point) {
-  if help.lanes[stop.at] is some(path) and path.near.depth == path.far.depth {
+  if help.is_one_spot(stop) {
     paint_target(pen, point, "{stop.landmark.name} here")
   } else {
     ink.tag(pen, point, "{stop.landmark.name} on this ray", ink.night)
@@ -95,11 +94,4 @@ pub fn paint_target(pen: Pen, point: Point, words: Str) {
   ink.ring(pen, point, 12.0, "white", 5.0)
   ink.ring(pen, point, 12.0, ink.night, 2.5)
   ink.tag(pen, point - vec2(0.0, 34.0), words, ink.night)
-}
-
-// A tag sits on its lane, where the shadow would fall if the wire hung at a likely depth.
-fn tag_point(drawn: Sketch, help: Guide, stop: Stop) -> Point? {
-  path = try help.lanes[stop.at]
-  depth = max(min(drawn.likely_depth, path.far.depth * 0.85), path.near.depth)
-  drawn.from.see(drawn.light.shadow_of(drawn.from.place(drawn.line.points[stop.at], depth)))
 }

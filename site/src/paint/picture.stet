@@ -25,8 +25,8 @@ pub fn paint(canvas: HTMLCanvasElement, size: Frame, shown: Scene) {
   wires.paint(pen, shown)
   if shown.perch is some(point) { drafting.paint_target(pen, point, "hook on") }
   if shown.draft is some(current) {
-    drafting.paint(pen, current)
+    drafting.paint(pen, current, size)
   } else {
-    wires.tag_guesses(pen, shown)
+    wires.tag_guess(pen, shown)
   }
 }

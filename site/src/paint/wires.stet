@@ -106,13 +106,14 @@ fn paint_guess(pen: Pen, run: Stretch) {
   ink.dotted_line(pen, points_of(run.dots), ink.guess_color, width - 0.5, width * 1.5 + 1.0)
 }
 
-// Only each wire's longest guess gets a tag, so that the tags don't hide the sculpture.
-pub fn tag_guesses(pen: Pen, shown: Scene) {
-  for piece in shown.work.pieces {
-    runs = stretches(shown.from, piece.wire.places, piece.wire.guesses)
-    longest = runs.filter(run => run.is_guess).max_by(run => run.dots.size) else continue
-    point = longest.middle().point
-    ink.line(pen, [point, point + vec2(24.0, -34.0)], ink.guess_color, 1.0)
-    ink.tag(pen, point + vec2(24.0, -34.0), "guess", ink.guess_color)
-  }
+// Only the longest guess gets a tag, so that tags don't hide the sculpture.
+pub fn tag_guess(pen: Pen, shown: Scene) {
+  runs = shown.work.pieces.flat_map(
+    piece => stretches(shown.from, piece.wire.places, piece.wire.guesses)
+  )
+  longest = runs.filter(run => run.is_guess).max_by(run => run.dots.size) else return
+  point = longest.middle().point
+  aside = point + vec2(30.0, -44.0)
+  ink.line(pen, [point, aside], ink.guess_color, 1.0)
+  ink.tag(pen, aside, "guess", ink.guess_color)
 }

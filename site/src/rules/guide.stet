@@ -1,5 +1,6 @@
 // What helps the sketcher draw a shadow: the rays that it has to reach, and how far it has got.
 import vectors { vec2 }
+import ./frame { Frame }
 import ./lane { Lane, reach }
 import ./matching { Partner }
 import ./search
@@ -40,6 +41,27 @@ pub fn Guide.new(drawn: Sketch) -> Guide {
   explained = partners.map(partner => partner is not none)
   next = next_stop(stops, explained, is_backward)
   Guide { lanes, stops, explained, tip: tip_of(misses, partners), next }
+}
+
+// A hooked end has just one depth, so its lane is a single spot.
+pub fn Guide.is_one_spot(self, stop: Stop) -> Bool {
+  @lanes[stop.at] is some(path) and path.near.depth == path.far.depth
+}
+
+// A signpost keeps this many pixels from the window's sides and from the controls at its foot.
+const margin: Point = vec2(70.0, 110.0)
+
+// Where to label a stop. That's where its shadow would fall if the wire hung at a likely depth, or
+// further up the ray if that's out of sight.
+pub fn Guide.signpost(self, drawn: Sketch, stop: Stop, size: Frame) -> Point? {
+  (path, point) = (try @lanes[stop.at], drawn.line.points[stop.at])
+  depth = max(min(drawn.likely_depth, path.far.depth * 0.85), path.near.depth)
+  likely = try drawn.from.see(drawn.light.shadow_of(drawn.from.place(point, depth)))
+  corner = size.corner() - margin / size.scale()
+  List
+      .filled_by(40, step => likely.mix(path.far.shadow, F64(step) / 40.0))
+      .first_where(it => it.x.abs() <= corner.x and it.y <= corner.y)
+    else likely
 }
 
 fn tip_of(misses: [matching.Misses], partners: [Partner]) -> Int? {

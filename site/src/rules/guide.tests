@@ -35,3 +35,13 @@ test "a shadow that's begun at the far end is guided backward" {
   found = guide_after([vec2(215.0, 200.0), vec2(60.0, 200.0)])
   expect found.next == found.stops[2] and not found.explained[0]
 }
+
+test "a signpost slides up its ray to stay in a narrow window" {
+  drawn = Sketch { line: zigzag }
+  (help, phone) = (Guide(drawn), Frame { width: 360.0, height: 720.0 })
+  expect help.signpost(drawn, help.stops[1], Frame { width: 1280.0 }) is some(wide)
+    and wide.x > 200.0
+  point = help.signpost(drawn, help.stops[1], phone) else panic("the ray is in view")
+  expect 170.0 < point.x < 184.0
+  expect help.lanes[help.stops[1].at] is some(path) and path.miss(point) < 0.001
+}
