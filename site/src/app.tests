@@ -66,3 +66,10 @@ test "a wire keeps its shape when the window changes, and the controls fit a pho
     expect not boxes[..at].any(other => other.overlaps(box))
   }
 }
+
+test "nothing that's pressed at random breaks the page" {
+  set_time_limit(120s)
+  tab = hand.open_still()
+  hand.draw_wire(tab, hand.rod, hand.half_shadow)
+  expect tab.run_random_steps(60) succeeds
+}

@@ -73,3 +73,16 @@ test "the line fills with metal as far as its shadow has got" {
   tab.point_at(stage(), 800.0, 560.0)
   expect mark_at(tab, 640.0, 300.0) == :copper and mark_at(tab, 755.0, 300.0) == :flat_line
 }
+
+test "a resting palm doesn't spoil a stroke, whether it lands before the pen or after" {
+  tab = hand.open_still()
+  tab.finger_down(stage(), 900.0, 500.0)
+  hand.begin(tab, [(440.0, 300.0), (600.0, 300.0)])
+  tab.finger_down(stage(), 950.0, 500.0, finger: 2)
+  tab.finger_move(stage(), 990.0, 540.0, finger: 2)
+  tab.point_at(stage(), 760.0, 300.0)
+  tab.pointer_up()
+  tab.finger_up(finger: 2)
+  tab.finger_up()
+  expect mark_at(tab, 500.0, 300.0) == :flat_line and mark_at(tab, 750.0, 300.0) == :flat_line
+}

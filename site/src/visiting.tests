@@ -1,5 +1,10 @@
 import test_tabs { BrowserTab }
+import vectors { vec2 }
 import ./hand { draw, draw_wire, mark_at, open_still, prompt, rod, rod_shadow, wire_count }
+import ./rules/saved
+import ./rules/sculpture { Sculpture }
+import ./rules/sketch { Sketch }
+import ./rules/stroke { Stroke }
 
 with test_tabs
 
@@ -81,4 +86,26 @@ test "a saved picture is a PNG of the window's size" {
   expect file.name == "wire-sculpture.png"
     and file.body.be32(16) == 1280
     and file.body.be32(20) == 800
+}
+
+test "opening a link to one's own sculpture drops a line that was waiting for its shadow" {
+  tab = open_still()
+  draw_wire(tab, rod, rod_shadow)
+  link = link_from(tab)
+  draw(tab, [(200.0, 200.0), (300.0, 200.0)])
+  tab.visit(link)
+  expect prompt(tab) == "A sculpture for you" and mark_at(tab, 250.0, 200.0) == :nothing
+}
+
+test "a full sculpture takes no more wires, but one of them can get a new shadow" {
+  var full = Sculpture()
+  line = Stroke.through([vec2(-200.0, -100.0), vec2(-170.0, -100.0)])
+  for number in 1..=60 { full.add(number, Sketch { line }) }
+  tab = open_still(address: "/#wires={saved.to_code(full)}")
+  tab.click("Draw")
+  draw(tab, [(200.0, 200.0), (300.0, 200.0)])
+  expect tab.is_visible("A sculpture holds 60 wires. Remove one to draw another.")
+  pick(tab, "Wire 1", "Redraw its shadow")
+  draw(tab, rod_shadow)
+  expect wire_count(tab) == 60 and tab.count(test_tabs.css(".tile small")) == 59
 }

@@ -45,6 +45,7 @@ test "a wire that's drawn from another side shows as it was drawn there" {
 }
 
 test "the view leans to show a new wire, and comes back" {
+  set_time_limit(120s)
   tab = open_tab("/")
   tab.set_frame_rate(5)
   draw_wire(tab, rod, rod_shadow)

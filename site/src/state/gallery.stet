@@ -1,6 +1,7 @@
 // Changing which sculpture is on show, and standing where it can be seen.
 import ../rules/sculpture { Sculpture }
 import ./camera
+import ./pencil
 import ./pointers
 import ./screen
 import ./studio { Guest }
@@ -22,6 +23,7 @@ pub fn start_over() {
 }
 
 fn arrive(tool: pointers.Tool) {
+  pencil.discard()
   camera.return_to(studio.work.latest_sketch(), at_once: true)
   pointers.choose(tool)
 }

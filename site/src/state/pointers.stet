@@ -40,6 +40,8 @@ pub fn press(event: PointerEvent) {
     drop_pencil()
   }
 
+  // A stylus or a mouse takes over from anything that was already touching.
+  if not event.touch { @held = gestures.Pointers.new() }
   @held.press(event)
   camera.stand_still()
   if @tool == :draw and event.button == 0 and not event.shift and @held.count() == 1 {
