@@ -86,3 +86,11 @@ test "a resting palm doesn't spoil a stroke, whether it lands before the pen or 
   tab.finger_up()
   expect mark_at(tab, 500.0, 300.0) == :flat_line and mark_at(tab, 750.0, 300.0) == :flat_line
 }
+
+test "the bright ray is at the wire's start, and then moves on to its end" {
+  tab = hand.open_still()
+  draw(tab, rod)
+  expect tab.color_at(stage(), 498.0, 450.0).a > 100 and mark_at(tab, 811.0, 450.0) == :nothing
+  hand.begin(tab, half_shadow)
+  expect tab.color_at(stage(), 811.0, 450.0).a > 100 and mark_at(tab, 498.0, 450.0) == :nothing
+}

@@ -69,3 +69,14 @@ test "each wire keeps its own metal, and its own viewpoint" {
   tab.click("As drawn")
   expect mark_at(tab, 302.0, 198.0) == :green and mark_at(tab, 398.0, 102.0) == :green
 }
+
+test "a wire passes in front of another if its shadow was drawn lower, and behind if higher" {
+  tab = open_still()
+  draw_wire(tab, rod, rod_shadow)
+  tab.click("Metal")
+  tab.click("Verdigris")
+  draw_wire(tab, [(600.0, 240.0), (600.0, 360.0)], [(749.0, 660.0), (711.0, 660.0)])
+  draw_wire(tab, [(500.0, 240.0), (500.0, 360.0)], [(594.0, 480.0), (549.0, 480.0)])
+  expect mark_at(tab, 600.0, 300.0) == :green
+  expect mark_at(tab, 500.0, 300.0) == :copper and mark_at(tab, 500.0, 290.0) == :green
+}

@@ -12,12 +12,14 @@ test "after a reload, the sculpture shows from where its newest wire was drawn" 
   expect tab.is_visible("Sun 62° up")
 }
 
-test "a wire that was undone stays gone" {
+test "Undo and Redo are saved too" {
   tab = open_still()
   draw_wire(tab, rod, rod_shadow)
   tab.click("Undo")
+  expect wire_count(open_still()) == 0
+  tab.click("Redo")
   tab.reload()
-  expect wire_count(tab) == 0
+  expect wire_count(tab) == 1
 }
 
 test "two tabs work on one sculpture, and neither can undo the other's wire" {

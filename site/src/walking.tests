@@ -98,3 +98,11 @@ test "a second finger turns a stroke into a walk" {
   tab.finger_up()
   expect not shows_rod(tab) and tab.is_enabled("Walk") and wire_count(tab) == 1
 }
+
+test "a drag with Shift held walks, and doesn't draw" {
+  tab = open_still()
+  draw_wire(tab, rod, rod_shadow)
+  tab.key_down("shift")
+  draw(tab, [(300.0, 450.0), (500.0, 450.0)])
+  expect not shows_rod(tab) and tab.is_enabled("Walk")
+}

@@ -51,3 +51,19 @@ test "with no shadow, a wire runs evenly from one hook's depth to the other's" {
   places = Wire(line_between(rods(-208.0, 0.0), home, vec2(-60.0, -208.0), vec2(-60.0, 0.0))).places
   expect places.size == 33 and home.to_local(places[8]).z.is_near(1000.0, 0.01)
 }
+
+test "a line that runs out before it gets to a wire isn't hooked onto it" {
+  var drawn = Sketch {
+    line: Stroke.through(List.filled_by(20, n => vec2(F64(n % 2) * 600.0, -300.0))),
+  }
+
+  end_line(edit drawn, rods(-200.0, 0.0), vec2(0.0, 0.0))
+  expect drawn.line.is_full() and drawn.end_hook is none
+}
+
+test "a wire bends from its hook toward a shadow that disagrees, and the bend is a guess" {
+  var drawn = line_between(rods(-100.0, 100.0), home, vec2(60.0, -100.0), vec2(300.0, -100.0))
+  drawn.shadow = Stroke.through([vec2(100.0, 330.0), vec2(450.0, 330.0)])
+  bent = Wire(drawn)
+  expect not bent.guesses[..8].has(false) and not bent.guesses[20..].has(true)
+}
