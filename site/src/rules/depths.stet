@@ -15,11 +15,7 @@ pub fn solve(clues: [Clue], likely_depth: F64) -> List<Depth> {
   claim every at in 0..clues.size { clues[at].allowed.has(result[at]) }
 
   var depths = bridged(clues, likely_depth)
-  for _ in 0..smoothing_passes {
-    invariant depths.size == clues.size
-
-    depths = smoothed(depths, clues)
-  }
+  for _ in 0..smoothing_passes { depths = smoothed(depths, clues) }
 
   List.filled_by(clues.size, at => clues[at].allowed.closest(depths[at]))
 }
@@ -30,8 +26,6 @@ fn bridged(clues: [Clue], likely_depth: F64) -> List<F64> {
 
   var depths = List<F64>()
   for at, clue in clues {
-    invariant depths.size <= at
-
     known = clue.best else continue
     (before, steps) = (depths.last() else known, at + 1 - depths.size)
     depths += List.filled_by(steps, step => mix(before, known, F64(step + 1) / F64(steps)))

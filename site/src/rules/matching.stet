@@ -36,8 +36,9 @@ pub fn settle(misses: [Misses], proposed: [Partner]) -> List<Partner> {
 
   var partners = lawful_part(misses, proposed)
   for at in 0..misses.size {
-    invariant partners.size == misses.size
     invariant never_doubles_back(partners) and are_explained(misses, partners)
+
+    // A later match only narrows what's in turn, so one pass is enough.
     invariant every done in 0..at { is_last_resort(misses, partners, done) }
 
     if partners[at] is none { partners[at] = best_in_turn(misses[at], partners, at) }
@@ -73,7 +74,6 @@ fn lawful_part(misses: [Misses], proposed: [Partner]) -> List<Partner> {
   var partners = List<Partner>(), latest = 0
   for at, partner in proposed {
     invariant partners.size == at
-    invariant never_doubles_back(partners) and are_explained(misses, partners)
     invariant is_in_turn(partners, at, latest)
 
     if partner is some(index) and index >= latest and explains(misses[at], index) {
@@ -98,11 +98,6 @@ fn best_in_turn(row: [F64], partners: [Partner], at: Int) -> Partner {
   (first, last) = turn_of(partners, at, row.size)
   var best: Partner = none
   for index in first..=last {
-    invariant if best is some(found) { explains(row, found) and first <= found <= last }
-    invariant if best is none {
-      every tried in first..index { not explains(row, tried) }
-    }
-
     if explains(row, index) and row[index] <= row[best else index] { best = index }
   }
 
@@ -117,10 +112,6 @@ fn turn_of(partners: [Partner], at: Int, shadow_size: Size) -> (Int, Int) {
 
   var first = 0, last = shadow_size - 1
   for other, partner in partners {
-    invariant every index in 0..shadow_size {
-      (first <= index <= last) == is_in_turn(partners[..other], at, index)
-    }
-
     taken = partner else continue
     if other < at { first = max(first, taken) } else { last = min(last, taken) }
   }

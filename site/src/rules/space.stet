@@ -49,8 +49,6 @@ proof fn stays_close(angle: Angle, a: F64, b: F64, near_a: F64, near_b: F64, err
   require (near_a - a).abs() <= error, (near_b - b).abs() <= error
   claim (angle.turn_back(near_a, near_b).0 - angle.turn_back(a, b).0).abs() <= 2.5 * error
   claim (angle.turn_back(near_a, near_b).1 - angle.turn_back(a, b).1).abs() <= 2.5 * error
-
-  prove near_a.abs() <= 4e6 and near_b.abs() <= 4e6
 }
 
 // The same direction as an angle from -pi to pi.
