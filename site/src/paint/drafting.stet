@@ -74,6 +74,13 @@ fn paint_pairing(pen: Pen, point: Point, shadow: Point) {
 
 fn tag_stops(pen: Pen, drawn: Sketch, help: Guide, size: Frame) {
   next = help.signpost(drawn, help.next, size) else return
+
+  // The tag gets out of the way as the pen arrives.
+  if drawn.shadow.points.last() is some(tip)
+      and (tip - next).length() * size.scale() < tag_spacing / 2.0 {
+    return
+  }
+
   tag_stop(pen, help, help.next, next)
   if help.next.landmark != :start { return }
 

@@ -18,7 +18,7 @@ pub table Part | words: Str        | seconds: F64 {
 }
 
 // It opens part way through the shadow, where one still picture explains the most.
-pub const opening_seconds = 6.4
+pub const opening_seconds = 6.8
 
 // The rays show for this share of the shadow's part before the pen sets off.
 const pause = 0.2
