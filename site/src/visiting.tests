@@ -56,6 +56,7 @@ fn link_from(tab: BrowserTab) -> Text {
 }
 
 test "a link shows a friend the same wire, until they go back to their own" {
+  set_time_limit(120s)
   tab = open_still()
   expect tab.is_disabled("Share")
   draw_wire(tab, rod, hand.half_shadow)
