@@ -45,3 +45,15 @@ test "saved text that's damaged leaves an empty sky to draw in" {
   draw_wire(tab, rod, rod_shadow)
   expect wire_count(tab) == 1
 }
+
+test "a new shadow is called off if another tab hangs a wire on the old one" {
+  (first, second) = (open_still(), open_still())
+  draw_wire(first, rod, hand.half_shadow)
+  first.click("Try the shadow again")
+  hand.begin(first, rod_shadow)
+  draw(second, [(500.0, 300.0), (500.0, 200.0)])
+  second.click("Just guess")
+  first.pointer_up()
+  expect wire_count(first) == 2 and mark_at(first, 460.0, 300.0) == :copper
+  expect first.texts(test_tabs.css(".tile small")) == ["50% guess", "100% guess"]
+}

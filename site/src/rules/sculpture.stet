@@ -14,6 +14,10 @@ pub const most_wires = 60
 
 pub type Sculpture { pub readonly pieces: List<Piece> }
   claim @pieces.size <= most_wires
+  // A number names just one wire.
+  claim every later in 0..@pieces.size {
+    every earlier in 0..later { @pieces[earlier].number != @pieces[later].number }
+  }
   // No wire is left hooked onto one that isn't there.
   claim every piece in @pieces { has_hooks_for(@pieces, piece.wire.sketch) }
 
@@ -45,6 +49,7 @@ pub fn Sculpture.add(edit self, number: Int, drawn: Sketch) {
   // A new wire never moves an earlier one.
   claim @pieces.size == old @pieces.size + 1
   claim every at, piece in old @pieces { identical(@pieces[at], piece) }
+  claim ends_with(@pieces, number, drawn)
 
   @pieces.push(Piece { number, wire: Frozen.of(Wire(drawn)) })
 }
@@ -57,7 +62,35 @@ pub fn Sculpture.is_load_bearing(self, number: Int) -> Bool {
 pub fn Sculpture.remove(edit self, number: Int) {
   require not @is_load_bearing(number)
 
+  // That wire goes, and no other is lost, moved or put out of order.
+  claim identical(@pieces[..], all_but(old @pieces, number))
+  claim not has(@pieces, number) and keeps_others(old @pieces, @pieces, number)
+
   @pieces.retain(piece => piece.number != number)
+}
+
+// Adds a wire, in place of any that has the same number. That's how one gets a new shadow.
+pub fn Sculpture.put(edit self, number: Int, drawn: Sketch) {
+  claim ends_with(@pieces, number, drawn)
+  claim identical(@pieces[..@pieces.size - 1], all_but(old @pieces, number))
+  claim keeps_others(old @pieces, @pieces, number)
+
+  @remove(number)
+  @add(number, drawn)
+}
+
+spec fn ends_with(pieces: [Piece], number: Int, drawn: Sketch) -> Bool {
+  pieces.last() is some(piece) and piece.number == number and identical(piece.wire.sketch, drawn)
+}
+
+spec fn all_but(pieces: [Piece], number: Int) -> [Piece] {
+  pieces.filter(piece => piece.number != number)
+}
+
+spec fn keeps_others(before: [Piece], after: [Piece], number: Int) -> Bool {
+  every piece in before {
+    piece.number == number or any kept in after { identical(kept, piece) }
+  }
 }
 
 // The sketch of the newest wire, or a blank one.

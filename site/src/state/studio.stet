@@ -26,8 +26,7 @@ pub fn show_own() { @guest = none }
 // Adds a wire, in place of any that has the same number.
 pub fn put(number: Int, drawn: Sketch) {
   var changed = @work
-  changed.remove(number)
-  changed.add(number, drawn)
+  changed.put(number, drawn)
   change_to(changed)
 }
 
