@@ -1,5 +1,6 @@
 // A sculpture as it's kept in the browser or in a link. Only what was drawn is saved. The depths
-// are worked out again, so even a link that was written by hand can't break a wire's rules.
+// are worked out again and each hook is checked against its wire, so even a link that was written
+// by hand can't break a wire's rules.
 import codec
 import json { Json }
 import vectors { vec2, vec3 }
@@ -91,7 +92,7 @@ pub fn Saved.read(text: Str) -> Saved? {
 
 pub fn Saved.restore(self) -> Sculpture? {
   var work = Sculpture()
-  for at, drawn in try @sketches() { work.add(at + 1, drawn) }
+  for at, drawn in try @sketches() { work.add(at + 1, work.rehung(drawn)) }
   work
 }
 

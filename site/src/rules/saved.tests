@@ -65,3 +65,27 @@ test "what couldn't have been drawn is refused" {
   expect Saved { wires: List.filled(60, good[0]) }.restore()?.is_full() == true
   expect Saved { wires: List.filled(61, good[0]) }.restore() is none
 }
+
+// A rod hangs at a depth of 700, and a second wire says that it starts on that.
+fn hooked_on_rod(start: space.Point, depth: Depth) -> Saved {
+  var work = Sculpture()
+  rod = Stroke.through([vec2(-65.0, 0.0), vec2(65.0, 0.0)])
+  work.add(1, Sketch { line: rod, likely_depth: 700.0 })
+  work.add(2, Sketch { line: Stroke.through([start, start - vec2(0.0, 90.0)]) })
+  var kept = Saved.of(work)
+  kept.wires[1].start = SavedHook { wire: 0, depth }
+  kept
+}
+
+test "a saved hook at the wrong depth slides onto its wire" {
+  work = hooked_on_rod(vec2(0.0, 0.0), each(702.0, 1200.0)).restore() else panic("it's kept")
+  expect work.is_load_bearing(1)
+  expect (work.pieces[1].wire.places[0] - work.pieces[0].wire.places[10]).length() < 0.001
+}
+
+test "a saved hook that's nowhere near its wire lets go" {
+  work = hooked_on_rod(each(vec2(0.0, 2.0), vec2(300.0, 200.0)), each(700.0, 5000.0)).restore()
+    else panic("it's kept")
+  expect work.pieces.size == 2 and not work.is_load_bearing(1)
+  expect work.places().all(place => place.y > -0.001)
+}

@@ -18,16 +18,34 @@ pub type Sculpture { pub readonly pieces: List<Piece> }
   claim every later in 0..@pieces.size {
     every earlier in 0..later { @pieces[earlier].number != @pieces[later].number }
   }
-  // No wire is left hooked onto one that isn't there.
-  claim every piece in @pieces { has_hooks_for(@pieces, piece.wire.sketch) }
+  // A hooked end touches the wire that it names, which is an earlier one.
+  claim every at, piece in @pieces { is_hung(piece.wire.value, @pieces[..at]) }
+
+spec fn is_hung(hung: Wire, earlier: [Piece]) -> Bool {
+  (drawn, places) = (hung.sketch, hung.places)
+  (if drawn.start_hook is some(hook) { touches(earlier, hook.number, places[0]) })
+    and (if drawn.end_hook is some(hook) { touches(earlier, hook.number, places[places.size - 1]) })
+}
+
+spec fn touches(pieces: [Piece], number: Int, end: Place) -> Bool {
+  any piece in pieces {
+    piece.number == number and any place in piece.wire.places { (place - end).length() <= 1.5 }
+  }
+}
+
+// An end is rounded to the strokes' grid, which at the greatest depth moves it by up to 1.33.
+const hook_play = 1.5
 
 fn has(pieces: [Piece], number: Int) -> Bool { pieces.any(piece => piece.number == number) }
 
-fn has_hooks_for(pieces: [Piece], drawn: Sketch) -> Bool {
-  can_hold(pieces, drawn.start_hook) and can_hold(pieces, drawn.end_hook)
-}
+fn is_at(place: Place, end: Place) -> Bool { (place - end).length() <= hook_play }
 
-fn can_hold(pieces: [Piece], hook: Hook?) -> Bool { has(pieces, hook?.number else return true) }
+// Whether an end that's drawn at this point would be on its hook's wire.
+fn Sculpture.can_hold(self, from: Viewpoint, point: Point, wanted: Hook?) -> Bool {
+  hook = wanted else return true
+  end = from.place(point, hook.depth)
+  @pieces.any(piece => piece.number == hook.number and piece.wire.places.any(it => is_at(it, end)))
+}
 
 pub fn Sculpture.new() -> Sculpture { Sculpture { pieces: [] } }
 
@@ -40,7 +58,8 @@ pub fn Sculpture.can_add(self, number: Int, drawn: Sketch) -> Bool {
   not @is_full()
     and not has(@pieces, number)
     and drawn.line.size() >= 2
-    and has_hooks_for(@pieces, drawn)
+    and @can_hold(drawn.from, drawn.line.points[0], drawn.start_hook)
+    and @can_hold(drawn.from, drawn.line.points[drawn.line.size() - 1], drawn.end_hook)
 }
 
 pub fn Sculpture.add(edit self, number: Int, drawn: Sketch) {
@@ -126,4 +145,37 @@ pub fn Sculpture.perch_near(self, from: Viewpoint, point: Point) -> Perch? {
 
   // Depth counts for a little, so that where two wires cross, the one in front is chosen.
   found.min_by(perch => (perch.point - point).length() + perch.hook.depth / 100.0)
+}
+
+// A saved hook may be off its wire, if it was written by hand or if that wire used to be matched
+// another way. It then slides along its line of sight to the wire, or else it lets go.
+pub fn Sculpture.rehung(self, drawn: Sketch) -> Sketch {
+  require drawn.line.size() >= 2
+  claim identical(result, Sketch {
+    ..drawn,
+    start_hook: result.start_hook,
+    end_hook: result.end_hook,
+  })
+
+  points = drawn.line.points
+  Sketch {
+    ..drawn,
+    start_hook: @rehook(drawn.from, points[0], drawn.start_hook),
+    end_hook: @rehook(drawn.from, points[points.size - 1], drawn.end_hook),
+  }
+}
+
+fn Sculpture.rehook(self, from: Viewpoint, point: Point, wanted: Hook?) -> Hook? {
+  claim @can_hold(from, point, result)
+  claim if @can_hold(from, point, wanted) { identical(result, wanted) }
+
+  if @can_hold(from, point, wanted) { return wanted }
+  hook = try wanted
+  holder = try @pieces.first_where(piece => piece.number == hook.number)
+  for place in holder.wire.places {
+    depth = Depth.of(from.to_local(place).z) else continue
+    if is_at(place, from.place(point, depth)) { return Hook { ..hook, depth } }
+  }
+
+  none
 }

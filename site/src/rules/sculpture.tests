@@ -1,0 +1,90 @@
+import ./draft
+import ./samples { Setting, Spot }
+import ./saved
+import ./stroke { Stroke }
+import ./viewpoint { home }
+
+// An end of a line is anywhere in the picture, or is aimed at a point of an earlier wire.
+data Aim { spot: Spot, target: u16? }
+
+type Change =
+  | draw(setting: Setting, start: Aim, end: Aim, shadow: [Spot; 2])
+  | reshadow(which: u8, shadow: [Spot; 2])
+  | remove(which: u8)
+
+// Where the target shows, if there is one and it's in the window.
+fn Aim.on_wire(self, work: Sculpture, from: Viewpoint) -> Point? {
+  places = work.places()
+  if places.is_empty() { return none }
+  place = places[Int(try @target) * 157 % places.size]
+  point = try from.see(place)
+  if 60.0 <= from.to_local(place).z <= 6000.0 and point.length() < 700.0 { point } else { none }
+}
+
+fn stroke_of(spots: [Spot]) -> Stroke { Stroke.through(spots.map(spot => spot.point())) }
+
+fn free_piece(work: Sculpture, which: u8) -> Piece? {
+  free = work.pieces.filter(piece => not work.is_load_bearing(piece.number))
+  if free.is_empty() { none } else { free[Int(which) % free.size] }
+}
+
+fn Change.make(self, edit work: Sculpture) {
+  match self {
+    :draw(setting, start, end, shadow) => {
+      var drawn = Sketch { from: setting.from(), light: setting.light(), shadow: stroke_of(shadow) }
+      (first, last) = (start.on_wire(work, drawn.from), end.on_wire(work, drawn.from))
+      draft.begin_line(edit drawn, work, first else start.spot.point())
+      draft.end_line(edit drawn, work, last else end.spot.point())
+      if drawn.line.length() < draft.shortest_line { return }
+      if first is not none { expect drawn.start_hook is not none }
+      if last is not none { expect drawn.end_hook is not none }
+      work.put(work.next_number(), drawn)
+    }
+    :reshadow(which, shadow) => {
+      piece = free_piece(work, which) else return
+      work.put(piece.number, Sketch { ..piece.wire.sketch, shadow: stroke_of(shadow) })
+    }
+    :remove(which) => work.remove(free_piece(work, which)?.number else return)
+  }
+}
+
+// A link numbers its wires afresh, so this gives the wires that each hangs on by their positions.
+fn shapes(work: Sculpture) -> List<(List<Place>, List<Bool>, List<Bool>)> {
+  work.pieces.map(piece => {
+    holders = work.pieces.map(other => piece.wire.sketch.hangs_on(other.number))
+    (piece.wire.places, piece.wire.guesses, holders)
+  })
+}
+
+test "whatever the pen hooks on is accepted, and comes back from a link" (changes: [Change; 10]) {
+  var work = Sculpture()
+  work.add(1, Sketch { line: Stroke.through([vec2(-90.0, -40.0), vec2(90.0, 120.0)]) })
+  for change in changes { change.make(edit work) }
+  expect saved.from_code(saved.to_code(work)).map(shapes) == shapes(work)
+}
+
+test "a hook holds at the greatest depth, where rounding to the grid moves it most" {
+  var work = Sculpture()
+  far = Stroke.through([vec2(0.0, -200.0), vec2(90.0, -200.0)])
+  work.add(1, Sketch { line: far, likely_depth: 5999.0 })
+
+  // From here, that wire's end shows half way between the grid's points, both across and down.
+  var drawn = Sketch {
+    from: Viewpoint { ..home, eye: home.eye + home.to_world(vectors.vec3(0.937, 0.937, 0.0)) },
+  }
+
+  draft.begin_line(edit drawn, work, vec2(0.0, -200.0))
+  draft.end_line(edit drawn, work, vec2(0.0, -300.0))
+  work.add(2, drawn)
+  expect 1.32 < (work.pieces[1].wire.places[0] - work.pieces[0].wire.places[0]).length() < 1.33
+}
+
+test "a wire whose hook is off its wire can't be added" {
+  var work = Sculpture()
+  line = Stroke.through([vec2(0.0, 0.0), vec2(90.0, 0.0)])
+  work.add(1, Sketch { line, likely_depth: 700.0 })
+  for (number, depth, holds) in [(1, 701.4, true), (1, 701.6, false), (2, 700.0, false)] {
+    expect work.can_add(2, Sketch { line, start_hook: Hook { number, depth } }) == holds
+    expect work.can_add(2, Sketch { line, end_hook: Hook { number, depth } }) == holds
+  }
+}
