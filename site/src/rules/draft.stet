@@ -2,7 +2,7 @@
 import ./sculpture { Sculpture }
 import ./sketch { Sketch }
 import ./space { Point }
-import ./span
+import ./span { has_room }
 import ./stroke { Stroke }
 
 // A shorter stroke is taken for a stray tap.
@@ -17,7 +17,8 @@ pub data Draft { number: Int, sketch: Sketch, step: Step = :drawing_line }
 // Starts the line of a blank sketch at this point, or on a wire that's near it.
 pub fn begin_line(edit drawn: Sketch, work: Sculpture, point: Point) {
   perch = work.perch_near(drawn.from, point)
-  drawn.line = Stroke.through([perch?.point else point])
+  start = perch?.point else point
+  drawn.line = if has_room(drawn.from, start) { Stroke.through([start]) } else { Stroke() }
   drawn.start_hook = perch?.hook
   drawn.likely_depth = span.any_depth.closest(drawn.from.to_local(work.middle(drawn.from)).z)
 }
@@ -25,14 +26,15 @@ pub fn begin_line(edit drawn: Sketch, work: Sculpture, point: Point) {
 // Ends it in the same way. A line that runs out before it gets to a wire isn't hooked onto that.
 pub fn end_line(edit drawn: Sketch, work: Sculpture, point: Point) {
   perch = work.perch_near(drawn.from, point)
-  drawn.line.end_at(perch?.point else point)
+  end = perch?.point else point
+  if has_room(drawn.from, end) { drawn.line.end_at(end) }
   if not drawn.line.is_full() { drawn.end_hook = perch?.hook }
   drawn.likely_depth = drawn.start_hook?.depth else drawn.end_hook?.depth else drawn.likely_depth
 }
 
 pub fn Draft.draw_to(edit self, point: Point) {
   match @step {
-    :drawing_line => @sketch.line.draw_to(point)
+    :drawing_line => if has_room(@sketch.from, point) { @sketch.line.draw_to(point) }
     :awaiting_shadow => {}
     :drawing_shadow => @sketch.shadow.draw_to(point)
   }

@@ -101,7 +101,9 @@ fn Saved.sketches(self) -> List<Sketch>? {
   var found = List<Sketch>()
   for at, kept in @wires {
     if [kept.start, kept.end].any(hook => hook is some(it) and it.wire >= at) { return none }
-    found.push(try kept.restore())
+    drawn = try kept.restore()
+    if not drawn.can_float() { return none }
+    found.push(drawn)
   }
 
   found

@@ -84,8 +84,23 @@ test "a saved hook at the wrong depth slides onto its wire" {
 }
 
 test "a saved hook that's nowhere near its wire lets go" {
-  work = hooked_on_rod(each(vec2(0.0, 2.0), vec2(300.0, 200.0)), each(700.0, 5000.0)).restore()
-    else panic("it's kept")
+  (start, depth) =
+    each((vec2(0.0, 2.0), 700.0), (vec2(300.0, 200.0), 700.0), (vec2(300.0, -200.0), 5000.0))
+  work = hooked_on_rod(start, depth).restore() else panic("it's kept")
   expect work.pieces.size == 2 and not work.is_load_bearing(1)
   expect work.places().all(place => place.y > -0.001)
+}
+
+test "a link with a hook under the clouds is refused" {
+  kept = hooked_on_rod(each(vec2(0.0, 2.0), vec2(300.0, 200.0)), 5000.0)
+  expect from_code(codec.base64_url(json.encode(kept))) is none
+  expect Saved.read(json.encode(kept)) is none
+}
+
+test "a link with a line that's under the clouds at any depth is refused" {
+  low = SavedWire { ..Saved.of(chain()).wires[0], eye: (0.0, 90.0, 0.0), tilt: 0.0 }
+  for (y, is_kept) in [(1200, true), (1240, false), (7000, false)] {
+    line = SavedStroke { x: 0, y: i32(y * 4), moves: [150, 128] }
+    expect (Saved { wires: [SavedWire { ..low, line }] }.restore() is not none) == is_kept
+  }
 }

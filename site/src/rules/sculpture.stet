@@ -2,7 +2,9 @@
 import vectors { vec2 }
 import ./sketch { Hook, Sketch }
 import ./space { Place, Point }
-import ./viewpoint { Depth, Viewpoint }
+import ./span { has_room, is_afloat }
+import ./stroke
+import ./viewpoint { Depth, Viewpoint, is_in_picture }
 import ./wire { Wire }
 
 // A wire keeps its number when others are removed. It's frozen so that copies of a sculpture, such
@@ -20,6 +22,10 @@ pub type Sculpture { pub readonly pieces: List<Piece> }
   }
   // A hooked end touches the wire that it names, which is an earlier one.
   claim every at, piece in @pieces { is_hung(piece.wire.value, @pieces[..at]) }
+  // No wire is under the clouds. One is 7.5 thick, so it still shows when its middle is this low.
+  claim every piece in @pieces {
+    every place in piece.wire.places { place.y >= -2.0 }
+  }
 
 spec fn is_hung(hung: Wire, earlier: [Piece]) -> Bool {
   (drawn, places) = (hung.sketch, hung.places)
@@ -58,6 +64,7 @@ pub fn Sculpture.can_add(self, number: Int, drawn: Sketch) -> Bool {
   not @is_full()
     and not has(@pieces, number)
     and drawn.line.size() >= 2
+    and drawn.can_float()
     and @can_hold(drawn.from, drawn.line.points[0], drawn.start_hook)
     and @can_hold(drawn.from, drawn.line.points[drawn.line.size() - 1], drawn.end_hook)
 }
@@ -133,18 +140,33 @@ const hook_range = 14.0
 pub data Perch { point: Point, hook: Hook }
 
 pub fn Sculpture.perch_near(self, from: Viewpoint, point: Point) -> Perch? {
+  claim if result is some(perch) { @can_hold(from, perch.point, perch.hook) }
+
   var found = List<Perch>()
   for piece in @pieces {
     for place in piece.wire.places {
       seen = from.see(place) else continue
       if (seen - point).length() > hook_range { continue }
-      depth = Depth.of(from.to_local(place).z) else continue
-      found.push(Perch { point: seen, hook: Hook { number: piece.number, depth } })
+      end = stroke.on_grid(seen)
+      if not (is_in_picture(end) and has_room(from, end)) { continue }
+      depth = depth_to_touch(place, from, end) else continue
+      found.push(Perch { point: end, hook: Hook { number: piece.number, depth } })
     }
   }
 
   // Depth counts for a little, so that where two wires cross, the one in front is chosen.
   found.min_by(perch => (perch.point - point).length() + perch.hook.depth / 100.0)
+}
+
+// The depth that takes an end that's drawn at this point to a place on a wire, if any does.
+fn depth_to_touch(place: Place, from: Viewpoint, point: Point) -> Depth? {
+  claim if result is some(depth) {
+    is_at(place, from.place(point, depth)) and is_afloat(from.place(point, depth))
+  }
+
+  depth = try Depth.of(from.to_local(place).z)
+  end = from.place(point, depth)
+  if is_at(place, end) and is_afloat(end) { depth } else { none }
 }
 
 // A saved hook may be off its wire, if it was written by hand or if that wire used to be matched
@@ -157,6 +179,17 @@ pub fn Sculpture.rehung(self, drawn: Sketch) -> Sketch {
     end_hook: result.end_hook,
   })
 
+  // So a hook never stops a saved wire from being added, and one that holds is left alone.
+  claim every number: Int {
+    if drawn.can_float() and not @is_full() and not has(@pieces, number) {
+      @can_add(number, result)
+    }
+  }
+
+  claim every number: Int {
+    if @can_add(number, drawn) { identical(result, drawn) }
+  }
+
   points = drawn.line.points
   Sketch {
     ..drawn,
@@ -168,13 +201,15 @@ pub fn Sculpture.rehung(self, drawn: Sketch) -> Sketch {
 fn Sculpture.rehook(self, from: Viewpoint, point: Point, wanted: Hook?) -> Hook? {
   claim @can_hold(from, point, result)
   claim if @can_hold(from, point, wanted) { identical(result, wanted) }
+  claim if result is some(hook) {
+    identical(result, wanted) or is_afloat(from.place(point, hook.depth))
+  }
 
   if @can_hold(from, point, wanted) { return wanted }
   hook = try wanted
   holder = try @pieces.first_where(piece => piece.number == hook.number)
   for place in holder.wire.places {
-    depth = Depth.of(from.to_local(place).z) else continue
-    if is_at(place, from.place(point, depth)) { return Hook { ..hook, depth } }
+    if depth_to_touch(place, from, point) is some(depth) { return Hook { ..hook, depth } }
   }
 
   none

@@ -3,10 +3,10 @@ import json { Json }
 import ./lane { Lane, reach }
 import ./matching { Misses }
 import ./space { Point }
-import ./span { Span }
+import ./span { Span, is_afloat }
 import ./stroke { Stroke }
 import ./sun { Sun }
-import ./viewpoint { Depth, Viewpoint }
+import ./viewpoint { Depth, Viewpoint, nearest }
 
 pub table Metal | label: Str  | hue: Int | saturation: Int | lightness: F64 {
   copper        | "Copper"    | 18       | 76              | 50.0
@@ -50,6 +50,9 @@ pub fn Sketch.spans(self) -> List<Span> {
   claim result.size == @line.size()
   claim if @start_hook is some(hook) { identical(result[0], hook.only()) }
   claim if @end_hook is some(hook) { identical(result[result.size - 1], hook.only()) }
+  claim every at, allowed in result {
+    @is_hooked_at(at) or allowed.is_within(span.above_clouds(@from, @line.points[at]))
+  }
 
   last = @line.size() - 1
   var spans = List.filled_by(last + 1, at => {
@@ -60,6 +63,20 @@ pub fn Sketch.spans(self) -> List<Span> {
   if @start_hook is some(hook) { spans[0] = hook.only() }
   if @end_hook is some(hook) { spans[last] = hook.only() }
   spans
+}
+
+pub spec fn Sketch.is_hooked_at(self, at: Int) -> Bool {
+  (at == 0 and @start_hook is not none) or (at == @line.size() - 1 and @end_hook is not none)
+}
+
+// Whether the whole line can hang above the clouds, with its ends on their hooks.
+pub fn Sketch.can_float(self) -> Bool {
+  require @line.size() >= 2
+
+  points = @line.points
+  points.all(point => is_afloat(@from.place(point, nearest)))
+    and is_afloat(@from.place(points[0], @start_hook?.depth else nearest))
+    and is_afloat(@from.place(points[points.size - 1], @end_hook?.depth else nearest))
 }
 
 fn Hook.only(self) -> Span { Span { near: @depth, far: @depth } }

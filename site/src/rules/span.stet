@@ -1,12 +1,14 @@
 // The depths that a point of a wire may take.
-import ./space { Point }
-import ./viewpoint { Depth, Viewpoint, farthest, nearest }
+import ./space { Place, Point }
+import ./viewpoint { Depth, Viewpoint, farthest, is_in_picture, nearest }
 
 pub data Span { near: Depth, far: Depth } where near <= far
 
 pub const any_depth = Span { near: nearest, far: farthest }
 
 pub fn Span.has(self, depth: F64) -> Bool { @near <= depth <= @far }
+
+pub spec fn Span.is_within(self, other: Span) -> Bool { other.near <= @near and @far <= other.far }
 
 // The depth in the span that's closest to this one.
 pub fn Span.closest(self, depth: F64) -> Depth {
@@ -18,6 +20,8 @@ pub fn Span.closest(self, depth: F64) -> Depth {
 
 // The part of the span that lies between two depths. If there's none, it's the closest end.
 pub fn Span.narrowed(self, one: F64, other: F64) -> Span {
+  claim result.is_within(self)
+
   (a, b) = (@closest(one), @closest(other))
   if a <= b { Span { near: a, far: b } } else { Span { near: b, far: a } }
 }
@@ -25,5 +29,27 @@ pub fn Span.narrowed(self, one: F64, other: F64) -> Span {
 // A line of sight that points down ends where it meets the clouds.
 pub fn above_clouds(from: Viewpoint, point: Point) -> Span {
   fall = -from.sight(point).y
-  if fall > 0.0 { any_depth.narrowed(nearest, from.eye.y / fall) } else { any_depth }
+
+  // One that falls any more gently is still above them at the greatest depth.
+  if fall > 0.01 { any_depth.narrowed(nearest, from.eye.y / fall) } else { any_depth }
+}
+
+// A wire may lie on the clouds, and one that's hooked onto it there may be rounded a little lower.
+pub fn is_afloat(place: Place) -> Bool { place.y >= -2.0 }
+
+// Far below a low eye's window, the clouds are nearer than any wire may be.
+pub fn has_room(from: Viewpoint, point: Point) -> Bool { from.place(point, nearest).y >= 0.0 }
+
+pub proof fn stays_afloat(from: Viewpoint, point: Point, depth: Depth) {
+  require is_in_picture(point), is_afloat(from.place(point, nearest))
+  require above_clouds(from, point).has(depth)
+  claim is_afloat(from.place(point, depth))
+
+  fall = -from.sight(point).y
+  prove fall.abs() <= 12.0
+  prove (from.place(point, depth).y - (from.eye.y - fall * depth)).abs() <= 0.001
+  if fall > 0.01 and depth > nearest {
+    prove depth <= from.eye.y / fall
+    prove fall * depth <= from.eye.y + 0.001
+  }
 }

@@ -50,7 +50,11 @@ pub fn Stroke.end_at(edit self, point: Point) {
 
 // Adds just this point, if there's room for it.
 pub fn Stroke.add(edit self, point: Point) {
-  on_grid = vec2((point.x * grid).round() / grid, (point.y * grid).round() / grid)
-  if @is_full() or not is_in_picture(on_grid) or @points.last() == on_grid { return }
-  @points.push(on_grid)
+  rounded = on_grid(point)
+  if @is_full() or not is_in_picture(rounded) or @points.last() == rounded { return }
+  @points.push(rounded)
+}
+
+pub fn on_grid(point: Point) -> Point {
+  vec2((point.x * grid).round() / grid, (point.y * grid).round() / grid)
 }

@@ -5,7 +5,7 @@ import ./matching { Partner, is_in_turn, never_doubles_back }
 import ./search
 import ./sketch { Hook, Sketch, miss_of, misses_of }
 import ./space { Place, Point }
-import ./span { Span }
+import ./span { Span, is_afloat }
 import ./viewpoint { Depth }
 
 pub type Wire {
@@ -43,10 +43,20 @@ pub fn Wire.new(drawn: Sketch) -> Wire {
   claim is_honest(drawn.lanes(), result.shadow, result.partners)
   claim is_held(drawn, result.places, 0, drawn.start_hook)
   claim is_held(drawn, result.places, drawn.line.size() - 1, drawn.end_hook)
+  claim if drawn.can_float() {
+    every place in result.places { is_afloat(place) }
+  }
 
   lanes = drawn.lanes()
   (shadow, partners) = match_up(lanes, drawn.shadow.points)
-  places = places_at(drawn, depths_from(drawn, lanes, shadow, partners))
+  found = depths_from(drawn, lanes, shadow, partners)
+  places = places_at(drawn, found)
+  prove every at in 0..found.size {
+    if drawn.can_float() and not drawn.is_hooked_at(at) { is_afloat(places[at]) }
+  } by {
+    span.stays_afloat(drawn.from, drawn.line.points[at], found[at])
+  }
+
   guesses = List.filled_by(places.size - 1, at => {
     (some(first), some(last)) = (partners[at], partners[at + 1]) else return true
     not is_covered(drawn, places[at], places[at + 1], shadow[first..last + 1])
@@ -92,6 +102,9 @@ fn depths_from(drawn: Sketch, lanes: [Lane?], shadow: [Point], partners: [Partne
   claim result.size == drawn.line.size()
   claim if drawn.start_hook is some(hook) { identical(result[0], hook.depth) }
   claim if drawn.end_hook is some(hook) { identical(result[result.size - 1], hook.depth) }
+  claim every at, depth in result {
+    drawn.is_hooked_at(at) or span.above_clouds(drawn.from, drawn.line.points[at]).has(depth)
+  }
 
   spans = drawn.spans()
   clues = List.filled_by(spans.size, at => {
