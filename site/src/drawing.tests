@@ -94,3 +94,10 @@ test "the bright ray is at the wire's start, and then moves on to its end" {
   hand.begin(tab, half_shadow)
   expect tab.color_at(stage(), 811.0, 450.0).a > 100 and mark_at(tab, 498.0, 450.0) == :nothing
 }
+
+test "a hairpin has no guess when its shadow is drawn from the far end" {
+  tab = hand.open_still()
+  draw(tab, [(583.0, 395.0), (789.0, 345.0), (539.0, 375.0)])
+  draw(tab, [(600.0, 531.0), (863.0, 595.0), (676.0, 639.0)])
+  expect wire_count(tab) == 1 and prompt(tab) == "Walk around it, or draw another"
+}

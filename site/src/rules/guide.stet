@@ -30,11 +30,12 @@ pub fn Guide.new(drawn: Sketch) -> Guide {
 
   lanes = drawn.lanes()
   misses = misses_of(lanes, drawn.shadow.points)
-  is_backward = search.runs_backward(misses, :under_way)
+  forward = search.propose(misses, :under_way)
+  is_backward = search.runs_backward(misses, forward.cost, :under_way)
   partners = if is_backward {
     search.propose(misses.reversed(), :under_way).partners.reversed()
   } else {
-    search.propose(misses, :under_way).partners
+    forward.partners
   }
 
   stops = stops_of(drawn)

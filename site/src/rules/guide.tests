@@ -45,3 +45,16 @@ test "a signpost slides up its ray to stay in a narrow window" {
   expect 170.0 < point.x < 184.0
   expect help.lanes[help.stops[1].at] is some(path) and path.miss(point) < 0.001
 }
+
+test "a hairpin's shadow that's begun at the far end is guided backward all the way" {
+  line = Stroke.through([vec2(-57.0, -5.0), vec2(149.0, -55.0), vec2(-101.0, -25.0)])
+  shadow = Stroke.through([vec2(-40.0, 131.0), vec2(223.0, 195.0), vec2(36.0, 239.0)]).points
+  guides = List.filled_by(shadow.size, at => {
+    Guide(Sketch { line, shadow: Stroke.through(shadow[..at + 1]) })
+  })
+
+  // The line turns at its point 33. There's no tip for a moment, while the pen goes round that.
+  (stops, tips) = (guides.map(it => it.next.at), guides.filter_map(it => it.tip))
+  expect stops[0] == 33 and stops.last() == 0 and stops.reversed() == stops.sorted()
+  expect tips[0] == line.size() - 1 and tips.last() == 0 and tips.reversed() == tips.sorted()
+}

@@ -51,11 +51,24 @@ pub fn propose(misses: [Misses], stage: Stage) -> Proposal {
   Proposal { partners: trace_back(links, best_end), cost: best_cost }
 }
 
-// Whether the shadow was drawn from the wire's end to its start. A loop fits about as well either
-// way, and then it's taken as it was drawn.
-pub fn runs_backward(misses: [Misses], stage: Stage) -> Bool {
-  forward = propose(misses, stage).cost
-  propose(misses.reversed(), stage).cost < forward - 0.1 * forward.abs()
+// One direction is plainly the better if it's cheaper by this share, or failing that, if the
+// shadow's ends miss the wire's by this many reaches less.
+const plain_saving = 0.1
+const plain_lead = 0.5
+
+// Whether the shadow was drawn from the wire's end to its start, given what it costs as drawn. A
+// loop fits about as well either way, and then it's taken as it was drawn.
+pub fn runs_backward(misses: [Misses], forward: F64, stage: Stage) -> Bool {
+  turned = misses.reversed()
+  backward = propose(turned, stage).cost
+  if (backward - forward).abs() > plain_saving * forward.abs() { return backward < forward }
+  miss_at_ends(turned, stage) < miss_at_ends(misses, stage) - plain_lead
+}
+
+// A shadow that's under way has only one end so far.
+fn miss_at_ends(misses: [Misses], stage: Stage) -> F64 {
+  (some(start), some(end)) = (misses.first()?.first(), misses.last()?.last()) else return 0.0
+  if stage == :finished { start + end } else { start }
 }
 
 fn stride_cost(stride: Int) -> F64 { F64(max(stride - free_stride, 0)) * skip_cost }

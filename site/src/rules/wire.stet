@@ -1,7 +1,7 @@
 // A wire is a sketch that has been given depth. The three rules of the page are claims here.
 import ./depths { Clue }
 import ./lane { Lane, reach }
-import ./matching { Partner, is_in_turn, never_doubles_back }
+import ./matching { Misses, Partner, is_in_turn, never_doubles_back }
 import ./search
 import ./sketch { Hook, Sketch, miss_of, misses_of }
 import ./space { Place, Point }
@@ -32,6 +32,11 @@ pub type Wire {
   claim every at, is_guess in @guesses {
     is_guess or (@partners[at] is not none and @partners[at + 1] is not none)
   }
+  claim is_held(@sketch, @places, 0, @sketch.start_hook)
+  claim is_held(@sketch, @places, @places.size - 1, @sketch.end_hook)
+  claim if @sketch.can_float() {
+    every place in @places { is_afloat(place) }
+  }
 
 spec fn is_either_way(turned: [Point], drawn: [Point]) -> Bool {
   identical(turned, drawn) or identical(turned, drawn.reversed()[..])
@@ -41,14 +46,45 @@ pub fn Wire.new(drawn: Sketch) -> Wire {
   require drawn.line.size() >= 2
   claim identical(result.sketch, drawn)
   claim is_honest(drawn.lanes(), result.shadow, result.partners)
-  claim is_held(drawn, result.places, 0, drawn.start_hook)
-  claim is_held(drawn, result.places, drawn.line.size() - 1, drawn.end_hook)
-  claim if drawn.can_float() {
-    every place in result.places { is_afloat(place) }
+
+  // A shadow that leaves no guess when it's read from one end leaves none at all.
+  claim result.has_guess()
+    == (read_shadow(drawn, :forward).wire.has_guess()
+      and read_shadow(drawn, :backward).wire.has_guess())
+
+  Reading { wire: forward, misses, cost } = read_shadow(drawn, :forward)
+  seems_backward = search.runs_backward(misses, cost, :finished)
+  if not seems_backward and not forward.has_guess() { return forward }
+
+  backward = read_shadow(drawn, :backward).wire
+  is_backward = if forward.has_guess() == backward.has_guess() {
+    seems_backward
+  } else {
+    forward.has_guess()
   }
 
-  lanes = drawn.lanes()
-  (shadow, partners) = match_up(lanes, drawn.shadow.points)
+  if is_backward { backward } else { forward }
+}
+
+type Direction = forward | backward
+
+// The wire that a shadow gives when it's read in one direction, and how well it fits that way.
+data Reading { wire: Wire, misses: List<Misses>, cost: F64 }
+
+fn read_shadow(drawn: Sketch, direction: Direction) -> Reading {
+  require drawn.line.size() >= 2
+  claim identical(result.wire.sketch, drawn)
+  claim is_honest(drawn.lanes(), result.wire.shadow, result.wire.partners)
+  claim identical(
+    result.wire.shadow,
+    if direction == :forward { drawn.shadow.points } else { drawn.shadow.points.reversed() },
+  )
+
+  (lanes, points) = (drawn.lanes(), drawn.shadow.points)
+  shadow: List<Point> = if direction == :backward { points.reversed() } else { points }
+  misses = misses_of(lanes, shadow)
+  proposal = search.propose(misses, :finished)
+  partners = matching.settle(misses, search.even_out(misses, proposal.partners))
   found = depths_from(drawn, lanes, shadow, partners)
   places = places_at(drawn, found)
   prove every at in 0..found.size {
@@ -62,7 +98,8 @@ pub fn Wire.new(drawn: Sketch) -> Wire {
     not is_covered(drawn, places[at], places[at + 1], shadow[first..last + 1])
   })
 
-  Wire { sketch: drawn, shadow, partners, places, guesses }
+  wire = Wire { sketch: drawn, shadow, partners, places, guesses }
+  Reading { wire, misses, cost: proposal.cost }
 }
 
 // A point has a match only if that explains it, and has none only if nothing in turn explains it.
@@ -84,17 +121,6 @@ spec fn is_held(drawn: Sketch, places: [Place], at: Int, hook: Hook?) -> Bool {
 
   depth = hook?.depth else return true
   identical(places[at], drawn.from.place(drawn.line.points[at], depth))
-}
-
-fn match_up(lanes: [Lane?], drawn: [Point]) -> (List<Point>, List<Partner>) {
-  claim is_either_way(result.0, drawn)
-  claim never_doubles_back(result.1) and is_honest(lanes, result.0, result.1)
-
-  is_backward = search.runs_backward(misses_of(lanes, drawn), :finished)
-  shadow: List<Point> = if is_backward { drawn.reversed() } else { drawn }
-  misses = misses_of(lanes, shadow)
-  proposed = search.even_out(misses, search.propose(misses, :finished).partners)
-  (shadow, matching.settle(misses, proposed))
 }
 
 fn depths_from(drawn: Sketch, lanes: [Lane?], shadow: [Point], partners: [Partner]) -> List<Depth> {
@@ -157,9 +183,11 @@ fn is_covered(drawn: Sketch, start: Place, end: Place, shadow: [Point]) -> Bool 
   true
 }
 
+fn Wire.has_guess(self) -> Bool { @guesses.has(true) }
+
 // How much of the drawn line is a guess, rounded so that only none is 0 and only all is 100.
 pub fn Wire.percent_guessed(self) -> Int {
-  if not @guesses.has(true) { return 0 }
+  if not @has_guess() { return 0 }
   if not @guesses.has(false) { return 100 }
 
   points = @sketch.line.points

@@ -1,4 +1,5 @@
 import math { tau }
+import random
 import vectors { vec2, vec3 }
 import ./samples { Setting, Spot }
 import ./stroke { Stroke }
@@ -36,6 +37,74 @@ test "the shadow may be drawn from the other end" {
   wire = Wire(Sketch { line: seen(spring), shadow: cast(spring.reversed()) })
   expect wire.percent_guessed() == 0
   expect wire.error_from(spring) < half_a_step
+}
+
+fn turned_around(drawn: Sketch) -> Sketch {
+  var shadow = Stroke()
+  for point in drawn.shadow.points.reversed() { shadow.add(point) }
+  Sketch { ..drawn, shadow }
+}
+
+test "a hairpin is the same from either end, though the wrong way explains nearly all of it" {
+  drawn = Sketch {
+    line: Stroke.through([vec2(-57.0, -5.0), vec2(149.0, -55.0), vec2(-101.0, -25.0)]),
+    shadow: Stroke.through([vec2(36.0, 239.0), vec2(223.0, 195.0), vec2(-40.0, 131.0)]),
+  }
+
+  expect Wire(turned_around(drawn)).percent_guessed() == 0
+  expect Wire(turned_around(drawn)).places == Wire(drawn).places
+
+  // This shadow turns too soon, so there's a guess whichever way it's read.
+  short = Sketch {
+    ..drawn,
+    shadow: Stroke.through([vec2(36.0, 239.0), vec2(190.0, 195.0), vec2(-40.0, 131.0)]),
+  }
+
+  expect Wire(short).percent_guessed() > 0
+  expect Wire(turned_around(short)).places == Wire(short).places
+}
+
+test "300 bent rods have no guess from either end, and one shape unless both ends are on one ray" {
+  set_time_limit(120s)
+  var rng = random.new(1), distinct = 0
+  for _ in 0..300 {
+    var rod = List<Place>()
+    for _ in 0..3 {
+      rod.push(vec3(rng.float() - 0.5, rng.float() * 0.75 + 0.375, rng.float() - 0.5) * 400.0)
+    }
+
+    drawn = Sketch { line: seen(rod), shadow: cast(rod) }
+    (forward, backward) = (Wire(drawn), Wire(turned_around(drawn)))
+    expect forward.percent_guessed() == 0 and backward.percent_guessed() == 0
+    if miss_of(drawn.lanes()[0], cast(rod[2..]).points[0]) > 0.5 {
+      expect backward.places == forward.places
+      distinct += 1
+    }
+  }
+
+  expect distinct > 250
+}
+
+test "a ring that fits either way is read as its shadow was drawn" {
+  lean = each(-1.0, 1.0)
+  ring = List.filled_by(101, step => {
+    angle = F64(step) / 100.0 * tau + 0.3
+    vec3(110.0 * angle.cos(), 300.0 + 80.0 * angle.sin(), 80.0 * lean * angle.sin())
+  })
+
+  wire = Wire(Sketch { line: seen(ring), shadow: cast(ring) })
+  expect wire.error_from(ring) < half_a_step
+  expect Wire(turned_around(wire.sketch)).error_from(ring) > 50.0
+}
+
+test "a ring that only fits one way is the same from either end" {
+  ring = List.filled_by(101, step => {
+    angle = F64(step) / 100.0 * tau + 0.9
+    vec3(110.0 * angle.cos(), 300.0 + 80.0 * angle.sin(), 80.0 * angle.sin())
+  })
+
+  wire = Wire(Sketch { line: seen(ring), shadow: cast(ring) })
+  expect wire.percent_guessed() == 0 and Wire(turned_around(wire.sketch)).places == wire.places
 }
 
 test "a shaky shadow that's a little off still gives a spring" {
