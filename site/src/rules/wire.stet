@@ -1,6 +1,7 @@
 // A wire is a sketch that has been given depth. The three rules of the page are claims here.
+import ./casting { casts_on, runs_along }
 import ./depths { Clue }
-import ./lane { Lane, reach }
+import ./lane { Lane }
 import ./matching { Misses, Partner, is_in_turn, never_doubles_back }
 import ./search
 import ./sketch { Hook, Sketch, miss_of, misses_of }
@@ -32,6 +33,15 @@ pub type Wire {
   claim every at, is_guess in @guesses {
     is_guess or (@partners[at] is not none and @partners[at + 1] is not none)
   }
+  // A link is solid if it casts the part of the shadow that it's matched to, and only then.
+  claim every at, is_guess in @guesses {
+    is_guess != casts_its_match(@sketch, @shadow, @partners, @places, at)
+  }
+  // So no solid link ends where its shadow would miss the one that was drawn.
+  claim every at, is_guess in @guesses {
+    is_guess or (hits_shadow(@sketch, @places[at]) and hits_shadow(@sketch, @places[at + 1]))
+  }
+  // A sculpture relies on these, to keep its wires on their hooks and above the clouds.
   claim is_held(@sketch, @places, 0, @sketch.start_hook)
   claim is_held(@sketch, @places, @places.size - 1, @sketch.end_hook)
   claim if @sketch.can_float() {
@@ -42,12 +52,33 @@ spec fn is_either_way(turned: [Point], drawn: [Point]) -> Bool {
   identical(turned, drawn) or identical(turned, drawn.reversed()[..])
 }
 
+spec fn casts_its_match(
+  drawn: Sketch,
+  shadow: [Point],
+  partners: [Partner],
+  places: [Place],
+  at: Int,
+) -> Bool {
+  require 0 <= at < places.size - 1, partners.size == places.size
+
+  (some(first), some(last)) = (partners[at], partners[at + 1]) else return false
+  0 <= first <= last < shadow.size
+    and casts_on(drawn, places[at], shadow[first])
+    and casts_on(drawn, places[at + 1], shadow[last])
+    and runs_along(drawn, places[at], places[at + 1], shadow[first..last + 1])
+}
+
+spec fn hits_shadow(drawn: Sketch, place: Place) -> Bool {
+  any point in drawn.shadow.points { casts_on(drawn, place, point) }
+}
+
 pub fn Wire.new(drawn: Sketch) -> Wire {
   require drawn.line.size() >= 2
   claim identical(result.sketch, drawn)
   claim is_honest(drawn.lanes(), result.shadow, result.partners)
+  claim is_placed_by_matches(result)
 
-  // A shadow that leaves no guess when it's read from one end leaves none at all.
+  // There's a guess only if there would be one whichever way the shadow was read.
   claim result.has_guess()
     == (read_shadow(drawn, :forward).wire.has_guess()
       and read_shadow(drawn, :backward).wire.has_guess())
@@ -75,6 +106,7 @@ fn read_shadow(drawn: Sketch, direction: Direction) -> Reading {
   require drawn.line.size() >= 2
   claim identical(result.wire.sketch, drawn)
   claim is_honest(drawn.lanes(), result.wire.shadow, result.wire.partners)
+  claim is_placed_by_matches(result.wire)
   claim identical(
     result.wire.shadow,
     if direction == :forward { drawn.shadow.points } else { drawn.shadow.points.reversed() },
@@ -95,7 +127,7 @@ fn read_shadow(drawn: Sketch, direction: Direction) -> Reading {
 
   guesses = List.filled_by(places.size - 1, at => {
     (some(first), some(last)) = (partners[at], partners[at + 1]) else return true
-    not is_covered(drawn, places[at], places[at + 1], shadow[first..last + 1])
+    not casting.is_explained(drawn, places[at], places[at + 1], shadow[first..last + 1])
   })
 
   wire = Wire { sketch: drawn, shadow, partners, places, guesses }
@@ -115,6 +147,28 @@ pub spec fn is_honest(lanes: [Lane?], shadow: [Point], partners: [Partner]) -> B
   }
 }
 
+// A matched point is put at a depth that its match allows.
+pub spec fn is_placed_by_matches(wire: Wire) -> Bool {
+  drawn = wire.sketch
+  every at, partner in wire.partners {
+    if partner is some(index) and wire.shadow.get(index) is some(target) {
+      any depth: Depth {
+        is_fair(drawn, at, target, depth)
+          and identical(wire.places[at], drawn.from.place(drawn.line.points[at], depth))
+      }
+    }
+  }
+}
+
+spec fn is_fair(drawn: Sketch, at: Int, target: Point, depth: F64) -> Bool {
+  require drawn.line.size() >= 2
+
+  (some(allowed), some(some(path))) =
+    (drawn.spans().get(at), drawn.lanes().get(at)) else return false
+  (near, far) = path.fair_depths(target)
+  allowed.narrowed(near, far).has(depth)
+}
+
 // A hooked end is at its hook's depth, whatever the shadow says.
 spec fn is_held(drawn: Sketch, places: [Place], at: Int, hook: Hook?) -> Bool {
   require 0 <= at < places.size, places.size == drawn.line.size()
@@ -125,11 +179,18 @@ spec fn is_held(drawn: Sketch, places: [Place], at: Int, hook: Hook?) -> Bool {
 
 fn depths_from(drawn: Sketch, lanes: [Lane?], shadow: [Point], partners: [Partner]) -> List<Depth> {
   require drawn.line.size() >= 2
+  proved require identical(lanes, drawn.lanes()[..]) and is_honest(lanes, shadow, partners)
   claim result.size == drawn.line.size()
   claim if drawn.start_hook is some(hook) { identical(result[0], hook.depth) }
   claim if drawn.end_hook is some(hook) { identical(result[result.size - 1], hook.depth) }
   claim every at, depth in result {
     drawn.is_hooked_at(at) or span.above_clouds(drawn.from, drawn.line.points[at]).has(depth)
+  }
+
+  claim every at, partner in partners {
+    if partner is some(index) and shadow.get(index) is some(target) {
+      is_fair(drawn, at, target, result[at])
+    }
   }
 
   spans = drawn.spans()
@@ -167,20 +228,6 @@ fn places_at(drawn: Sketch, found: [Depth]) -> List<Place> {
   }
 
   List.filled_by(found.size, at => from.place(points[at], found[at]))
-}
-
-// Two neighbors in the drawing can be far apart in depth. The link between them is then a stretch
-// of its own, which is only explained if its shadow runs along the drawn one.
-fn is_covered(drawn: Sketch, start: Place, end: Place, shadow: [Point]) -> Bool {
-  first = drawn.from.see(drawn.light.shadow_of(start)) else return false
-  last = drawn.from.see(drawn.light.shadow_of(end)) else return false
-  steps = (last - first).length().ceil().to_int_clamped(1, 100_000)
-  for step in 1..steps {
-    cast = first.mix(last, F64(step) / F64(steps))
-    if not shadow.any(point => (point - cast).length() <= reach) { return false }
-  }
-
-  true
 }
 
 fn Wire.has_guess(self) -> Bool { @guesses.has(true) }

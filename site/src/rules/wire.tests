@@ -147,6 +147,14 @@ test "a leap in depth is a guess if the shadow goes a long way round" {
 // This casts real shadows from all along the solid links, and doesn't ask the lanes.
 fn is_true_to_its_shadow(wire: Wire) -> Bool {
   drawn = wire.sketch
+
+  // A matched point that missed its match would be marked as a guess, but that shouldn't be needed.
+  for at, partner in wire.partners {
+    target = wire.shadow[partner else continue]
+    shadow = drawn.from.see(drawn.light.shadow_of(wire.places[at])) else return false
+    if not ((target - shadow).length() <= 18.001) { return false }
+  }
+
   for at, is_guess in wire.guesses {
     if is_guess { continue }
     for share in [0.0, 0.3, 0.5, 1.0] {
