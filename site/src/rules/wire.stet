@@ -234,6 +234,10 @@ fn Wire.has_guess(self) -> Bool { @guesses.has(true) }
 
 // How much of the drawn line is a guess, rounded so that only none is 0 and only all is 100.
 pub fn Wire.percent_guessed(self) -> Int {
+  claim 0 <= result <= 100
+  claim (result == 0) == not @guesses.has(true)
+  claim (result == 100) == not @guesses.has(false)
+
   if not @has_guess() { return 0 }
   if not @guesses.has(false) { return 100 }
 
