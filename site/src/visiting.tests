@@ -1,3 +1,5 @@
+import codec
+import json
 import test_tabs { BrowserTab }
 import vectors { vec2 }
 import ./hand { draw, draw_wire, mark_at, open_still, prompt, rod, rod_shadow, wire_count }
@@ -76,6 +78,29 @@ test "a link that was cut short says so, and harms nothing" {
   draw_wire(tab, rod, rod_shadow)
   tab.visit(link_from(tab).first_bytes(200))
   expect tab.is_visible("That link is damaged, or was cut short.") and wire_count(tab) == 1
+}
+
+// The second wire is hooked at this depth onto the first, which is nowhere near it.
+fn with_false_hook(depth: F64) -> Text {
+  var work = Sculpture()
+  work.add(1, Sketch { line: Stroke.through([vec2(-200.0, -100.0), vec2(-170.0, -100.0)]) })
+  work.add(2, Sketch { line: Stroke.through([vec2(300.0, 200.0), vec2(300.0, 100.0)]) })
+  var kept = saved.Saved.of(work)
+  kept.wires[1].start = saved.SavedHook { wire: 0, depth }
+  json.encode(kept)
+}
+
+test "a link with a hook under the clouds is refused" {
+  tab = open_still(address: "/#wires={codec.base64_url(with_false_hook(5000.0))}")
+  expect tab.is_visible("That link is damaged, or was cut short.") and wire_count(tab) == 0
+}
+
+test "a kept sculpture whose hook is off its wire opens with both wires free" {
+  tab = open_still()
+  tab.store(:local, "sculpture", with_false_hook(500.0))
+  tab.reload()
+  pick(tab, "Wire 1", "Remove it")
+  expect wire_count(tab) == 1
 }
 
 test "a saved picture is a PNG of the window's size" {

@@ -104,3 +104,24 @@ test "a link with a line that's under the clouds at any depth is refused" {
     expect (Saved { wires: [SavedWire { ..low, line }] }.restore() is not none) == is_kept
   }
 }
+
+// The first version of the page saved this, and had the wires' ends at the places below. Depths
+// aren't saved, so a change to the matching that fails here moves people's sculptures.
+test "a sculpture that an earlier version saved keeps its shape and its hook" {
+  text = """
+    \{"wires":[\{"eye":[0,380,-860],"heading":0,"tilt":0.19,"sun":[-1.5,1.1],
+    "line":\{"x":-160,"y":-240,"moves":"l3mYepd5l3mYepd5l3mYepd5l3mYepd5"},
+    "shadow":\{"x":680,"y":720,"moves":"aotqi2uLaotqi2qKaotqi2uLaotqiw=="},
+    "metal":"copper","depth":880},
+    \{"eye":[-600,400,-600],"heading":0.8,"tilt":0.2,"sun":[-1.9,1.22],
+    "line":\{"x":-80,"y":-440,"moves":"ipiKl4qYi5eKmIqXipiKl4qYi5eKmA=="},
+    "metal":"brass","end":\{"wire":0,"depth":780.1612153590515},"depth":780.1612153590515}]}
+    """
+  work = Saved.read(text)?.restore() else panic("it can be read")
+  (first, second) = (work.pieces[0].wire.places, work.pieces[1].wire.places)
+  expect (first[0] - vec3(-39.816, 288.258, -66.740)).length() < 0.001
+  expect (first[12] - vec3(32.626, 301.125, 10.792)).length() < 0.001
+  expect (second[0] - vec3(-49.803, 350.140, -38.452)).length() < 0.001
+  expect (second[11] - vec3(-39.778, 288.254, -66.780)).length() < 0.001
+  expect work.is_load_bearing(1)
+}
