@@ -52,6 +52,19 @@ test "with no shadow, a wire runs evenly from one hook's depth to the other's" {
   expect places.size == 33 and home.to_local(places[8]).z.is_near(1000.0, 0.01)
 }
 
+test "a short wire between two distant hooks is as steep as it needs, all the way along" {
+  places = Wire(line_between(rods(-26.0, 0.0), home, vec2(-60.0, -26.0), vec2(-60.0, 0.0))).places
+  expect places.map(place => home.to_local(place).z.round())
+    == [1100.0, 1000.0, 900.0, 800.0, 700.0]
+}
+
+test "a wire isn't hooked where it shows outside the picture, since no line can end there" {
+  aside = Viewpoint { ..home, eye: home.eye - vec3(7100.0, 0.0, 0.0) }
+  work = rods(0.0, 0.0)
+  point = aside.see(work.pieces[1].wire.places[0]) else panic("it's ahead")
+  expect point.x > 8014.0 and work.perch_near(aside, point) is none
+}
+
 test "a line that runs out before it gets to a wire isn't hooked onto it" {
   var drawn = Sketch {
     line: Stroke.through(List.filled_by(20, n => vec2(F64(n % 2) * 600.0, -300.0))),

@@ -21,6 +21,12 @@ test "a shadow explains nothing if it's out of reach of the lane, or up in the s
   expect lane_straight_ahead().miss(vec2(-50.0, -50.0)) > reach
 }
 
+// With the sun 45 degrees up ahead, a point this high has its shadow behind the eye at any depth.
+test "a lane that's all behind the eye is none" {
+  from = Viewpoint { eye: vec3(0.0, 200.0, 0.0), heading: Angle(0.0), tilt: Angle(0.0) }
+  expect Lane.of(from, Sun(0.0, pi / 4.0), vec2(0.0, -800.0), span.any_depth) is none
+}
+
 test "a true shadow gives back the true depth" (setting: Setting, spot: Spot, deep: u8) {
   (from, light, point) = (setting.from(), setting.light(), spot.point())
   depths = span.above_clouds(from, point)

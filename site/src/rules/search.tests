@@ -27,6 +27,30 @@ test "matches that the rays decide aren't spread" {
   expect even_out(across([0, 1, 2, 6], [0, 1, 2, 3, 4, 5, 6]), [0, 1, 2, 6]) == [0, 1, 2, 6]
 }
 
+// Any point of this shadow fits any point of the wire, but as drawn, its ends miss by this much.
+fn close_call(start: F64, end: F64) -> List<Misses> {
+  var misses = List.filled(20, List.filled(20, 0.0))
+  (misses[0][0], misses[19][19]) = (start, end)
+  misses
+}
+
+fn is_backward(misses: [Misses], stage: Stage) -> Bool {
+  runs_backward(misses, propose(misses, stage).cost, stage)
+}
+
+test "in a close call, a shadow is only turned around if its ends plainly fit better that way" {
+  expect is_backward(close_call(0.3, 0.3), :finished)
+  expect not is_backward(close_call(0.2, 0.2), :finished)
+  expect is_backward(close_call(0.6, 0.0), :under_way)
+  expect not is_backward(close_call(0.0, 0.9), :under_way)
+}
+
+test "a shadow that plainly fits better one way is read that way, wherever its ends are" {
+  wire = [0, 2, 3, 4, 5, 6, 9]
+  expect not is_backward(across(wire, [9, 2, 3, 4, 5, 6, 0]), :finished)
+  expect is_backward(across(wire, [0, 6, 5, 4, 3, 2, 9]), :finished)
+}
+
 // What a matching costs, added up plainly. It's none if it breaks a rule or matches nothing.
 fn plain_cost(misses: [Misses], partners: [Partner], stage: Stage) -> F64? {
   end = try partners.find_last_where(partner => partner is not none)

@@ -45,11 +45,31 @@ pub proof fn stays_afloat(from: Viewpoint, point: Point, depth: Depth) {
   require above_clouds(from, point).has(depth)
   claim is_afloat(from.place(point, depth))
 
+  falls_evenly(from, point, depth)
   fall = -from.sight(point).y
-  prove fall.abs() <= 12.0
-  prove (from.place(point, depth).y - (from.eye.y - fall * depth)).abs() <= 0.001
   if fall > 0.01 and depth > nearest {
     prove depth <= from.eye.y / fall
     prove fall * depth <= from.eye.y + 0.001
   }
+}
+
+// A span that stopped short would make a guess of a wire that hangs low.
+pub proof fn reaches_the_clouds(from: Viewpoint, point: Point, depth: Depth) {
+  require is_in_picture(point), from.place(point, depth).y >= 0.01
+  claim above_clouds(from, point).has(depth)
+
+  falls_evenly(from, point, depth)
+  fall = -from.sight(point).y
+  if fall > 0.01 {
+    prove fall * depth <= from.eye.y - 0.005
+    prove depth <= from.eye.y / fall
+  }
+}
+
+proof fn falls_evenly(from: Viewpoint, point: Point, depth: Depth) {
+  require is_in_picture(point)
+
+  spec fall = -from.sight(point).y
+  claim fall.abs() <= 12.0
+  claim (from.place(point, depth).y - (from.eye.y - fall * depth)).abs() <= 0.001
 }
