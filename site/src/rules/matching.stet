@@ -95,6 +95,7 @@ fn best_in_turn(row: [F64], partners: [Partner], at: Int) -> Partner {
     }
   }
 
+  if row.is_empty() { return none }
   (first, last) = turn_of(partners, at, row.size)
   var best: Partner = none
   for index in first..=last {
