@@ -36,6 +36,7 @@ pub fn settle(misses: [Misses], proposed: [Partner]) -> List<Partner> {
 
   var partners = lawful_part(misses, proposed)
   for at in 0..misses.size {
+    // The matches so far obey the rules, and each new one keeps to them.
     invariant never_doubles_back(partners) and are_explained(misses, partners)
 
     // A later match only narrows what's in turn, so one pass is enough.
