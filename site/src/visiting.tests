@@ -73,6 +73,15 @@ test "a link shows a friend the same wire, until they go back to their own" {
   expect wire_count(friend) == 0
 }
 
+test "a wire that's drawn at the side of a wide window shows on a friend's phone" {
+  tab = open_still()
+  draw_wire(tab, [(60.0, 400.0), (260.0, 400.0)], [(130.0, 560.0), (380.0, 560.0)])
+  friend = open_still(browser: "friend")
+  friend.resize(390, 800)
+  friend.visit(link_from(tab))
+  expect mark_at(friend, 40.0, 400.0) == :copper and mark_at(friend, 1.0, 400.0) == :nothing
+}
+
 test "a link that was cut short says so, and harms nothing" {
   tab = open_still()
   draw_wire(tab, rod, rod_shadow)
