@@ -35,6 +35,7 @@ pub fn toggle_stroll() {
 // Goes back to where a wire was drawn from, and puts the sun back where it was then.
 pub fn return_to(drawn: Sketch, at_once: Bool = false) {
   stand_still()
+  screen.refit()
   weather.put_sun(drawn.light)
   to = drawn.from
   if at_once or screen.prefers_stillness() or to == @from { @from = to } else { play(:glide(to)) }
