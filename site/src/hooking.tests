@@ -24,3 +24,10 @@ test "a hooked wire is still on its hook when it's seen from the side" {
   draw(tab, [(300.0, 450.0), (562.0, 450.0)])
   expect [0.0, 3.0, 6.0, 9.0].any(down => hand.is_guess_near(tab, 860.0, 362.0 + down))
 }
+
+test "a click that slips by a pixel beside a wire isn't a line" {
+  tab = open_still()
+  draw_wire(tab, hand.rod, hand.rod_shadow)
+  draw(tab, [(600.0, 310.0), (601.0, 310.0)])
+  expect hand.prompt(tab) == "Walk around it, or draw another"
+}
