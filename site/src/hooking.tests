@@ -31,3 +31,17 @@ test "a click that slips by a pixel beside a wire isn't a line" {
   draw(tab, [(600.0, 310.0), (601.0, 310.0)])
   expect hand.prompt(tab) == "Walk around it, or draw another"
 }
+
+// Each stroke starts on a wire, beside one, between two or clear of both.
+test "how far the pen moved decides whether it drew a line, whatever it's near" {
+  set_time_limit(120s)
+  tab = open_still()
+  for y in [300.0, 330.0] { draw_wire(tab, [(440.0, y), (760.0, y)], hand.rod_shadow) }
+  for y in [270.0, 285.0, 288.0, 300.0, 313.0] {
+    for (across, down, is_line) in [(0.0, 4.0, false), (13.0, 0.0, false), (22.0, 0.0, true)] {
+      draw(tab, [(600.0, y), (600.0 + across, y + down)])
+      expect tab.is_visible("Discard the wire") == is_line
+      tab.press("escape")
+    }
+  }
+}
