@@ -12,7 +12,18 @@ pub const shortest_shadow = 5.0
 pub type Step = drawing_line | awaiting_shadow | drawing_shadow
 
 // If the sculpture has a wire with this number, the draft gives that one a new shadow.
-pub data Draft { number: Int, sketch: Sketch, step: Step = :drawing_line }
+pub data Draft {
+  number: Int,
+  sketch: Sketch,
+  step: Step = :drawing_line,
+
+  // Where the pen itself went as it drew the line, which also runs on to its hooks.
+  trail: Stroke = Stroke(),
+}
+
+pub fn Draft.is_stray_tap(self) -> Bool {
+  min(@trail.length(), @sketch.line.length()) < shortest_line
+}
 
 // Starts the line of a blank sketch at this point, or on a wire that's near it.
 pub fn begin_line(edit drawn: Sketch, work: Sculpture, point: Point) {
@@ -34,7 +45,10 @@ pub fn end_line(edit drawn: Sketch, work: Sculpture, point: Point) {
 
 pub fn Draft.draw_to(edit self, point: Point) {
   match @step {
-    :drawing_line => if has_room(@sketch.from, point) { @sketch.line.draw_to(point) }
+    :drawing_line => {
+      @trail.draw_to(point)
+      if has_room(@sketch.from, point) { @sketch.line.draw_to(point) }
+    }
     :awaiting_shadow => {}
     :drawing_shadow => @sketch.shadow.draw_to(point)
   }

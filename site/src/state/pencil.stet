@@ -1,6 +1,6 @@
 // Takes the sketcher through a wire's two strokes.
 import widgets/toasts
-import ../rules/draft { Draft, shortest_line, shortest_shadow }
+import ../rules/draft { Draft, shortest_shadow }
 import ../rules/sculpture { Piece }
 import ../rules/sketch { Metal, Sketch }
 import ../rules/space { Point }
@@ -25,7 +25,7 @@ pub fn press(point: Point) {
   } else {
     var drawn = Sketch { from: camera.from, light: weather.light, metal: @metal }
     draft.begin_line(edit drawn, studio.work, point)
-    @current = Draft { number: studio.work.next_number(), sketch: drawn }
+    @current = Draft { number: studio.work.next_number(), sketch: drawn, trail: Stroke.through([point]) }
   }
 }
 
@@ -43,9 +43,10 @@ pub fn lift(point: Point) {
 }
 
 fn end_line(take it: Draft, point: Point) {
+  it.trail.end_at(point)
   draft.end_line(edit it.sketch, studio.work, point)
   if it.sketch.line.is_full() { toasts.show("That's as long as one wire gets.") }
-  if it.sketch.line.length() < shortest_line { discard() } else { await_shadow(it) }
+  if it.is_stray_tap() { discard() } else { await_shadow(it) }
 }
 
 fn end_shadow(take it: Draft, point: Point) {
