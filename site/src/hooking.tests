@@ -45,3 +45,19 @@ test "how far the pen moved decides whether it drew a line, whatever it's near" 
     }
   }
 }
+
+// This wire points nearly at the sketcher, so from the side its 8 points are spread over 500
+// pixels.
+test "a line hooks onto a long wire that was drawn end on" {
+  tab = open_still()
+  draw_wire(tab, [(620.0, 330.0), (650.0, 300.0)], [(738.0, 700.0), (700.0, 460.0)])
+  tab.click("Walk")
+  draw(tab, [(300.0, 450.0), (562.0, 450.0)])
+  tab.click("Draw")
+  expect mark_at(tab, 670.0, 312.0) == :copper
+  draw(tab, [(670.0, 312.0), (670.0, 200.0)])
+  tab.click("Just guess")
+  tab.reload()
+  tab.click("Wire 1")
+  expect tab.is_visible("Another wire hangs on this one.")
+}
