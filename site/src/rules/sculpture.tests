@@ -4,8 +4,9 @@ import ./saved
 import ./stroke { Stroke }
 import ./viewpoint { home }
 
-// An end of a line is anywhere in the picture, or is aimed at a point of an earlier wire.
-data Aim { spot: Spot, target: u16? }
+// An end of a line is anywhere in the picture, or is aimed at a point of an earlier wire, or some
+// way along the link that follows that.
+data Aim { spot: Spot, target: u16?, along: u8? }
 
 type Change =
   | draw(setting: Setting, start: Aim, end: Aim, shadow: [Spot; 2])
@@ -14,11 +15,20 @@ type Change =
 
 // Where the target shows, if there is one and it's in the window.
 fn Aim.on_wire(self, work: Sculpture, from: Viewpoint) -> Point? {
-  places = work.places()
+  share = @along.map(it => samples.scatter(it, 0.0, 1.0)) else 0.0
+  places = work.pieces.flat_map(piece => moved_along(piece.wire.places, from, share))
   if places.is_empty() { return none }
   place = places[Int(try @target) * 157 % places.size]
   point = try from.see(place)
   if 60.0 <= from.to_local(place).z <= 6000.0 and point.length() < 700.0 { point } else { none }
+}
+
+// A link isn't painted if one of its ends is behind the eye, so nobody could aim at it.
+fn moved_along(places: [Place], from: Viewpoint, share: F64) -> List<Place> {
+  List.filled_by(places.size, at => {
+    (start, end) = (places[at], places[min(at + 1, places.size - 1)])
+    if from.see(start) is none or from.see(end) is none { start } else { start.mix(end, share) }
+  })
 }
 
 fn stroke_of(spots: [Spot]) -> Stroke { Stroke.through(spots.map(spot => spot.point())) }
@@ -61,6 +71,28 @@ test "whatever the pen hooks on is accepted, and comes back from a link" (change
   work.add(1, Sketch { line: Stroke.through([vec2(-90.0, -40.0), vec2(90.0, 120.0)]) })
   for change in changes { change.make(edit work) }
   expect saved.from_code(saved.to_code(work)).map(shapes) == shapes(work)
+}
+
+test "any spot on a wire can be hooked from any side, and the hook is on that spot" (
+  setting: Setting,
+  link: u8,
+  along: u8,
+) {
+  var work = Sculpture()
+  work.add(1, Sketch {
+    line: Stroke.through([vec2(-20.0, -70.0), vec2(10.0, -100.0)]),
+    shadow: Stroke.through([vec2(98.0, 300.0), vec2(60.0, 60.0)]),
+  })
+
+  places = moved_along(work.places(), setting.from(), samples.scatter(along, 0.0, 1.0))
+  target = places[Int(link) % places.size]
+  var drawn = Sketch { from: setting.from() }
+  point = drawn.from.see(target) else return
+  if drawn.from.to_local(target).z < 60.0 or point.length() > 700.0 { return }
+  draft.begin_line(edit drawn, work, point)
+  draft.end_line(edit drawn, work, point - vec2(0.0, 90.0))
+  work.add(2, drawn)
+  expect drawn.start_hook?.number == 1 and (work.pieces[1].wire.places[0] - target).length() < 1.5
 }
 
 test "a hook holds at the greatest depth, where rounding to the grid moves it most" {
