@@ -35,10 +35,8 @@ pub fn Lane.of(from: Viewpoint, light: Sun, point: Point, depths: Span) -> Lane?
   Lane { near: ends[0], far: ends[1] }
 }
 
-// How far along the lane's picture `shadow` is. It's from 0 to 1 unless that's beyond an end.
 fn Lane.share_beside(self, shadow: Point) -> F64 {
-  along = @far.shadow - @near.shadow
-  (shadow - @near.shadow).dot(along) / max(along.length_squared(), 1e-12)
+  space.share_beside(@near.shadow, @far.shadow, shadow)
 }
 
 fn Lane.point_at(self, share: F64) -> Point { @near.shadow.mix(@far.shadow, share) }

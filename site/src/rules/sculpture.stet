@@ -4,7 +4,7 @@ import ./sketch { Hook, Sketch }
 import ./space { Place, Point }
 import ./span { has_room, is_afloat }
 import ./stroke
-import ./viewpoint { Depth, Viewpoint, is_in_picture }
+import ./viewpoint { Depth, Viewpoint, is_in_picture, project }
 import ./wire { Wire }
 
 // A wire keeps its number when others are removed. It's frozen so that copies of a sculpture, such
@@ -34,8 +34,14 @@ spec fn is_hung(hung: Wire, earlier: [Piece]) -> Bool {
 }
 
 spec fn touches(pieces: [Piece], number: Int, end: Place) -> Bool {
-  any piece in pieces {
-    piece.number == number and any place in piece.wire.places { (place - end).length() <= 1.5 }
+  any piece in pieces { piece.number == number and passes_by(piece.wire.places, end) }
+}
+
+spec fn passes_by(places: [Place], end: Place) -> Bool {
+  any at in 1..places.size {
+    any share: F64 {
+      0.0 <= share <= 1.0 and (places[at - 1].mix(places[at], share) - end).length() <= 1.5
+    }
   }
 }
 
@@ -44,13 +50,24 @@ const hook_play = 1.5
 
 fn has(pieces: [Piece], number: Int) -> Bool { pieces.any(piece => piece.number == number) }
 
-fn is_at(place: Place, end: Place) -> Bool { (place - end).length() <= hook_play }
+fn is_on(places: [Place], end: Place) -> Bool {
+  claim if result { passes_by(places, end) }
+
+  for at in 1..places.size {
+    (start, along) = (places[at - 1], places[at] - places[at - 1])
+    beside = (end - start).dot(along) / max(along.length_squared(), 1e-12)
+    share = if beside >= 1.0 { 1.0 } else if beside >= 0.0 { beside } else { 0.0 }
+    if (start.mix(places[at], share) - end).length() <= hook_play { return true }
+  }
+
+  false
+}
 
 // Whether an end that's drawn at this point would be on its hook's wire.
 fn Sculpture.can_hold(self, from: Viewpoint, point: Point, wanted: Hook?) -> Bool {
   hook = wanted else return true
   end = from.place(point, hook.depth)
-  @pieces.any(piece => piece.number == hook.number and piece.wire.places.any(it => is_at(it, end)))
+  @pieces.any(piece => piece.number == hook.number and is_on(piece.wire.places, end))
 }
 
 pub fn Sculpture.new() -> Sculpture { Sculpture { pieces: [] } }
@@ -142,31 +159,36 @@ pub data Perch { point: Point, hook: Hook }
 pub fn Sculpture.perch_near(self, from: Viewpoint, point: Point) -> Perch? {
   claim if result is some(perch) { @can_hold(from, perch.point, perch.hook) }
 
+  // Depth counts for a little, so that where two wires cross, the one in front is chosen.
+  found = @pieces.flat_map(piece => piece.perches_near(from, point))
+  found
+    .sorted_by(perch => (perch.point - point).length() + perch.hook.depth / 100.0)
+    .map(perch => Perch { ..perch, point: stroke.on_grid(perch.point) })
+    .first_where(perch => {
+      is_in_picture(perch.point)
+        and has_room(from, perch.point)
+        and @can_take(from, perch.point, perch.hook)
+    })
+}
+
+// Each link that passes within range of the point gives one, where it's closest.
+fn Piece.perches_near(self, from: Viewpoint, point: Point) -> List<Perch> {
+  places = @wire.places
   var found = List<Perch>()
-  for piece in @pieces {
-    for place in piece.wire.places {
-      seen = from.see(place) else continue
-      if (seen - point).length() > hook_range { continue }
-      end = stroke.on_grid(seen)
-      if not (is_in_picture(end) and has_room(from, end)) { continue }
-      depth = depth_to_touch(place, from, end) else continue
-      found.push(Perch { point: end, hook: Hook { number: piece.number, depth } })
+  for at in 1..places.size {
+    place = from.pick_between(places[at - 1], places[at], point) else continue
+    local = from.to_local(place)
+    (seen, some(depth)) = (project(local), Depth.of(local.z)) else continue
+    if (seen - point).length() <= hook_range {
+      found.push(Perch { point: seen, hook: Hook { number: @number, depth } })
     }
   }
 
-  // Depth counts for a little, so that where two wires cross, the one in front is chosen.
-  found.min_by(perch => (perch.point - point).length() + perch.hook.depth / 100.0)
+  found
 }
 
-// The depth that takes an end that's drawn at this point to a place on a wire, if any does.
-fn depth_to_touch(place: Place, from: Viewpoint, point: Point) -> Depth? {
-  claim if result is some(depth) {
-    is_at(place, from.place(point, depth)) and is_afloat(from.place(point, depth))
-  }
-
-  depth = try Depth.of(from.to_local(place).z)
-  end = from.place(point, depth)
-  if is_at(place, end) and is_afloat(end) { depth } else { none }
+fn Sculpture.can_take(self, from: Viewpoint, point: Point, hook: Hook) -> Bool {
+  is_afloat(from.place(point, hook.depth)) and @can_hold(from, point, hook)
 }
 
 // A saved hook may be off its wire, if it was written by hand or if that wire used to be matched
@@ -208,9 +230,8 @@ fn Sculpture.rehook(self, from: Viewpoint, point: Point, wanted: Hook?) -> Hook?
   if @can_hold(from, point, wanted) { return wanted }
   hook = try wanted
   holder = try @pieces.first_where(piece => piece.number == hook.number)
-  for place in holder.wire.places {
-    if depth_to_touch(place, from, point) is some(depth) { return Hook { ..hook, depth } }
-  }
-
-  none
+  holder.perches_near(from, point)
+    .map(perch => perch.hook)
+    .sorted_by(other => (other.depth - hook.depth).abs())
+    .first_where(other => @can_take(from, point, other))
 }

@@ -56,6 +56,12 @@ pub fn wrapped(radians: F64) -> F64 { (radians + pi).floor_mod(tau) - pi }
 
 pub fn mix(from: F64, to: F64, share: F64) -> F64 { from + (to - from) * share }
 
+// How far along from `start` to `end` a point is. It's from 0 to 1 unless that's beyond an end.
+pub fn share_beside(start: Point, end: Point, point: Point) -> F64 {
+  along = end - start
+  (point - start).dot(along) / max(along.length_squared(), 1e-12)
+}
+
 // Goes from 0 to 1 as `share` does, starting and stopping gently.
 pub fn eased(share: F64) -> F64 {
   within = share.clamp(0.0, 1.0)

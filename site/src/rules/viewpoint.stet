@@ -62,6 +62,15 @@ pub fn Viewpoint.see(self, place: Place) -> Point? {
   if local.z >= nearest / 2.0 { project(local) } else { none }
 }
 
+// The place between two others that shows closest to a point. It's none unless both can be seen.
+pub fn Viewpoint.pick_between(self, start: Place, end: Place, point: Point) -> Place? {
+  share = space.share_beside(try @see(start), try @see(end), point).clamp(0.0, 1.0)
+
+  // Perspective squeezes the far part, so half way along in the picture isn't half way there.
+  weight = share * @to_local(start).z
+  start.mix(end, weight / (weight + (1.0 - share) * @to_local(end).z))
+}
+
 // Whether a place shows at this point, to a hundredth of a unit.
 pub fn Viewpoint.sees_at(self, place: Place, point: Point) -> Bool {
   seen = @see(place) else return false
