@@ -1,5 +1,7 @@
+import json
 import test_tabs
 import ./hand { draw, draw_wire, mark_at, open_still, rod, rod_shadow, wire_count }
+import ./rules/saved { Saved, SavedStroke, SavedWire }
 
 with test_tabs
 
@@ -37,11 +39,24 @@ test "two tabs work on one sculpture, and neither can undo the other's wire" {
   expect wire_count(first) == 1 and wire_count(second) == 1
 }
 
-test "saved text that's damaged leaves an empty sky to draw in" {
+// The first version let a pen that was dragged far below a low eye's window go on drawing.
+test "a sculpture isn't lost because the end of one old line is under the clouds" {
+  tab = open_still()
+  draw_wire(tab, rod, rod_shadow)
+  var kept = json.decode<Saved>(tab.stored(:local, "sculpture") else panic("it was saved"))
+  line = SavedStroke { x: 0, y: 0, moves: List.filled_by(420, at => u8(128 + at % 2 * 24)) }
+  kept.wires.push(SavedWire { ..kept.wires[0], eye: (0.0, 90.0, -860.0), tilt: 0.0, line })
+  tab.store(:local, "sculpture", json.encode(kept))
+  tab.reload()
+  expect wire_count(tab) == 2 and tab.count(test_tabs.css(".toast")) == 0
+}
+
+test "saved text that's damaged says so, and leaves an empty sky to draw in" {
   tab = open_still()
   tab.store(:local, "sculpture", `{"wires":[{"eye":7}]}`)
   tab.reload()
   expect wire_count(tab) == 0
+  expect tab.is_visible("The sculpture that this browser kept is damaged, and can't be opened.")
   draw_wire(tab, rod, rod_shadow)
   expect wire_count(tab) == 1
 }
