@@ -105,6 +105,33 @@ test "a link with a line that's under the clouds at any depth is refused" {
   }
 }
 
+// The first version's pen went wherever it was dragged, once it had started in the window.
+test "any line that the first version saved opens, with all of it that's above the clouds" (
+  tilt: u8,
+  start: Spot,
+  drags: [Spot; 3],
+) {
+  path = [start.point()] + drags[..].map(spot => spot.point() * 2.0 + vec2(0.0, 1000.0))
+  drawn = Sketch {
+    from: Viewpoint {
+      eye: vec3(0.0, 90.0, -860.0),
+      heading: Angle(0.0),
+      tilt: Angle(samples.scatter(tilt, -0.15, 1.45)),
+    },
+    line: Stroke.through(path),
+  }
+
+  text = json.encode(Saved { wires: Saved.of(chain()).wires + [save_wire(drawn, chain())] })
+  work = Saved.read(text)?.restore() else panic("it can be read")
+  expect work.pieces[..3] == chain().pieces[..]
+
+  afloat = drawn.line.points.filter(point => drawn.from.place(point, 60.0).y >= -2.0)
+  points = work.pieces[3].wire.sketch.line.points
+  expect afloat.all(point => points.has(point))
+  expect afloat != drawn.line.points or points == afloat
+  expect from_code(to_code(work)) == work
+}
+
 // The first version of the page saved this, and had the wires' ends at the places below. Depths
 // aren't saved, so a change to the matching that fails here moves people's sculptures.
 test "a sculpture that an earlier version saved keeps its shape and its hook" {
