@@ -7,9 +7,10 @@ import vectors { vec2, vec3 }
 import ./sculpture { Sculpture, most_wires }
 import ./sketch { Hook, Metal, Sketch }
 import ./space { Angle }
+import ./span { is_afloat }
 import ./stroke { Stroke, grid }
 import ./sun { Height, Sun }
-import ./viewpoint { Depth, Viewpoint, can_stand_at }
+import ./viewpoint { Depth, Viewpoint, can_stand_at, nearest }
 
 pub data Saved is Json { wires: List<SavedWire> = [] }
 
@@ -110,10 +111,15 @@ fn Saved.sketches(self) -> List<Sketch>? {
 }
 
 fn SavedWire.restore(self) -> Sketch? {
-  (eye, line) = (vec3(@eye.0, @eye.1, @eye.2), try @line.restore())
-  if not can_stand_at(eye) or line.size() < 2 { return none }
+  eye = vec3(@eye.0, @eye.1, @eye.2)
+  if not can_stand_at(eye) { return none }
+  from = Viewpoint { eye, heading: Angle(@heading), tilt: Angle(@tilt) }
+
+  // An old line may run on to where there's no room above the clouds, and the pen now stops.
+  line = (try @line.restore()).keeping(point => is_afloat(from.place(point, nearest)))
+  if line.size() < 2 { return none }
   Sketch {
-    from: Viewpoint { eye, heading: Angle(@heading), tilt: Angle(@tilt) },
+    from,
     light: Sun(@sun.0, @sun.1),
     line,
     shadow: if @shadow is some(kept) { try kept.restore() } else { Stroke() },

@@ -55,6 +55,17 @@ pub fn Stroke.add(edit self, point: Point) {
   @points.push(rounded)
 }
 
+// The stroke without its unwanted points. It runs straight across any gap that they leave.
+pub fn Stroke.keeping(self, is_wanted: fn(Point) -> Bool) -> Stroke {
+  var kept = Stroke()
+  for at, point in @points {
+    if not is_wanted(point) { continue }
+    if at > 0 and is_wanted(@points[at - 1]) { kept.add(point) } else { kept.end_at(point) }
+  }
+
+  kept
+}
+
 pub fn on_grid(point: Point) -> Point {
   vec2((point.x * grid).round() / grid, (point.y * grid).round() / grid)
 }

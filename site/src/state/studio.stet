@@ -63,6 +63,12 @@ fn restored() -> Sculpture {
   @kept.value.restore() else panic("it was checked when it was read")
 }
 
+task report_damage {
+  if @kept.is_unreadable {
+    toasts.show("The sculpture that this browser kept is damaged, and can't be opened.", kind: :error)
+  }
+}
+
 // Undo would now erase the other tab's work.
 fn follow_other_tab() {
   @history.clear()
