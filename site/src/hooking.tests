@@ -61,3 +61,13 @@ test "a line hooks onto a long wire that was drawn end on" {
   tab.click("Wire 1")
   expect tab.is_visible("Another wire hangs on this one.")
 }
+
+test "a shadow that explains a free wire explains it just as well when it's hooked" {
+  tab = open_still()
+  is_hooked = each(false, true)
+  if is_hooked { draw_wire(tab, hand.rod, hand.rod_shadow) }
+  draw_wire(tab, [(760.0, 300.0), (880.0, 260.0)], [(834.0, 560.0), (912.0, 400.0)])
+  expect hand.prompt(tab) == "Walk around it, or draw another"
+  tab.reload()
+  expect hand.prompt(tab) == "Walk around it, or draw another"
+}
