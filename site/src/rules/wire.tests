@@ -1,9 +1,10 @@
 import math { tau }
 import random
 import vectors { vec2, vec3 }
+import ./orbit { Stride }
 import ./samples { Setting, Spot }
 import ./stroke { Stroke }
-import ./sun { morning }
+import ./sun { Sun, morning }
 import ./viewpoint { home }
 
 // A spring of three coils, which each ray crosses six times.
@@ -83,6 +84,41 @@ test "300 bent rods have no guess from either end, and one shape unless both end
   }
 
   expect distinct > 250
+}
+
+// Draws a rod exactly, from any side and under any sun. It's none if that won't fit in a window.
+fn sketch_of(rod: [Place], edit rng: random.Rng) -> Sketch? {
+  from =
+    orbit.walk(home, vec3(0.0, 280.0, 0.0), Stride { left: rng.float() * tau, up: rng.float() })
+  light = Sun(rng.float() * tau, 0.4 + rng.float() * 1.1)
+  points = (rod + rod.map(place => light.shadow_of(place))).filter_map(place => from.see(place))
+  if points.count(it => it.x.abs() < 640.0 and it.y.abs() < 400.0) < 2 * rod.size { return none }
+  (line, shadow) = (Stroke.through(points[..rod.size]), Stroke.through(points[rod.size..]))
+  Sketch { from, light, line, shadow }
+}
+
+test "a true shadow leaves no guess, from any side and whichever ends are hooked" {
+  set_time_limit(120s)
+  var rng = random.new(2), tried = 0
+  while tried < 200 {
+    var rod = List<Place>()
+    for _ in 0..2 + rng.below(2) {
+      rod.push(vec3(rng.float() - 0.5, rng.float() * 0.5 + 0.1, rng.float() - 0.5) * 800.0)
+    }
+
+    free = sketch_of(rod, edit rng) else continue
+    hooks = rod.map(place => sketch.Hook { number: 1, depth: free.from.to_local(place).z })
+    for drawn in [
+      free,
+      Sketch { ..free, start_hook: hooks.first() },
+      Sketch { ..free, end_hook: hooks.last() },
+      Sketch { ..turned_around(free), start_hook: hooks.first(), end_hook: hooks.last() },
+    ] {
+      expect Wire(drawn).percent_guessed() == 0
+    }
+
+    tried += 1
+  }
 }
 
 test "a ring that fits either way is read as its shadow was drawn" {
