@@ -62,12 +62,27 @@ test "a line hooks onto a long wire that was drawn end on" {
   expect tab.is_visible("Another wire hangs on this one.")
 }
 
+// This starts on the rod's right end, and heads far away.
+const steep: List<hand.Pixel> = [(760.0, 300.0), (880.0, 260.0)]
+const steep_shadow: List<hand.Pixel> = [(834.0, 560.0), (912.0, 400.0)]
+
 test "a shadow that explains a free wire explains it just as well when it's hooked" {
   tab = open_still()
   is_hooked = each(false, true)
   if is_hooked { draw_wire(tab, hand.rod, hand.rod_shadow) }
-  draw_wire(tab, [(760.0, 300.0), (880.0, 260.0)], [(834.0, 560.0), (912.0, 400.0)])
+  draw_wire(tab, steep, steep_shadow)
   expect hand.prompt(tab) == "Walk around it, or draw another"
   tab.reload()
+  expect hand.prompt(tab) == "Walk around it, or draw another"
+}
+
+test "an old wire that its hook held back is freed by a new shadow" {
+  tab = open_still()
+  draw_wire(tab, hand.rod, hand.rod_shadow)
+  draw_wire(tab, steep, steep_shadow)
+  text = tab.stored(:local, "sculpture") else panic("it was saved")
+  tab.store(:local, "sculpture", text.replace(`,"is_always_tethered":false`, ""))
+  tab.click("Try the shadow again")
+  draw(tab, steep_shadow)
   expect hand.prompt(tab) == "Walk around it, or draw another"
 }

@@ -27,6 +27,7 @@ pub data SavedWire is Json {
   start: SavedHook?,
   end: SavedHook?,
   depth: Depth,
+  is_always_tethered: Bool = true,
 }
 
 // `wire` is a position in the list of wires.
@@ -61,6 +62,7 @@ fn save_wire(drawn: Sketch, work: Sculpture) -> SavedWire {
     start: drawn.start_hook.map(hook => save_hook(hook, work)),
     end: drawn.end_hook.map(hook => save_hook(hook, work)),
     depth: drawn.likely_depth,
+    is_always_tethered: drawn.is_always_tethered,
   }
 }
 
@@ -127,6 +129,7 @@ fn SavedWire.restore(self) -> Sketch? {
     start_hook: @start?.restore(),
     end_hook: @end?.restore(),
     likely_depth: @depth,
+    is_always_tethered: @is_always_tethered,
   }
 }
 

@@ -152,3 +152,17 @@ test "a sculpture that an earlier version saved keeps its shape and its hook" {
   expect (second[11] - vec3(-39.778, 288.254, -66.780)).length() < 0.001
   expect work.is_load_bearing(1)
 }
+
+test "an old wire that its hook held back keeps its shape, even once it's saved again" {
+  text = """
+    \{"wires":[\{"eye":[0,380,-860],"heading":0,"tilt":0.19,"sun":[-1.9,1.22],
+    "line":\{"x":400,"y":-400,"moves":"lICUgJSAlIA="},"metal":"copper","depth":985},
+    \{"eye":[0,380,-860],"heading":0,"tilt":0.19,"sun":[-1.9,1.22],
+    "line":\{"x":480,"y":-400,"moves":"mHiYeJh4mHiYeA=="},
+    "shadow":\{"x":776,"y":640,"moves":"hmeFaIZnhWiGZ4VnhmiFZ4ZnhWiGZ4Vohmc="},
+    "metal":"copper","start":\{"wire":0,"depth":985},"depth":985}]}
+    """
+  work = Saved.read(text)?.restore() else panic("it can be read")
+  expect (work.pieces[1].wire.places[5] - vec3(212.391, 319.020, 281.781)).length() < 0.001
+  expect from_code(to_code(work)) == work
+}

@@ -25,8 +25,8 @@ pub fn Metal.shade(self, lighter: F64) -> Text {
 // An end of a wire that hangs on the wire with this number, and so has this depth.
 pub data Hook { number: Int, depth: Depth }
 
-// From one point to the next, a wire may leave a hook's depth by this share of it. So a shadow that
-// disagrees with a hook bends the wire, and doesn't tear it off.
+// If its shadow disagrees with a hook, a wire is tethered. From one point to the next, it may then
+// leave the hook's depth by this share of it, so that the shadow bends it and doesn't tear it off.
 const hook_slope = 0.03
 
 pub const usual_depth = 880.0
@@ -42,9 +42,12 @@ pub data Sketch {
 
   // The wire hangs at this depth if nothing says otherwise.
   likely_depth: Depth = usual_depth,
+
+  // An old saved wire is tethered whatever its shadow says, since it would otherwise change shape.
+  is_always_tethered: Bool = false,
 }
 
-// The depths that each point of the line may take, whatever the shadow says.
+// The depths that each point of the line may take, whichever point of the shadow it's matched to.
 pub fn Sketch.spans(self) -> List<Span> {
   require @line.size() >= 2
   claim result.size == @line.size()
@@ -55,9 +58,10 @@ pub fn Sketch.spans(self) -> List<Span> {
   }
 
   last = @line.size() - 1
+  (start, end) = (@tether(@start_hook, 0), @tether(@end_hook, last))
   var spans = List.filled_by(last + 1, at => {
     free = span.above_clouds(@from, @line.points[at])
-    @tethered(@tethered(free, @start_hook, at), @end_hook, last - at)
+    @tethered(@tethered(free, start, at), end, last - at)
   })
 
   if @start_hook is some(hook) { spans[0] = hook.only() }
@@ -80,6 +84,15 @@ pub fn Sketch.can_float(self) -> Bool {
 }
 
 fn Hook.only(self) -> Span { Span { near: @depth, far: @depth } }
+
+// The hook on the point `at`, unless the drawn shadow starts or ends on that hook's own.
+fn Sketch.tether(self, hook: Hook?, at: Int) -> Hook? {
+  place = @from.place(@line.points[at], try hook?.depth)
+  cast = @from.see(@light.shadow_of(place)) else return hook
+  ends = [@shadow.points.first(), @shadow.points.last()]
+  agrees = ends.any(end => end is some(point) and (point - cast).length() <= reach)
+  if agrees and not @is_always_tethered { none } else { hook }
+}
 
 // The part of a span that the wire can reach in this many links from a hook. A short wire between
 // two distant hooks is allowed to be as steep as it needs.

@@ -76,7 +76,8 @@ pub fn interrupt() {
 pub fn redraw_shadow(piece: Piece) {
   if @current is not none or studio.work.is_load_bearing(piece.number) { return }
   camera.return_to(piece.wire.sketch, at_once: true)
-  await_shadow(Draft { number: piece.number, sketch: piece.wire.sketch })
+  afresh = Sketch { ..piece.wire.sketch, is_always_tethered: false }
+  await_shadow(Draft { number: piece.number, sketch: afresh })
 }
 
 pub fn choose_metal(chosen: Metal) {
