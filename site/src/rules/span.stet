@@ -21,6 +21,12 @@ pub fn Span.closest(self, depth: F64) -> Depth {
 // The part of the span that lies between two depths. If there's none, it's the closest end.
 pub fn Span.narrowed(self, one: F64, other: F64) -> Span {
   claim result.is_within(self)
+  claim if one <= other and one <= @far and @near <= other {
+    every depth: F64 { result.has(depth) == (@has(depth) and one <= depth <= other) }
+  }
+
+  claim if one <= other < @near { result.far == @near }
+  claim if @far < one <= other { result.near == @far }
 
   (a, b) = (@closest(one), @closest(other))
   if a <= b { Span { near: a, far: b } } else { Span { near: b, far: a } }

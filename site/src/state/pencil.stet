@@ -25,7 +25,11 @@ pub fn press(point: Point) {
   } else {
     var drawn = Sketch { from: camera.from, light: weather.light, metal: @metal }
     draft.begin_line(edit drawn, studio.work, point)
-    @current = Draft { number: studio.work.next_number(), sketch: drawn, trail: Stroke.through([point]) }
+    @current = Draft {
+      number: studio.work.next_number(),
+      sketch: drawn,
+      trail: Stroke.through([point]),
+    }
   }
 }
 

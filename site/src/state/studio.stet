@@ -65,7 +65,10 @@ fn restored() -> Sculpture {
 
 task report_damage {
   if @kept.is_unreadable {
-    toasts.show("The sculpture that this browser kept is damaged, and can't be opened.", kind: :error)
+    toasts.show(
+      "The sculpture that this browser kept is damaged, and can't be opened.",
+      kind: :error,
+    )
   }
 }
 
