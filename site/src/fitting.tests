@@ -61,3 +61,13 @@ test "a line that's waiting for its shadow stays in view when the window narrows
   wait(100ms)
   expect mark_at(tab, 80.0, 400.0) == :flat_line
 }
+
+test "a narrow window has room to draw a wire's shadow again" {
+  tab = open_still()
+  hand.draw_wire(tab, hand.rod, [(100.0, 560.0), (840.0, 560.0)])
+  tab.resize(700, 800)
+  wait(100ms)
+
+  // The rod would fit as it is, but its shadow needs a picture of three fifths the size.
+  expect mark_at(tab, 230.0, 339.0) == :copper and mark_at(tab, 220.0, 339.0) == :nothing
+}

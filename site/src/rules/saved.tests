@@ -83,6 +83,29 @@ test "a saved hook at the wrong depth slides onto its wire" {
   expect (work.pieces[1].wire.places[0] - work.pieces[0].wire.places[10]).length() < 0.001
 }
 
+test "a saved hook slides to the closer of two spots where its wire crosses the line of sight" {
+  var work = Sculpture()
+  for (number, y, depth) in [(1, 0.0, 500.0), (2, 0.5, 900.0)] {
+    work.add(number, Sketch {
+      line: Stroke.through([vec2(0.0, y), vec2(-50.0, y)]),
+      likely_depth: depth,
+    })
+  }
+
+  // This one goes out to the side and back, from a depth of 500 to one of 900.
+  work.add(3, Sketch {
+    line: Stroke.through([vec2(0.0, 0.0), vec2(90.0, 0.0), vec2(0.0, 0.5)]),
+    start_hook: Hook { number: 1, depth: 500.0 },
+    end_hook: Hook { number: 2, depth: 900.0 },
+  })
+
+  line = Stroke.through([vec2(0.0, 0.0), vec2(0.0, -90.0)])
+  for (depth, closest) in [(650.0, 500.0), (750.0, 900.0)] {
+    hook = work.rehung(Sketch { line, start_hook: Hook { number: 3, depth } }).start_hook
+    expect hook?.depth.round() == closest
+  }
+}
+
 test "a saved hook that's nowhere near its wire lets go" {
   (start, depth) =
     each((vec2(0.0, 2.0), 700.0), (vec2(300.0, 200.0), 700.0), (vec2(300.0, -200.0), 5000.0))
