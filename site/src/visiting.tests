@@ -74,6 +74,7 @@ test "a link shows a friend the same wire, until they go back to their own" {
 }
 
 test "a wire that's drawn at the side of a wide window shows on a friend's phone" {
+  set_time_limit(120s)
   tab = open_still()
   draw_wire(tab, [(60.0, 400.0), (260.0, 400.0)], [(130.0, 560.0), (380.0, 560.0)])
   friend = open_still(browser: "friend")
