@@ -1,5 +1,7 @@
+import json
 import test_tabs { BrowserTab, css, open_tab, wait }
 import ./hand { draw, draw_wire, mark_at, open_still, rod, rod_shadow, stage, wire_count }
+import ./rules/saved { Saved }
 
 with test_tabs
 
@@ -35,6 +37,47 @@ test "As drawn comes back from any walk" {
   expect not shows_rod(tab)
   tab.press("a")
   expect shows_rod(tab)
+}
+
+test "As drawn comes all the way back when the view glides there" {
+  set_time_limit(120s)
+  tab = open_tab("/")
+  tab.set_frame_rate(5)
+  draw_wire(tab, rod, rod_shadow)
+  wait(4s)
+  for _ in 0..6 { tab.press("left") }
+  tab.click("As drawn")
+  expect not shows_rod(tab)
+  wait(2s)
+  expect shows_rod(tab)
+}
+
+// Pixels can't show a small error. But a new wire is saved with the very spot it's drawn from.
+test "a glide ends exactly at the wire's viewpoint and sun, wherever it starts" {
+  set_time_limit(120s)
+  tab = open_tab("/")
+  tab.set_frame_rate(5)
+  for key in ["right", "up", "shift+down"] { tab.press(key) }
+  draw_wire(tab, rod, rod_shadow)
+  (detour, way_back) = each(
+    ("left", "As drawn"),
+    ("up - shift+left", "Wire 1;See it as drawn"),
+    ("s", "As drawn"),
+    ("right right down a", "As drawn"),
+    ("", "As drawn"),
+  )
+
+  // The last three are still strolling, gliding or leaning when they turn back.
+  for key in detour.words() { tab.press(key) }
+  wait(600ms)
+  for button in way_back.split(';') { tab.click(button) }
+  wait(2s)
+  draw(tab, [(200.0, 200.0), (300.0, 200.0)])
+  tab.click("Just guess")
+
+  kept = json.decode<Saved>(tab.stored(:local, "sculpture") else panic("it was saved"))
+  stands = kept.wires.map(wire => (wire.eye, wire.heading, wire.tilt, wire.sun))
+  expect stands.size == 2 and stands[1] == stands[0]
 }
 
 test "a wire that's drawn from another side shows as it was drawn there" {
