@@ -42,6 +42,17 @@ pub fn draw_wire(tab: BrowserTab, line: [Pixel], shadow: [Pixel]) {
   draw(tab, shadow)
 }
 
+pub fn pick(tab: BrowserTab, menu: Str, item: Str) {
+  tab.click(menu)
+  tab.click(item)
+}
+
+pub fn link_from(tab: BrowserTab) -> Text {
+  pick(tab, "Share", "Copy a link")
+  copied = tab.copied() else panic("a link was copied")
+  "/#{copied.cut('#').1 else ""}"
+}
+
 pub fn prompt(tab: BrowserTab) -> Text { tab.texts(css(".prompt h2")).join("") }
 
 pub fn wire_count(tab: BrowserTab) -> Int? { tab.name_of(stage()).cut(' ').0.to_int() }

@@ -1,19 +1,14 @@
 import codec
 import json
-import test_tabs { BrowserTab }
+import test_tabs
 import vectors { vec2 }
-import ./hand { draw, draw_wire, mark_at, open_still, prompt, rod, rod_shadow, wire_count }
+import ./hand { draw, draw_wire, link_from, mark_at, open_still, pick, prompt, rod, rod_shadow, wire_count }
 import ./rules/saved
 import ./rules/sculpture { Sculpture }
 import ./rules/sketch { Sketch }
 import ./rules/stroke { Stroke }
 
 with test_tabs
-
-fn pick(tab: BrowserTab, menu: Str, item: Str) {
-  tab.click(menu)
-  tab.click(item)
-}
 
 test "looking at examples leaves one's own sculpture alone" {
   tab = open_still()
@@ -49,12 +44,6 @@ test "starting over can be undone" {
   expect wire_count(tab) == 0 and prompt(tab) == "Draw a wire in the air"
   tab.click("Undo")
   expect wire_count(tab) == 1
-}
-
-fn link_from(tab: BrowserTab) -> Text {
-  pick(tab, "Share", "Copy a link")
-  copied = tab.copied() else panic("a link was copied")
-  "/#{copied.cut('#').1 else ""}"
 }
 
 test "a link shows a friend the same wire, until they go back to their own" {
