@@ -73,12 +73,14 @@ test "however a line is dropped, Redo leads to the very wire that it would have 
     tab.press("left")
     draw(tab, [(560.0, 300.0), (600.0, 180.0), (700.0, 300.0)])
     pick(tab, "Metal", "Brass")
-    tab.press("shift+down")
+
+    // The arrow keys would open that menu again, if it kept the focus.
+    tab.press_in("Draw", "shift+down")
   }
 
   drop.apply(fickle)
   potter_about(fickle)
-  expect fickle.is_enabled("Redo")
+  expect fickle.is_enabled("Redo") and fickle.attribute("Stroll", "aria-pressed") == "true"
   fickle.click("Redo")
   drop.apply(fickle)
   fickle.press("ctrl+shift+z")

@@ -2,7 +2,9 @@ import codec
 import json
 import test_tabs
 import vectors { vec2 }
-import ./hand { draw, draw_wire, link_from, mark_at, open_still, pick, prompt, rod, rod_shadow, wire_count }
+import ./hand {
+  draw, draw_wire, link_from, mark_at, open_still, pick, prompt, rod, rod_shadow, wire_count,
+}
 import ./rules/saved
 import ./rules/sculpture { Sculpture }
 import ./rules/sketch { Sketch }

@@ -23,7 +23,7 @@ pub fn start_over() {
 }
 
 fn arrive(tool: pointers.Tool) {
-  pencil.discard()
+  pencil.clear()
   camera.return_to(studio.work.latest_sketch(), at_once: true)
   pointers.choose(tool)
 }

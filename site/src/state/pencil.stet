@@ -13,8 +13,12 @@ import ./weather
 pub var current: Draft? = none
 pub var metal = Metal.copper
 
+// A finished new line that was discarded, and that Redo can bring back.
+var dropped: Draft? = none
+
 pub live step = @current?.step
 pub live is_redrawing = @current is some(it) and it.number != studio.work.next_number()
+pub live can_redo = @dropped is not none
 
 pub fn press(point: Point) {
   if edit @current is some(it) {
@@ -35,6 +39,11 @@ pub fn press(point: Point) {
 
 pub fn drag(point: Point) {
   if edit @current is some(it) { it.draw_to(point) }
+
+  // A press isn't another line until the pen has moved, since it may be a tap or start a walk.
+  if @can_redo and @current is some(it) and it.step == :drawing_line and not it.is_stray_tap() {
+    @dropped = none
+  }
 }
 
 pub fn lift(point: Point) {
@@ -50,7 +59,9 @@ fn end_line(take it: Draft, point: Point) {
   it.trail.end_at(point)
   draft.end_line(edit it.sketch, studio.work, point)
   if it.sketch.line.is_full() { toasts.show("That's as long as one wire gets.") }
-  if it.is_stray_tap() { discard() } else { await_shadow(it) }
+  if it.is_stray_tap() { return discard() }
+  @dropped = none
+  await_shadow(it)
 }
 
 fn end_shadow(take it: Draft, point: Point) {
@@ -65,7 +76,7 @@ fn await_shadow(take it: Draft) {
 }
 
 fn finish(take it: Draft) {
-  discard()
+  clear()
   studio.put(it.number, it.sketch)
   camera.show_depth(studio.work.pieces.size == 1)
 }
@@ -100,7 +111,23 @@ pub fn skip_shadow() {
   if @current is some(it) and it.step == :awaiting_shadow { finish(it) }
 }
 
-pub fn discard() { @current = none }
+pub fn discard() {
+  if @step is some(:awaiting_shadow | :drawing_shadow) and not @is_redrawing { @dropped = @current }
+  @current = none
+}
+
+pub fn redo_line() {
+  it = @dropped.take() else return
+  await_shadow(it)
+  @metal = it.sketch.metal
+  camera.return_to(it.sketch, at_once: true)
+}
+
+// Drops the draft, and leaves nothing to redo.
+pub fn clear() {
+  @current = none
+  @dropped = none
+}
 
 // Says why the view won't move. The wait keeps one drag from saying so over and over.
 pub action remind() {
@@ -114,5 +141,5 @@ pub action remind() {
 task drop_stale_draft {
   restart on studio.work
 
-  discard()
+  clear()
 }
