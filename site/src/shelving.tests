@@ -1,5 +1,6 @@
 import test_tabs { BrowserTab, css }
 import ./hand { draw, draw_wire, mark_at, open_still, pick, rod, rod_shadow, wire_count }
+import ./rules/golden
 
 with test_tabs
 
@@ -48,4 +49,65 @@ test "after drawing on an example and reloading, my sculpture is on the shelf" {
   expect shows_only_rod(tab)
   tab.click("Back to mine")
   expect wire_count(tab) == 5
+}
+
+// All that a sketcher can do that puts another sculpture in the place of their own.
+type Source = example | link
+type Change = add_wire | remove_wire | redraw_shadow
+type Replacement = start_over | change(Source, Change)
+
+fn Source.visit(self, tab: BrowserTab) {
+  match self {
+    :example => pick(tab, "Examples", "A knot")
+    :link => tab.visit("/#wires={golden.recordings()[0].code}")
+  }
+}
+
+fn Change.make(self, tab: BrowserTab) {
+  match self {
+    :add_wire => add_guess(tab, 200.0)
+    :remove_wire => pick(tab, "Wire 1", "Remove it")
+    :redraw_shadow => {
+      pick(tab, "Wire 1", "Redraw its shadow")
+      draw(tab, hand.half_shadow)
+    }
+  }
+}
+
+fn Replacement.make(self, tab: BrowserTab) {
+  :change(source, change) = self else return pick(tab, "More", "Start over")
+  source.visit(tab)
+  change.make(tab)
+}
+
+fn each_replacement() -> Replacement {
+  if each(true, false) { return :start_over }
+  :change(each(Source.example, :link), each(Change.add_wire, :remove_wire, :redraw_shadow))
+}
+
+test "whatever replaces my sculpture, all of it is there after a reload" {
+  set_time_limit(120s)
+  replacement = each_replacement()
+  tab = with_rod()
+  mine = hand.link_from(tab)
+  replacement.make(tab)
+  tab.reload()
+  expect not shows_only_rod(tab)
+  expect shelf_of(tab) == ["1 wire"]
+  visit_shelved(tab, 1)
+  expect hand.link_from(tab) == mine
+}
+
+test "if there's no room to keep my sculpture, nothing replaces it, and the page says why" {
+  set_time_limit(120s)
+  replacement = each_replacement()
+  tab = with_rod()
+  tab.set_storage_full(true)
+  replacement.make(tab)
+  expect tab.texts(css(".toast")).any(text => text.contains("There's no room"))
+  tab.press("escape")
+  if replacement != :start_over { tab.click("Back to mine") }
+  expect shows_only_rod(tab)
+  tab.reload()
+  expect shows_only_rod(tab) and shelf_of(tab) == []
 }
