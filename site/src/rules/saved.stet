@@ -90,8 +90,11 @@ fn grid_steps(length: F64) -> Int {
 // Returns none unless the text holds a sculpture that could have been drawn.
 pub fn Saved.read(text: Str) -> Saved? {
   found = try json.try_decode<Saved>(text)
-  if found.sketches() is none { none } else { found }
+  if found.can_restore() { found } else { none }
 }
+
+// This is quick, since it matches no wires.
+pub fn Saved.can_restore(self) -> Bool { @sketches() is not none }
 
 pub fn Saved.restore(self) -> Sculpture? {
   var work = Sculpture()
