@@ -45,7 +45,7 @@ h1 {
   inset: 1.1rem auto auto 1.25rem;
   margin: 0;
   color: white;
-  font: 400 1.2rem/1.5 var(--font-heading);
+  font: 400 min(1.2rem, 4.2vw)/1.8rem var(--font-heading);
   text-shadow: 0.3em 0.75em 2px rgb(20 30 80 / 0.3);
   pointer-events: none;
 }

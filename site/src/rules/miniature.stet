@@ -6,8 +6,9 @@ import ./sculpture { Sculpture }
 import ./sketch { Metal }
 import ./space { Point }
 
-// The picture is a square of this size, so that a point takes two bytes.
-pub const side = 255.0
+// The picture is a square of this size, so that a point takes two bytes. It's even, or a level wire
+// across the middle would be rounded now up and now down.
+pub const side = 254.0
 
 // A point that's any closer to the one before it wouldn't show.
 const shortest_step = 4.0

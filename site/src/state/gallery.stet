@@ -18,8 +18,7 @@ pub fn go_home() {
 }
 
 pub fn start_over() {
-  studio.clear()
-  arrive(:draw)
+  if studio.clear() { arrive(:draw) }
 }
 
 fn arrive(tool: pointers.Tool) {

@@ -76,8 +76,8 @@ fn await_shadow(take it: Draft) {
 }
 
 fn finish(take it: Draft) {
+  if not studio.put(it.number, it.sketch) { return await_shadow(it) }
   clear()
-  studio.put(it.number, it.sketch)
   camera.show_depth(studio.work.pieces.size == 1)
 }
 

@@ -5,6 +5,10 @@ import widgets/toasts
 import ../rules/saved { Saved }
 import ../rules/sculpture { Sculpture }
 import ../rules/sketch { Sketch }
+import ./shelf
+
+const no_room = "There's no room to keep your sculpture in My sculptures, so nothing was changed. "
+  + "This browser's storage is full or turned off."
 
 // A sculpture from elsewhere. Looking at one leaves the sketcher's own as it is.
 pub data Guest { title: Text, work: Sculpture }
@@ -23,8 +27,8 @@ pub live can_redo = @guest is none and @history.can_redo()
 pub fn show(visitor: Guest) { @guest = visitor }
 pub fn show_own() { @guest = none }
 
-// Adds a wire, in place of any that has the same number.
-pub fn put(number: Int, drawn: Sketch) {
+// Adds a wire, in place of any that has the same number. Returns false if that was refused.
+pub fn put(number: Int, drawn: Sketch) -> Bool {
   var changed = @work
   changed.put(number, drawn)
   change_to(changed)
@@ -33,16 +37,34 @@ pub fn put(number: Int, drawn: Sketch) {
 pub fn remove(number: Int) {
   var changed = @work
   changed.remove(number)
-  change_to(changed)
+  _ = change_to(changed)
 }
 
-pub fn clear() { change_to(Sculpture()) }
+// Returns false if that was refused.
+pub fn clear() -> Bool { replace_own(Sculpture(), "You've started over.") }
 
-fn change_to(take changed: Sculpture) {
-  if @guest is not none and not @own.is_empty() {
-    toasts.show("This is your sculpture now. Undo brings back the one that you had.", duration: 10s)
+fn change_to(take changed: Sculpture) -> Bool {
+  if @guest is not none { return replace_own(changed, "This is your sculpture now.") }
+  make_own(changed)
+  true
+}
+
+// The sketcher's sculpture only gives way to another once it's on the shelf.
+fn replace_own(take other: Sculpture, news: Str) -> Bool {
+  if not @own.is_empty() {
+    if not shelf.keep(@own) {
+      toasts.show(no_room, kind: :error, duration: 15s)
+      return false
+    }
+
+    toasts.show("{news} The one that you had is in My sculptures.", duration: 10s)
   }
 
+  make_own(other)
+  true
+}
+
+fn make_own(take changed: Sculpture) {
   @history.record(@own)
   @own = changed
   show_own()

@@ -60,7 +60,7 @@ view Introduce(title: Str) {
     if studio.own.is_empty() {
       "You can draw on it too."
     } else {
-      "If you change it, it replaces yours."
+      "If you change it, yours goes to My sculptures."
     }
   </p>
   <button class="on-sky" on.click={gallery.go_home()}>

@@ -7,12 +7,17 @@ import ../state/pencil
 import ../state/sharing
 import ../state/studio
 import ./help { Help }
+import ./shelf_list { ShelfList }
 
 pub view TopMenus() {
   var shows_help = false
+  var shows_shelf = false
   live is_drafting = pencil.step is not none
 
   <nav aria-label="Sculptures">
+    <button class="on-sky to-shelf" aria-label="My sculptures" on.click={@shows_shelf = true}>
+      <Icon name={icons.library}/><span>"My sculptures"</span>
+    </button>
     <Menu class="on-sky" aria-label="Examples" disabled={@is_drafting}>
       view label() { <Icon name={icons.shapes}/><span>"Examples"</span> }
       for example in Example.all {
@@ -40,4 +45,5 @@ pub view TopMenus() {
     </Menu>
   </nav>
   if @shows_help { <Help on.close={@shows_help = false}/> }
+  if @shows_shelf { <ShelfList on.close={@shows_shelf = false}/> }
 }

@@ -1,0 +1,69 @@
+// "My sculptures", which lists the shelf.
+import storage
+import icons { Icon }
+import widgets/dialog
+import ../rules/miniature { Strand, side }
+import ../rules/shelved { Shelved }
+import ../state/gallery
+import ../state/pencil
+import ../state/shelf
+
+pub view ShelfList(on.close) {
+  var keys = shelf.keys()
+  live other_tabs = storage.watch(shelved.key_prefix, on.outside_change: read_again())
+
+  fn read_again() { @keys = shelf.keys() }
+
+  <dialog.Dialog class="shelf" aria-label="My sculptures" on.close={on.close()}>
+    <header>
+      <h2>"My sculptures"</h2>
+      <button type="button" on.click={on.close()}>"Close"</button>
+    </header>
+    <p class="muted">
+      if @keys.is_empty() { "The shelf is empty. " }
+      "When you start over, or change a sculpture that you're visiting, the one that you had is "
+      "kept here, in this browser."
+    </p>
+    if pencil.step is not none and not @keys.is_empty() {
+      <p>"To visit one, first finish or discard the wire that you're drawing."</p>
+    }
+    <ul aria-label="The shelf, newest first">
+      for key in @keys { <Entry stored_at={key} on.visit={on.close()}/> }
+    </ul>
+  </dialog.Dialog>
+}
+
+view Entry(stored_at: Str, on.visit) {
+  var found = shelf.read(stored_at)
+
+  fn visit(entry: Shelved) {
+    work = entry.sculpture.restore() else panic("it was checked when it was read")
+    gallery.visit("From your shelf", work)
+    on.visit()
+  }
+
+  <li>
+    if @found is some(entry) {
+      <button type="button" class="entry" disabled={pencil.step is not none} on.click={visit(entry)}>
+        <Picture strands={entry.picture}/>
+        {entry.sculpture.wires.size.with_noun("wire", "wires")}
+      </button>
+    } else {
+      <p class="entry">
+        <Icon name={icons.triangle_alert}/>"This one is damaged, and can't be opened."
+      </p>
+    }
+  </li>
+}
+
+view Picture(strands: [Strand]) {
+  <svg class="picture" viewBox="0 0 {side} {side}" aria-hidden="true">
+    for at, strand in strands key at {
+      metal = strand.metal
+      <polyline
+        points={strand.points().map(point => "{point.x},{point.y}").join(" ")}
+        stroke="hsl({metal.hue} {metal.saturation}% {metal.lightness - 6.0}%)"
+      />
+    }
+  </svg>
+}
