@@ -1,5 +1,6 @@
 // The page: two canvases, and the controls that float over them.
 import site
+import widgets/dialog
 import widgets/toasts
 import ./rules/scene { Scene }
 import ./sky/backdrop { Backdrop }
@@ -46,6 +47,7 @@ view Page() {
     <Toolbar/>
     <WireList/>
     <Dial/>
+    <dialog.ConfirmDialog/>
     <toasts.ToastList/>
   </main>
 }

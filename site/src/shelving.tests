@@ -111,3 +111,107 @@ test "if there's no room to keep my sculpture, nothing replaces it, and the page
   tab.reload()
   expect shows_only_rod(tab) and shelf_of(tab) == []
 }
+
+// The shelf has to be open.
+fn delete(tab: BrowserTab, place: Int, answer: Str) {
+  tab.click(css(".shelf li:nth-child({place}) button:last-child"))
+  tab.click(css("dialog.confirm button", text: answer))
+}
+
+test "a sculpture is shelved once, for every tab, until I agree to delete it" {
+  set_time_limit(120s)
+  (tab, other) = (with_rod(), open_still())
+  other.click("My sculptures")
+  expect other.has_text(css(".shelf"), "The shelf is empty. When you start over")
+  pick(tab, "More", "Start over")
+  tab.click("Undo")
+  pick(tab, "More", "Start over")
+  expect shelf_of(tab) == ["1 wire"] and other.texts(css(".shelf .entry")) == ["1 wire"]
+
+  tab.click("My sculptures")
+  delete(tab, 1, "Keep it")
+  expect [tab, other].all(it => it.texts(css(".shelf .entry")) == ["1 wire"])
+  delete(tab, 1, "Delete")
+  expect [tab, other].all(it => it.has_text(css(".shelf"), "The shelf is empty."))
+  tab.reload()
+  expect shelf_of(tab) == []
+}
+
+test "a yes to Delete can't take a sculpture that another tab shelved while it was asking" {
+  set_time_limit(120s)
+  (tab, other) = (with_rod(), open_still())
+  pick(tab, "More", "Start over")
+  pick(tab, "My sculptures", "Delete the sculpture of 1 wire")
+  other.click("My sculptures")
+  delete(other, 1, "Delete")
+  other.click("Close")
+  for y in [200.0, 250.0] { add_guess(other, y) }
+  pick(other, "More", "Start over")
+  tab.click(css("dialog.confirm button", text: "Delete"))
+  expect tab.texts(css(".shelf .entry")) == ["2 wires"] and shelf_of(other) == ["2 wires"]
+}
+
+test "a line that was refused for lack of room waits while I make some" {
+  set_time_limit(120s)
+  tab = with_rod()
+  pick(tab, "More", "Start over")
+  for y in [200.0, 250.0] { add_guess(tab, y) }
+  pick(tab, "Examples", "A balloon")
+  tab.set_storage_full(true)
+  add_guess(tab, 200.0)
+  tab.click("My sculptures")
+  expect tab.is_disabled("1 wire")
+  delete(tab, 1, "Delete")
+  tab.set_storage_full(false)
+  pick(tab, "Close", "Just guess")
+  expect wire_count(tab) == 5 and shelf_of(tab) == ["2 wires"]
+}
+
+test "a wire that there was no room to save is saved once Delete makes some" {
+  set_time_limit(120s)
+  tab = with_rod()
+  pick(tab, "More", "Start over")
+  tab.set_storage_full(true)
+  add_guess(tab, 200.0)
+  tab.set_storage_full(false)
+  tab.click("My sculptures")
+  delete(tab, 1, "Delete")
+  tab.reload()
+  expect wire_count(tab) == 1
+}
+
+test "a tab that missed another's change doesn't replace the newer sculpture without shelving it" {
+  set_time_limit(120s)
+  elsewhere = open_still(browser: "elsewhere")
+  for y in [200.0, 250.0] { add_guess(elsewhere, y) }
+  tab = with_rod()
+  tab.store(:local, "sculpture", elsewhere.stored(:local, "sculpture"), is_heard: false)
+  pick(tab, "More", "Start over")
+  expect wire_count(tab) == 0 and shelf_of(tab) == ["2 wires"]
+}
+
+test "what goes on the shelf includes a wire that there was no room to save" {
+  set_time_limit(120s)
+  tab = with_rod()
+  tab.set_storage_full(true)
+  add_guess(tab, 200.0)
+  tab.set_storage_full(false)
+  pick(tab, "More", "Start over")
+  expect wire_count(tab) == 0 and shelf_of(tab) == ["2 wires"]
+}
+
+test "after a save has failed, neither Delete nor Start over loses what another tab has saved" {
+  set_time_limit(120s)
+  (tab, other) = (with_rod(), open_still())
+  tab.store(:local, "shelf/1-a", "damaged")
+  tab.set_storage_full(true)
+  add_guess(tab, 200.0)
+  tab.set_storage_full(false)
+  for y in [150.0, 250.0] { add_guess(other, y) }
+  tab.click("My sculptures")
+  delete(tab, 1, "Delete")
+  tab.click("Close")
+  expect (wire_count(tab), wire_count(other)) == (2, 3)
+  pick(tab, "More", "Start over")
+  expect wire_count(other) == 0 and shelf_of(other) == ["2 wires", "3 wires"]
+}

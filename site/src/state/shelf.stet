@@ -1,6 +1,7 @@
 // The sketcher's earlier sculptures. Nothing here runs as the page opens.
 import json
 import page
+import widgets/dialog
 import ../rules/saved { Saved }
 import ../rules/sculpture { Sculpture }
 import ../rules/shelved { Shelved }
@@ -11,12 +12,29 @@ pub fn keys() -> List<Text> { shelved.newest_first(Storage.keys(:local)) }
 // Returns none if the entry is damaged.
 pub fn read(key: Str) -> Shelved? { Shelved.read(try Storage.get(:local, key)) }
 
-// Returns true once the sculpture is on the shelf, and false if the browser won't store it.
+// Puts a sculpture on the shelf, unless it's empty or is there already. Returns false if the browser
+// won't store it.
 pub fn keep(work: Sculpture) -> Bool {
+  if work.is_empty() { return true }
   entry = Shelved.of(work)
   if has(entry.sculpture) { return true }
   Storage.set(:local, shelved.new_key(keys(), page.uuid()), json.encode(entry))
 }
+
+// Asks first, and returns true if the entry has gone.
+pub fn delete(key: Str, name: Str) -> Bool {
+  is_sure = await dialog.confirm(
+    "Delete {name}?",
+    detail: "Undo won't put it back on the shelf.",
+    accept: "Delete",
+    decline: "Keep it",
+    is_destructive: true,
+  )
+
+  is_sure and erase(key)
+}
+
+fn erase(key: Str) -> Bool { Storage.set(:local, key, none) }
 
 fn has(wanted: Saved) -> Bool {
   keys().any(key => Storage.get(:local, key) is some(text) and shelved.holds(text, wanted))

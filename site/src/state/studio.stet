@@ -7,6 +7,8 @@ import ../rules/sculpture { Sculpture }
 import ../rules/sketch { Sketch }
 import ./shelf
 
+const own_key = "sculpture"
+
 const no_room = "There's no room to keep your sculpture in My sculptures, so nothing was changed. "
   + "This browser's storage is full or turned off."
 
@@ -14,7 +16,7 @@ const no_room = "There's no room to keep your sculpture in My sculptures, so not
 pub data Guest { title: Text, work: Sculpture }
 
 live kept =
-  storage.slot("sculpture", Saved {}, from_text: Saved.read, on.outside_change: follow_other_tab())
+  storage.slot(own_key, Saved {}, from_text: Saved.read, on.outside_change: follow_other_tab())
 
 pub var own = restored()
 pub var guest: Guest? = none
@@ -51,12 +53,15 @@ fn change_to(take changed: Sculpture) -> Bool {
 
 // The sketcher's sculpture only gives way to another once it's on the shelf.
 fn replace_own(take other: Sculpture, news: Str) -> Bool {
-  if not @own.is_empty() {
-    if not shelf.keep(@own) {
-      toasts.show(no_room, kind: :error, duration: 15s)
-      return false
-    }
+  // A tab that was asleep may not have heard of another's change.
+  @kept.read_again()
+  retry_failed_save()
+  if not (shelf.keep(unseen() else Sculpture()) and shelf.keep(@own)) {
+    toasts.show(no_room, kind: :error, duration: 15s)
+    return false
+  }
 
+  if not @own.is_empty() {
     toasts.show("{news} The one that you had is in My sculptures.", duration: 10s)
   }
 
@@ -80,6 +85,20 @@ pub fn redo_change() {
 }
 
 fn save() { @kept.set(Saved.of(@own)) }
+
+// Unlike `save`, this goes on failing if another tab has saved since.
+pub fn retry_failed_save() {
+  if not @kept.has_failed { return }
+  mine = Saved.of(@own)
+  @kept.change(it => it = copy mine)
+}
+
+// While a save is failing, this tab doesn't follow the others, so the browser may be keeping a
+// sculpture that it has never shown.
+fn unseen() -> Sculpture? {
+  if not @kept.has_failed { return none }
+  Saved.read(try Storage.get(:local, own_key))?.restore()
+}
 
 fn restored() -> Sculpture {
   @kept.value.restore() else panic("it was checked when it was read")

@@ -7,6 +7,7 @@ import ../rules/shelved { Shelved }
 import ../state/gallery
 import ../state/pencil
 import ../state/shelf
+import ../state/studio
 
 pub view ShelfList(on.close) {
   var keys = shelf.keys()
@@ -14,10 +15,19 @@ pub view ShelfList(on.close) {
 
   fn read_again() { @keys = shelf.keys() }
 
+  action delete(key: Text, name: Text) {
+    skip if running
+
+    if not await shelf.delete(key, name) { return }
+    studio.retry_failed_save()
+    read_again()
+    Window.focus("close-shelf")
+  }
+
   <dialog.Dialog class="shelf" aria-label="My sculptures" on.close={on.close()}>
     <header>
       <h2>"My sculptures"</h2>
-      <button type="button" on.click={on.close()}>"Close"</button>
+      <button type="button" id="close-shelf" on.click={on.close()}>"Close"</button>
     </header>
     <p class="muted">
       if @keys.is_empty() { "The shelf is empty. " }
@@ -28,13 +38,16 @@ pub view ShelfList(on.close) {
       <p>"To visit one, first finish or discard the wire that you're drawing."</p>
     }
     <ul aria-label="The shelf, newest first">
-      for key in @keys { <Entry stored_at={key} on.visit={on.close()}/> }
+      for key in @keys { <Entry stored_at={key} on.visit={on.close()} on.delete={delete(key, value)}/> }
     </ul>
   </dialog.Dialog>
 }
 
-view Entry(stored_at: Str, on.visit) {
+// `on.delete` is sent what to call the entry.
+view Entry(stored_at: Str, on.visit, on.delete: Text) {
   var found = shelf.read(stored_at)
+  live size = @found?.sculpture.wires.size.with_noun("wire", "wires")
+  live name = if @size is some(wires) { "the sculpture of {wires}" } else { "the damaged one" }
 
   fn visit(entry: Shelved) {
     work = entry.sculpture.restore() else panic("it was checked when it was read")
@@ -46,13 +59,16 @@ view Entry(stored_at: Str, on.visit) {
     if @found is some(entry) {
       <button type="button" class="entry" disabled={pencil.step is not none} on.click={visit(entry)}>
         <Picture strands={entry.picture}/>
-        {entry.sculpture.wires.size.with_noun("wire", "wires")}
+        {@size else ""}
       </button>
     } else {
       <p class="entry">
         <Icon name={icons.triangle_alert}/>"This one is damaged, and can't be opened."
       </p>
     }
+    <button type="button" class="ghost small" aria-label="Delete {@name}" on.click={on.delete(@name)}>
+      <Icon name={icons.trash_2}/>"Delete"
+    </button>
   </li>
 }
 
