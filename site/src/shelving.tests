@@ -1,6 +1,13 @@
+import json
+import math { tau }
 import test_tabs { BrowserTab, css }
-import ./hand { draw, draw_wire, mark_at, open_still, pick, rod, rod_shadow, wire_count }
+import vectors { vec2 }
+import ./hand { draw, draw_wire, mark_at, open_still, pick, prompt, rod, rod_shadow, wire_count }
 import ./rules/golden
+import ./rules/sculpture { Sculpture }
+import ./rules/shelved { Shelved }
+import ./rules/sketch { Sketch }
+import ./rules/stroke { Stroke }
 
 with test_tabs
 
@@ -51,8 +58,50 @@ test "after drawing on an example and reloading, my sculpture is on the shelf" {
   expect wire_count(tab) == 5
 }
 
+test "changing an example shelves mine, but not just looking, and not if mine is empty" {
+  set_time_limit(120s)
+  tab = with_rod()
+  pick(tab, "Examples", "A knot")
+  expect shelf_of(tab) == []
+  expect tab.has_text(css(".prompt"), "If you change it, yours goes to My sculptures.")
+  pick(tab, "Wire 1", "Remove it")
+  expect tab.has_text(css(".toast"), "The one that you had is in My sculptures.")
+  tab.reload()
+  expect wire_count(tab) == 0 and shelf_of(tab) == ["1 wire"]
+
+  pick(tab, "Examples", "A knot")
+  add_guess(tab, 200.0)
+  expect wire_count(tab) == 2 and shelf_of(tab) == ["1 wire"] and tab.count(css(".toast")) == 0
+  visit_shelved(tab, 1)
+  expect shows_only_rod(tab)
+}
+
+test "changing a shelved sculpture makes it mine, and leaves its copy as it was" {
+  set_time_limit(120s)
+  tab = with_rod()
+  pick(tab, "More", "Start over")
+  expect tab.has_text(css(".toast"), "The one that you had is in My sculptures.")
+  for y in [200.0, 250.0] { add_guess(tab, y) }
+  visit_shelved(tab, 1)
+  for y in [200.0, 250.0] { add_guess(tab, y) }
+  for button in ["Undo", "Undo", "Undo", "Redo", "Redo", "Redo"] { tab.click(button) }
+  tab.reload()
+  expect wire_count(tab) == 3 and shelf_of(tab) == ["2 wires", "1 wire"]
+  visit_shelved(tab, 2)
+  expect shows_only_rod(tab)
+}
+
+// The first version that had a shelf wrote this, for a short rod with half of its shadow.
+const old_entry = """
+  \{"sculpture":\{"wires":[\{"eye":[0,380,-860],"heading":0,"tilt":0.19,"sun":[-1.9,1.22],
+  "line":\{"x":-800,"y":-400,"moves":"mYCZgJmAmYCZgJmAmYCZgJmAmYCZgJmAmYCZgJmAmYA="},
+  "shadow":\{"x":-360,"y":640,"moves":"mICYgJiAmICYgA=="},
+  "metal":"copper","depth":880,"is_always_tethered":false}]},
+  "picture":[\{"metal":"copper","bytes":"AH8QfyB/MH9Af09/X39vf39/j3+ff69/v3/Of95/7n/+fw=="}]}
+  """
+
 // All that a sketcher can do that puts another sculpture in the place of their own.
-type Source = example | link
+type Source = example | link | shelf
 type Change = add_wire | remove_wire | redraw_shadow
 type Replacement = start_over | change(Source, Change)
 
@@ -60,6 +109,7 @@ fn Source.visit(self, tab: BrowserTab) {
   match self {
     :example => pick(tab, "Examples", "A knot")
     :link => tab.visit("/#wires={golden.recordings()[0].code}")
+    :shelf => visit_shelved(tab, 1)
   }
 }
 
@@ -82,18 +132,19 @@ fn Replacement.make(self, tab: BrowserTab) {
 
 fn each_replacement() -> Replacement {
   if each(true, false) { return :start_over }
-  :change(each(Source.example, :link), each(Change.add_wire, :remove_wire, :redraw_shadow))
+  :change(each(Source.example, :link, :shelf), each(Change.add_wire, :remove_wire, :redraw_shadow))
 }
 
 test "whatever replaces my sculpture, all of it is there after a reload" {
   set_time_limit(120s)
   replacement = each_replacement()
   tab = with_rod()
+  tab.store(:local, "shelf/1-a", old_entry)
   mine = hand.link_from(tab)
   replacement.make(tab)
   tab.reload()
   expect not shows_only_rod(tab)
-  expect shelf_of(tab) == ["1 wire"]
+  expect shelf_of(tab) == ["1 wire", "1 wire"] and tab.stored(:local, "shelf/1-a") == old_entry
   visit_shelved(tab, 1)
   expect hand.link_from(tab) == mine
 }
@@ -102,6 +153,7 @@ test "if there's no room to keep my sculpture, nothing replaces it, and the page
   set_time_limit(120s)
   replacement = each_replacement()
   tab = with_rod()
+  tab.store(:local, "shelf/1-a", old_entry)
   tab.set_storage_full(true)
   replacement.make(tab)
   expect tab.texts(css(".toast")).any(text => text.contains("There's no room"))
@@ -109,7 +161,7 @@ test "if there's no room to keep my sculpture, nothing replaces it, and the page
   if replacement != :start_over { tab.click("Back to mine") }
   expect shows_only_rod(tab)
   tab.reload()
-  expect shows_only_rod(tab) and shelf_of(tab) == []
+  expect shows_only_rod(tab) and shelf_of(tab) == ["1 wire"]
 }
 
 // The shelf has to be open.
@@ -214,4 +266,83 @@ test "after a save has failed, neither Delete nor Start over loses what another 
   expect (wire_count(tab), wire_count(other)) == (2, 3)
   pick(tab, "More", "Start over")
   expect wire_count(other) == 0 and shelf_of(other) == ["2 wires", "3 wires"]
+}
+
+test "an old entry has its picture and opens as it was, whatever is damaged around it" {
+  set_time_limit(120s)
+  tab = with_rod()
+  tab.store(:local, "shelf/1-a", old_entry.first_bytes(200))
+  tab.store(:local, "shelf/2-70f39368-5ab3-4181-83e6-1b332ec71f9b", old_entry)
+  tab.store(:local, "shelf/3-c", old_entry.replace("[0,380,", "[0,-5,"))
+  tab.reload()
+  pick(tab, "More", "Start over")
+  damaged = "This one is damaged, and can't be opened."
+  expect shelf_of(tab) == ["1 wire", damaged, "1 wire", damaged]
+
+  tab.click("My sculptures")
+  delete(tab, 2, "Delete")
+  expect tab.texts(css(".shelf .entry")) == ["1 wire", "1 wire", damaged]
+  points = tab.attribute(css(".shelf li:nth-child(2) polyline"), "points") else ""
+  expect points.starts_with("0,127 16,127 ") and points.ends_with(" 254,127")
+  tab.click(css(".shelf li:nth-child(2) .entry"))
+  expect prompt(tab) == "From your shelf" and tab.texts(css(".tile small")) == ["50% guess"]
+  expect mark_at(tab, 442.0, 300.0) == :copper and mark_at(tab, 550.0, 300.0) == :nothing
+}
+
+test "the shelf works by keyboard" {
+  set_time_limit(120s)
+  tab = with_rod()
+  pick(tab, "More", "Start over")
+  for y in [200.0, 250.0] { add_guess(tab, y) }
+  pick(tab, "More", "Start over")
+  tab.press_in("My sculptures", "enter")
+  for key in ["tab", "tab", "enter", "escape"] { tab.press(key) }
+  expect tab.texts(css(".shelf .entry")) == ["2 wires", "1 wire"]
+  for key in ["enter", "tab", "enter"] { tab.press(key) }
+  expect tab.texts(css(".shelf .entry")) == ["1 wire"] and tab.is_focused("Close")
+  for key in ["tab", "enter"] { tab.press(key) }
+  expect shows_only_rod(tab) and tab.is_focused("My sculptures")
+}
+
+test "a long shelf fits a phone, and its oldest entry can be reached" {
+  set_time_limit(120s)
+  tab = open_still()
+  tab.resize(320, 600)
+  for count in 1..=12 { tab.store(:local, "shelf/{count}-a", old_entry) }
+  tab.tap("My sculptures")
+  for box in tab.bounding_boxes(css(".shelf, .shelf button")) {
+    expect box.x >= 0.0 and box.x + box.width <= 320.0
+  }
+
+  tab.tap(css(".shelf li:nth-child(12) .entry"))
+  expect prompt(tab) == "From your shelf" and wire_count(tab) == 1
+}
+
+// It has 60 copies of a coil whose line and shadow are as long as they can be.
+fn largest_entry() -> Text {
+  coil = List.filled_by(900, at => {
+    angle = F64(at) / 100.0 * tau
+    vec2(100.0 * angle.cos(), 100.0 * angle.sin() - F64(at) / 10.0)
+  })
+
+  var work = Sculpture()
+  shadow = Stroke.through(coil.map(point => point + vec2(90.0, 260.0)))
+  work.add(1, Sketch { line: Stroke.through(coil), shadow })
+  var entry = Shelved.of(work)
+  entry.sculpture.wires = List.filled(60, entry.sculpture.wires[0])
+  entry.picture = List.filled(60, entry.picture[0])
+  json.encode(entry)
+}
+
+// Matching all of these wires would take minutes, so this would run out of time.
+test "a shelf that's full of the largest sculptures is listed, and doesn't weigh on the opening" {
+  set_time_limit(120s)
+  (tab, entry) = (with_rod(), largest_entry())
+  tab.reload()
+  bare = tab.memory()
+  for count in 1..=12 { tab.store(:local, "shelf/{count}-a", entry) }
+  tab.reload()
+  expect shows_only_rod(tab) and tab.memory() < bare + entry.size
+  pick(tab, "More", "Start over")
+  expect shelf_of(tab).join(", ") == "1 wire" + ", 60 wires".repeat(12)
 }

@@ -30,6 +30,10 @@ pub view Help(on.close) {
           "by beginning or ending a line on an earlier one, from any side."
         </p>
         <p>
+          <strong>"My sculptures "</strong>
+          "keeps yours when you start over, or change one that you're visiting."
+        </p>
+        <p>
           <strong>"To walk with the pencil in hand, "</strong>
           "drag with the right button, with Shift or with two fingers."
         </p>
