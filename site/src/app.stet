@@ -9,6 +9,7 @@ import ./state/commands
 import ./state/pencil
 import ./state/pointers
 import ./state/screen
+import ./state/shelf
 import ./state/studio
 import ./state/weather
 import ./state/welcome
@@ -22,6 +23,10 @@ import ./views/wire_list { WireList }
 
 // The site can be served from any folder.
 const config = site.Config { base: "./" }
+
+// Nothing leaves the shelf unless the sketcher has said yes, and nothing else can write to it.
+claim before shelf.erase(_) { dialog.confirm returned true }
+claim never uses Storage.set except [shelf.keep, shelf.erase, studio.save, studio.retry_failed_save]
 
 live sketchers_scene = Scene {
   from: camera.from,

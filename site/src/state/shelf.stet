@@ -12,9 +12,17 @@ pub fn keys() -> List<Text> { shelved.newest_first(Storage.keys(:local)) }
 // Returns none if the entry is damaged.
 pub fn read(key: Str) -> Shelved? { Shelved.read(try Storage.get(:local, key)) }
 
-// Puts a sculpture on the shelf, unless it's empty or is there already. Returns false if the browser
-// won't store it.
+// Puts a sculpture on the shelf, unless it's empty or is there already. Returns false if the
+// browser won't store it.
 pub fn keep(work: Sculpture) -> Bool {
+  claim if result {
+    work.is_empty() or has returned true or Storage.set returned true
+  }
+
+  claim before Storage.set(_, _, text) {
+    text is not none and not work.is_empty() and has returned false
+  }
+
   if work.is_empty() { return true }
   entry = Shelved.of(work)
   if has(entry.sculpture) { return true }

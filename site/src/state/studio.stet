@@ -29,7 +29,8 @@ pub live can_redo = @guest is none and @history.can_redo()
 pub fn show(visitor: Guest) { @guest = visitor }
 pub fn show_own() { @guest = none }
 
-// Adds a wire, in place of any that has the same number. Returns false if that was refused.
+// Adds a wire, in place of any that has the same number. Returns false if that was refused, because
+// the sketcher's own sculpture had to go on the shelf and couldn't.
 pub fn put(number: Int, drawn: Sketch) -> Bool {
   var changed = @work
   changed.put(number, drawn)
@@ -42,7 +43,7 @@ pub fn remove(number: Int) {
   _ = change_to(changed)
 }
 
-// Returns false if that was refused.
+// Returns false if that was refused, as `put` does.
 pub fn clear() -> Bool { replace_own(Sculpture(), "You've started over.") }
 
 fn change_to(take changed: Sculpture) -> Bool {

@@ -1,6 +1,6 @@
 // "My sculptures", which lists the shelf.
-import storage
 import icons { Icon }
+import storage
 import widgets/dialog
 import ../rules/miniature { Strand, side }
 import ../rules/shelved { Shelved }
@@ -38,7 +38,9 @@ pub view ShelfList(on.close) {
       <p>"To visit one, first finish or discard the wire that you're drawing."</p>
     }
     <ul aria-label="The shelf, newest first">
-      for key in @keys { <Entry stored_at={key} on.visit={on.close()} on.delete={delete(key, value)}/> }
+      for key in @keys {
+        <Entry stored_at={key} on.visit={on.close()} on.delete={delete(key, value)}/>
+      }
     </ul>
   </dialog.Dialog>
 }
@@ -57,7 +59,12 @@ view Entry(stored_at: Str, on.visit, on.delete: Text) {
 
   <li>
     if @found is some(entry) {
-      <button type="button" class="entry" disabled={pencil.step is not none} on.click={visit(entry)}>
+      <button
+        type="button"
+        class="entry"
+        disabled={pencil.step is not none}
+        on.click={visit(entry)}
+      >
         <Picture strands={entry.picture}/>
         {@size else ""}
       </button>
@@ -66,7 +73,12 @@ view Entry(stored_at: Str, on.visit, on.delete: Text) {
         <Icon name={icons.triangle_alert}/>"This one is damaged, and can't be opened."
       </p>
     }
-    <button type="button" class="ghost small" aria-label="Delete {@name}" on.click={on.delete(@name)}>
+    <button
+      type="button"
+      class="ghost small"
+      aria-label="Delete {@name}"
+      on.click={on.delete(@name)}
+    >
       <Icon name={icons.trash_2}/>"Delete"
     </button>
   </li>
