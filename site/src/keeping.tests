@@ -72,3 +72,20 @@ test "a new shadow is called off if another tab hangs a wire on the old one" {
   expect wire_count(first) == 2 and mark_at(first, 460.0, 300.0) == :copper
   expect first.texts(test_tabs.css(".tile small")) == ["50% guess", "100% guess"]
 }
+
+test "a wire keeps its number through a new shadow, a removal and a reload" {
+  tab = open_still()
+  draw_wire(tab, [(200.0, 200.0), (300.0, 200.0)], rod_shadow)
+  draw_wire(tab, rod, rod_shadow)
+  for key in ["right", "right"] { tab.press(key) }
+  draw(tab, [(900.0, 200.0), (1000.0, 200.0)])
+  tab.click("Just guess")
+  hand.pick(tab, "Wire 2", "Redraw its shadow")
+  draw(tab, hand.half_shadow)
+  hand.pick(tab, "Wire 1", "Remove it")
+  tab.reload()
+  expect tab.has_text("Wire 2", "50% guess") and tab.has_text("Wire 3", "100% guess")
+
+  // The page opens at the wire that was last worked on.
+  expect mark_at(tab, 442.0, 300.0) == :copper and hand.is_guess_near(tab, 745.0, 300.0)
+}

@@ -12,7 +12,8 @@ import ./stroke { Stroke, grid }
 import ./sun { Height, Sun }
 import ./viewpoint { Depth, Viewpoint, can_stand_at, nearest }
 
-pub data Saved is Json { wires: List<SavedWire> = [] }
+// `latest` is a position in the list of wires, and is left out if it's the last.
+pub data Saved is Json { wires: List<SavedWire> = [], latest: u8? = none }
 
 pub type Radians = F64 where -7.0 <= it <= 7.0
 
@@ -28,6 +29,9 @@ pub data SavedWire is Json {
   end: SavedHook?,
   depth: Depth,
   is_always_tethered: Bool = true,
+
+  // This is left out if the wire's number comes straight after that of the one before.
+  number: u32? = none,
 }
 
 // `wire` is a position in the list of wires.
@@ -47,7 +51,15 @@ pub fn from_code(code: Str) -> Sculpture? {
 }
 
 pub fn Saved.of(work: Sculpture) -> Saved {
-  Saved { wires: work.pieces.map(piece => save_wire(piece.wire.sketch, work)) }
+  var kept = Saved {}, previous = 0
+  for at, piece in work.pieces {
+    number = if piece.number == previous + 1 { none } else { u32.of(piece.number) }
+    kept.wires.push(SavedWire { ..save_wire(piece.wire.sketch, work), number })
+    if piece.number == work.latest and at < work.pieces.size - 1 { kept.latest = u8(at) }
+    previous = piece.number
+  }
+
+  kept
 }
 
 fn save_wire(drawn: Sketch, work: Sculpture) -> SavedWire {
@@ -98,16 +110,29 @@ pub fn Saved.can_restore(self) -> Bool { @sketches() is not none }
 
 pub fn Saved.restore(self) -> Sculpture? {
   var work = Sculpture()
-  for at, drawn in try @sketches() { work.add(at + 1, work.rehung(drawn)) }
+  numbers = @numbers()
+  for at, drawn in try @sketches() { work.add(numbers[at], work.rehung(drawn)) }
+  if @latest is some(at) { work.make_latest(numbers[at]) }
   work
 }
 
+// These always go up, whatever a link says, so no two wires share one.
+fn Saved.numbers(self) -> List<Int> {
+  var numbers = List<Int>()
+  for kept in @wires {
+    numbers.push(max((numbers.last() else 0) + 1, Int(kept.number else 0)))
+  }
+
+  numbers
+}
+
 fn Saved.sketches(self) -> List<Sketch>? {
-  if @wires.size > most_wires { return none }
+  if @wires.size > most_wires or (@latest is some(at) and at >= @wires.size) { return none }
+  numbers = @numbers()
   var found = List<Sketch>()
   for at, kept in @wires {
     if [kept.start, kept.end].any(hook => hook is some(it) and it.wire >= at) { return none }
-    drawn = try kept.restore()
+    drawn = try kept.restore(numbers)
     if not drawn.can_float() { return none }
     found.push(drawn)
   }
@@ -115,7 +140,7 @@ fn Saved.sketches(self) -> List<Sketch>? {
   found
 }
 
-fn SavedWire.restore(self) -> Sketch? {
+fn SavedWire.restore(self, numbers: [Int]) -> Sketch? {
   eye = vec3(@eye.0, @eye.1, @eye.2)
   if not can_stand_at(eye) { return none }
   from = Viewpoint { eye, heading: Angle(@heading), tilt: Angle(@tilt) }
@@ -129,14 +154,16 @@ fn SavedWire.restore(self) -> Sketch? {
     line,
     shadow: if @shadow is some(kept) { try kept.restore() } else { Stroke() },
     metal: @metal,
-    start_hook: @start?.restore(),
-    end_hook: @end?.restore(),
+    start_hook: @start?.restore(numbers),
+    end_hook: @end?.restore(numbers),
     likely_depth: @depth,
     is_always_tethered: @is_always_tethered,
   }
 }
 
-fn SavedHook.restore(self) -> Hook { Hook { number: Int(@wire) + 1, depth: @depth } }
+fn SavedHook.restore(self, numbers: [Int]) -> Hook {
+  Hook { number: numbers[@wire], depth: @depth }
+}
 
 fn SavedStroke.restore(self) -> Stroke? {
   var point = vec2(F64(@x), F64(@y)) / grid

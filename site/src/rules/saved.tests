@@ -45,8 +45,16 @@ test "a hook still names its wire after an earlier one is removed" {
   var work = chain()
   work.remove(1)
   again = from_code(to_code(work)) else panic("it was just saved")
-  expect again.places() == work.places()
-  expect again.is_load_bearing(1) and not again.is_load_bearing(2)
+  expect again == work and again.pieces.map(piece => piece.number) == [2, 3]
+  expect again.is_load_bearing(2) and not again.is_load_bearing(3)
+}
+
+test "no two wires share a number, whatever a link says" {
+  var kept = Saved.of(chain())
+  (kept.wires[0].number, kept.wires[1].number) = (7, each(u32(0), 7))
+  work = kept.restore() else panic("it's kept")
+  expect work.pieces.map(piece => piece.number) == [7, 8, 9] and work.is_load_bearing(8)
+  expect Saved { ..kept, latest: 3 }.restore() is none
 }
 
 test "what couldn't have been drawn is refused" {

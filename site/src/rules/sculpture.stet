@@ -14,7 +14,12 @@ pub data Piece { key number: Int, wire: Frozen<Wire> }
 // Every wire is matched again when a sculpture is opened, so this keeps that quick.
 pub const most_wires = 60
 
-pub type Sculpture { pub readonly pieces: List<Piece> }
+pub type Sculpture {
+  pub readonly pieces: List<Piece>,
+
+  // The number of the wire that was last drawn or corrected.
+  pub readonly latest: Int?,
+}
   claim @pieces.size <= most_wires
   // A number names just one wire.
   claim every later in 0..@pieces.size {
@@ -70,7 +75,7 @@ fn Sculpture.can_hold(self, from: Viewpoint, point: Point, wanted: Hook?) -> Boo
   @pieces.any(piece => piece.number == hook.number and is_on(piece.wire.places, end))
 }
 
-pub fn Sculpture.new() -> Sculpture { Sculpture { pieces: [] } }
+pub fn Sculpture.new() -> Sculpture { Sculpture { pieces: [], latest: none } }
 
 pub fn Sculpture.is_empty(self) -> Bool { @pieces.is_empty() }
 pub fn Sculpture.is_full(self) -> Bool { @pieces.size == most_wires }
@@ -95,6 +100,7 @@ pub fn Sculpture.add(edit self, number: Int, drawn: Sketch) {
   claim ends_with(@pieces, number, drawn)
 
   @pieces.push(Piece { number, wire: Frozen.of(Wire(drawn)) })
+  @latest = number
 }
 
 pub fn Sculpture.is_load_bearing(self, number: Int) -> Bool {
@@ -110,16 +116,23 @@ pub fn Sculpture.remove(edit self, number: Int) {
   claim not has(@pieces, number) and keeps_others(old @pieces, @pieces, number)
 
   @pieces.retain(piece => piece.number != number)
+  if @latest == number { @latest = @pieces.last()?.number }
 }
 
-// Adds a wire, in place of any that has the same number. That's how one gets a new shadow.
+// Adds a wire, in the place of any that has the same number. That's how one gets a new shadow.
 pub fn Sculpture.put(edit self, number: Int, drawn: Sketch) {
-  claim ends_with(@pieces, number, drawn)
-  claim identical(@pieces[..@pieces.size - 1], all_but(old @pieces, number))
+  require not @is_load_bearing(number)
+  claim any piece in @pieces {
+    piece.number == number and identical(piece.wire.sketch, drawn)
+  }
+
   claim keeps_others(old @pieces, @pieces, number)
 
-  @remove(number)
-  @add(number, drawn)
+  at = @pieces.find_where(piece => piece.number == number) else return @add(number, drawn)
+  var rebuilt = Sculpture { pieces: @pieces[..at], latest: none }
+  rebuilt.add(number, drawn)
+  rebuilt.pieces.extend(@pieces[at + 1..])
+  self = rebuilt
 }
 
 spec fn ends_with(pieces: [Piece], number: Int, drawn: Sketch) -> Bool {
@@ -136,8 +149,16 @@ spec fn keeps_others(before: [Piece], after: [Piece], number: Int) -> Bool {
   }
 }
 
-// The sketch of the newest wire, or a blank one.
-pub fn Sculpture.latest_sketch(self) -> Sketch { @pieces.last()?.wire.sketch else Sketch {} }
+pub fn Sculpture.piece(self, number: Int) -> Piece? {
+  @pieces.first_where(piece => piece.number == number)
+}
+
+pub fn Sculpture.make_latest(edit self, number: Int) { @latest = number }
+
+pub fn Sculpture.latest_piece(self) -> Piece? { @piece(try @latest) }
+
+// This is a blank one if the sculpture is empty.
+pub fn Sculpture.latest_sketch(self) -> Sketch { @latest_piece()?.wire.sketch else Sketch {} }
 
 pub fn Sculpture.places(self) -> List<Place> { @pieces.flat_map(piece => piece.wire.places) }
 

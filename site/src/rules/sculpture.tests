@@ -58,19 +58,11 @@ fn Change.make(self, edit work: Sculpture) {
   }
 }
 
-// A link numbers its wires afresh, so this gives the wires that each hangs on by their positions.
-fn shapes(work: Sculpture) -> List<(List<Place>, List<Bool>, List<Bool>)> {
-  work.pieces.map(piece => {
-    holders = work.pieces.map(other => piece.wire.sketch.hangs_on(other.number))
-    (piece.wire.places, piece.wire.guesses, holders)
-  })
-}
-
 test "whatever the pen hooks on is accepted, and comes back from a link" (changes: [Change; 10]) {
   var work = Sculpture()
   work.add(1, Sketch { line: Stroke.through([vec2(-90.0, -40.0), vec2(90.0, 120.0)]) })
   for change in changes { change.make(edit work) }
-  expect saved.from_code(saved.to_code(work)).map(shapes) == shapes(work)
+  expect saved.from_code(saved.to_code(work)) == work
 }
 
 test "any spot on a wire can be hooked from any side, and the hook is on that spot" (

@@ -23,7 +23,7 @@ pub view Prompt() {
     } else if pointers.tool == :walk {
       <h2>"Drag to walk around it"</h2>
       <p>"Scroll or pinch to step closer, and try moving the sun."</p>
-    } else if studio.work.pieces.last() is some(latest) and latest.wire.percent_guessed() > 0 {
+    } else if studio.work.latest_piece() is some(latest) and latest.wire.percent_guessed() > 0 {
       <h2>"The pink dots are a guess"</h2>
       <p>"The shadow doesn't say how far away they are."</p>
       <button class="on-sky" on.click={pencil.redraw_shadow(latest)}>"Try the shadow again"</button>

@@ -10,7 +10,7 @@ import ../state/studio
 
 pub view WireList() {
   <ul aria-label="Wires">
-    for piece in studio.work.pieces.sorted_by(it => it.number) {
+    for piece in studio.work.pieces {
       <li><WireMenu piece={piece}/></li>
     }
   </ul>
