@@ -32,8 +32,9 @@ live sketchers_scene = Scene {
   from: camera.from,
   light: weather.light,
   work: studio.work,
+  draft: pencil.current,
   perch: pointers.perch,
-}.with_draft(pencil.current)
+}
 
 live shown = welcome.shown else @sketchers_scene
 live behind = Backdrop.of(@shown, screen.size)

@@ -39,22 +39,6 @@ test "a second try at a shadow replaces the first, and can be called off or undo
   expect is_guess_near(tab, 740.0, 300.0)
 }
 
-test "a wire can't be removed or reshaped while another hangs on it" {
-  tab = open_still()
-  draw_wire(tab, rod, rod_shadow)
-  draw(tab, [(500.0, 200.0), (600.0, 295.0)])
-  tab.click("Just guess")
-  tab.click("Wire 1")
-  expect tab.is_disabled("Remove it") and tab.is_disabled("Redraw its shadow")
-  tab.press("escape")
-  for name in ["Wire 2", "Wire 1"] {
-    tab.click(name)
-    tab.click("Remove it")
-  }
-
-  expect wire_count(tab) == 0 and mark_at(tab, 700.0, 300.0) == :nothing
-}
-
 test "each wire keeps its own metal, and its own viewpoint" {
   tab = open_still()
   draw_wire(tab, rod, rod_shadow)

@@ -1,6 +1,9 @@
 // What the page tests draw with, and how they read the picture. Positions are in pixels of a window
 // that's 1280 by 800, where the horizon is at 246.
 import test_tabs { BrowserTab, css, open_blank_tab }
+import ./rules/saved { Saved }
+import ./rules/sculpture { Sculpture }
+import ./rules/wire { Wire }
 
 pub type Pixel = (F64, F64)
 
@@ -8,6 +11,14 @@ pub type Pixel = (F64, F64)
 pub const rod: List<Pixel> = [(440.0, 300.0), (760.0, 300.0)]
 pub const rod_shadow: List<Pixel> = [(550.0, 560.0), (840.0, 560.0)]
 pub const half_shadow: List<Pixel> = [(550.0, 560.0), (677.0, 560.0)]
+
+// This shadow puts the rod about 801 deep, where its usual one puts it about 887 deep.
+pub const near_shadow: List<Pixel> = [(563.0, 590.0), (847.0, 590.0)]
+
+// This hooks onto the rod. Its first shadow agrees with that, and its second is far behind.
+pub const post: List<Pixel> = [(600.0, 300.0), (600.0, 180.0)]
+pub const post_shadow: List<Pixel> = [(694.0, 560.0), (727.0, 547.0)]
+pub const far_shadow: List<Pixel> = [(656.0, 454.0), (692.0, 446.0)]
 
 // These were worked out apart from the page, for a rod from (-150, 300, -200) to (150, 300, 200).
 // So were the pixels where the tests expect to find that rod from other sides, and its shadow.
@@ -56,6 +67,21 @@ pub fn link_from(tab: BrowserTab) -> Text {
 pub fn prompt(tab: BrowserTab) -> Text { tab.texts(css(".prompt h2")).join("") }
 
 pub fn wire_count(tab: BrowserTab) -> Int? { tab.name_of(stage()).cut(' ').0.to_int() }
+
+// The sculpture that the browser has saved.
+pub fn kept(tab: BrowserTab) -> Sculpture {
+  text = tab.stored(:local, "sculpture") else panic("it was saved")
+  Saved.read(text)?.restore() else panic("it can be read")
+}
+
+pub fn kept_wire(tab: BrowserTab, number: Int) -> Wire {
+  kept(tab).piece(number)?.wire.value else panic("there's such a wire")
+}
+
+// How deep each of a wire's points is, from its own viewpoint.
+pub fn depths(hung: Wire) -> List<F64> {
+  hung.places.map(place => hung.sketch.from.to_local(place).z)
+}
 
 pub type Mark = nothing | copper | green | guess | flat_line | shadow | other
 

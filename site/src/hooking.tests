@@ -58,8 +58,7 @@ test "a line hooks onto a long wire that was drawn end on" {
   draw(tab, [(670.0, 312.0), (670.0, 200.0)])
   tab.click("Just guess")
   tab.reload()
-  tab.click("Wire 1")
-  expect tab.is_visible("Another wire hangs on this one.")
+  expect hand.kept_wire(tab, 2).sketch.hangs_on(1)
 }
 
 // This starts on the rod's right end, and heads far away.

@@ -1,12 +1,11 @@
 import test_tabs { BrowserTab }
-import ./hand { draw, draw_wire, mark_at, open_still, pick, prompt, rod, rod_shadow, wire_count }
+import ./hand {
+  draw, draw_wire, mark_at, open_still, pick, post, prompt, rod, rod_shadow, wire_count,
+}
 
 with test_tabs
 
 const asking_for_shadow = "Now draw its shadow on the clouds"
-
-// This starts on the rod.
-const post: List<hand.Pixel> = [(600.0, 300.0), (600.0, 180.0)]
 
 test "Redo brings back a line that Undo dropped before its shadow" {
   tab = open_still()
@@ -30,8 +29,7 @@ test "a hooked line comes back with its view and its sun, and is still hooked" {
   expect tab.is_visible("Sun 70° up") and mark_at(tab, 758.0, 300.0) == :copper
   expect mark_at(tab, 600.0, 220.0) == :flat_line and prompt(tab) == asking_for_shadow
   tab.click("Just guess")
-  tab.click("Wire 1")
-  expect wire_count(tab) == 2 and tab.is_visible("Another wire hangs on this one.")
+  expect wire_count(tab) == 2 and hand.kept_wire(tab, 2).sketch.hangs_on(1)
 }
 
 type Drop = by_undo | by_escape | by_button | during_its_shadow

@@ -100,6 +100,7 @@ test "a kept sculpture whose hook is off its wire opens with both wires free" {
   tab = open_still()
   tab.store(:local, "sculpture", with_false_hook(500.0))
   tab.reload()
+  expect hand.kept_wire(tab, 2).sketch.start_hook is none
   pick(tab, "Wire 1", "Remove it")
   expect wire_count(tab) == 1
 }

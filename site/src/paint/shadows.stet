@@ -6,7 +6,7 @@ import ./stretch { points_of, stretches }
 import ./wires { width_at }
 
 pub fn paint(pen: Pen, shown: Scene) {
-  parts = shown.work.pieces.flat_map(piece => {
+  parts = shown.pieces().flat_map(piece => {
     cast = piece.wire.places.map(place => shown.light.shadow_of(place))
     stretches(shown.from, cast, piece.wire.guesses)
   })

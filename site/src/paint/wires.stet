@@ -24,7 +24,7 @@ data Part { shape: Shape, metal: Metal, scale: F64 }
 
 pub fn paint(pen: Pen, shown: Scene) {
   var parts = List<Part>(), guesses = List<Stretch>()
-  for piece in shown.work.pieces {
+  for piece in shown.pieces() {
     parts += hooks_of(piece.wire.value, shown.from)
     for run in stretches(shown.from, piece.wire.places, piece.wire.guesses) {
       if run.is_guess {
@@ -63,7 +63,7 @@ fn bits_of(dots: [Dot], metal: Metal) -> List<Part> {
 fn hooks_of(hung: Wire, from: Viewpoint) -> List<Part> {
   var parts = List<Part>()
   for (hook, at) in [(hung.sketch.start_hook, 0), (hung.sketch.end_hook, hung.places.size - 1)] {
-    if hook is not none and Dot.of(from, hung.places[at]) is some(dot) {
+    if hook?.number is not none and Dot.of(from, hung.places[at]) is some(dot) {
       parts.push(Part {
         shape: :hook(dot.point),
         metal: hung.sketch.metal,
@@ -108,9 +108,8 @@ fn paint_guess(pen: Pen, run: Stretch) {
 
 // Only the longest guess gets a tag, so that tags don't hide the sculpture.
 pub fn tag_guess(pen: Pen, shown: Scene) {
-  runs = shown.work.pieces.flat_map(
-    piece => stretches(shown.from, piece.wire.places, piece.wire.guesses)
-  )
+  runs =
+    shown.pieces().flat_map(piece => stretches(shown.from, piece.wire.places, piece.wire.guesses))
   longest = runs.filter(run => run.is_guess).max_by(run => run.dots.size) else return
   point = longest.middle().point
   aside = point + vec2(30.0, -44.0)

@@ -30,6 +30,10 @@ pub data SavedWire is Json {
   depth: Depth,
   is_always_tethered: Bool = true,
 
+  // The depth of an end that has come loose, which then has no hook above.
+  loose_start: Depth? = none,
+  loose_end: Depth? = none,
+
   // This is left out if the wire's number comes straight after that of the one before.
   number: u32? = none,
 }
@@ -71,17 +75,24 @@ fn save_wire(drawn: Sketch, work: Sculpture) -> SavedWire {
     line: save_stroke(drawn.line) else panic("a wire has a line"),
     shadow: save_stroke(drawn.shadow),
     metal: drawn.metal,
-    start: drawn.start_hook.map(hook => save_hook(hook, work)),
-    end: drawn.end_hook.map(hook => save_hook(hook, work)),
+    start: save_hook(drawn.start_hook, work),
+    end: save_hook(drawn.end_hook, work),
     depth: drawn.likely_depth,
     is_always_tethered: drawn.is_always_tethered,
+    loose_start: loose_depth(drawn.start_hook),
+    loose_end: loose_depth(drawn.end_hook),
   }
 }
 
-fn save_hook(hook: Hook, work: Sculpture) -> SavedHook {
-  at = work.pieces.find_where(piece => piece.number == hook.number)
-    else panic("a hook is on a wire")
+fn save_hook(held: Hook?, work: Sculpture) -> SavedHook? {
+  hook = try held
+  number = try hook.number
+  at = work.pieces.find_where(piece => piece.number == number) else panic("a hook is on a wire")
   SavedHook { wire: u8(at), depth: hook.depth }
+}
+
+fn loose_depth(held: Hook?) -> Depth? {
+  if held is some(hook) and hook.is_loose() { hook.depth } else { none }
 }
 
 fn save_stroke(drawn: Stroke) -> SavedStroke? {
@@ -154,8 +165,8 @@ fn SavedWire.restore(self, numbers: [Int]) -> Sketch? {
     line,
     shadow: if @shadow is some(kept) { try kept.restore() } else { Stroke() },
     metal: @metal,
-    start_hook: @start?.restore(numbers),
-    end_hook: @end?.restore(numbers),
+    start_hook: @start?.restore(numbers) else @loose_start.map(loose_at),
+    end_hook: @end?.restore(numbers) else @loose_end.map(loose_at),
     likely_depth: @depth,
     is_always_tethered: @is_always_tethered,
   }
@@ -164,6 +175,8 @@ fn SavedWire.restore(self, numbers: [Int]) -> Sketch? {
 fn SavedHook.restore(self, numbers: [Int]) -> Hook {
   Hook { number: numbers[@wire], depth: @depth }
 }
+
+fn loose_at(depth: Depth) -> Hook { Hook { number: none, depth } }
 
 fn SavedStroke.restore(self) -> Stroke? {
   var point = vec2(F64(@x), F64(@y)) / grid

@@ -24,6 +24,10 @@ test "a sculpture comes back exactly as it was" (drawings: [Drawing; 3]) {
   expect from_code(to_code(work)) == work
 }
 
+fn Sculpture.is_load_bearing(self, number: Int) -> Bool {
+  @pieces.any(piece => piece.wire.sketch.hangs_on(number))
+}
+
 // The third wire hangs on the second, and the first is apart from both.
 fn chain() -> Sculpture {
   setting = Setting { heading: 0, tilt: 0, eye_height: 0, sun_bearing: 0, sun_height: 0 }
@@ -126,6 +130,14 @@ test "a link with a hook under the clouds is refused" {
   kept = hooked_on_rod(each(vec2(0.0, 2.0), vec2(300.0, 200.0)), 5000.0)
   expect from_code(codec.base64_url(json.encode(kept))) is none
   expect Saved.read(json.encode(kept)) is none
+}
+
+test "a link with a loose end under the clouds is refused" {
+  for (depth, is_kept) in [(500.0, true), (5000.0, false)] {
+    var kept = hooked_on_rod(vec2(300.0, 200.0), depth)
+    (kept.wires[1].start, kept.wires[1].loose_start) = (none, depth)
+    expect (kept.restore() is not none) == is_kept
+  }
 }
 
 test "a link with a line that's under the clouds at any depth is refused" {

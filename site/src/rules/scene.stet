@@ -1,6 +1,6 @@
 // All that the picture shows at one moment.
 import ./draft { Draft }
-import ./sculpture { Sculpture }
+import ./sculpture { Piece, Sculpture }
 import ./space { Point }
 import ./sun { Sun }
 import ./viewpoint { Viewpoint }
@@ -16,7 +16,6 @@ pub data Scene {
 }
 
 // A wire that's getting a new shadow is shown only as its draft.
-pub fn Scene.with_draft(take self, current: Draft?) -> Scene {
-  if current is some(it) { @work.remove(it.number) }
-  Scene { ..self, draft: current }
+pub fn Scene.pieces(self) -> List<Piece> {
+  @work.pieces.filter(piece => piece.number != @draft?.number)
 }

@@ -1,6 +1,6 @@
 // A sculpture is its wires, in the order that they were drawn.
 import vectors { vec2 }
-import ./sketch { Hook, Sketch }
+import ./sketch { End, Hook, Sketch }
 import ./space { Place, Point }
 import ./span { has_room, is_afloat }
 import ./stroke
@@ -34,8 +34,10 @@ pub type Sculpture {
 
 spec fn is_hung(hung: Wire, earlier: [Piece]) -> Bool {
   (drawn, places) = (hung.sketch, hung.places)
-  (if drawn.start_hook is some(hook) { touches(earlier, hook.number, places[0]) })
-    and (if drawn.end_hook is some(hook) { touches(earlier, hook.number, places[places.size - 1]) })
+  (if drawn.start_hook?.number is some(number) { touches(earlier, number, places[0]) })
+    and (if drawn.end_hook?.number is some(number) {
+      touches(earlier, number, places[places.size - 1])
+    })
 }
 
 spec fn touches(pieces: [Piece], number: Int, end: Place) -> Bool {
@@ -68,11 +70,11 @@ fn is_on(places: [Place], end: Place) -> Bool {
   false
 }
 
-// Whether an end that's drawn at this point would be on its hook's wire.
-fn Sculpture.can_hold(self, from: Viewpoint, point: Point, wanted: Hook?) -> Bool {
-  hook = wanted else return true
-  end = from.place(point, hook.depth)
-  @pieces.any(piece => piece.number == hook.number and is_on(piece.wire.places, end))
+// Whether an end that's drawn at this point would be on its hook's wire, if it has one.
+fn holds(pieces: [Piece], from: Viewpoint, point: Point, wanted: Hook?) -> Bool {
+  some(Hook { number: some(number), depth }) = wanted else return true
+  end = from.place(point, depth)
+  pieces.any(piece => piece.number == number and is_on(piece.wire.places, end))
 }
 
 pub fn Sculpture.new() -> Sculpture { Sculpture { pieces: [], latest: none } }
@@ -87,8 +89,8 @@ pub fn Sculpture.can_add(self, number: Int, drawn: Sketch) -> Bool {
     and not has(@pieces, number)
     and drawn.line.size() >= 2
     and drawn.can_float()
-    and @can_hold(drawn.from, drawn.line.points[0], drawn.start_hook)
-    and @can_hold(drawn.from, drawn.line.points[drawn.line.size() - 1], drawn.end_hook)
+    and holds(@pieces, drawn.from, drawn.line.points[0], drawn.start_hook)
+    and holds(@pieces, drawn.from, drawn.line.points[drawn.line.size() - 1], drawn.end_hook)
 }
 
 pub fn Sculpture.add(edit self, number: Int, drawn: Sketch) {
@@ -103,50 +105,131 @@ pub fn Sculpture.add(edit self, number: Int, drawn: Sketch) {
   @latest = number
 }
 
-pub fn Sculpture.is_load_bearing(self, number: Int) -> Bool {
-  @pieces.any(piece => piece.wire.sketch.hangs_on(number))
-}
-
 // This does nothing if there's no such wire.
 pub fn Sculpture.remove(edit self, number: Int) {
-  require not @is_load_bearing(number)
+  // That wire goes, and what hung on it comes loose. No other is lost, moved or put out of order.
+  spec others = all_but(old @pieces, number)
+  claim not has(@pieces, number) and @pieces.size == others.size
+  claim every at, piece in others { is_let_go(piece, @pieces[at], number) }
 
-  // That wire goes, and no other is lost, moved or put out of order.
-  claim identical(@pieces[..], all_but(old @pieces, number))
-  claim not has(@pieces, number) and keeps_others(old @pieces, @pieces, number)
-
-  @pieces.retain(piece => piece.number != number)
-  if @latest == number { @latest = @pieces.last()?.number }
+  var rest = Sculpture()
+  for piece in @pieces.filter(it => it.number != number) { rest.pieces.push(piece.let_go(number)) }
+  rest.latest = if @latest == number { rest.pieces.last()?.number } else { @latest }
+  self = rest
 }
 
-// Adds a wire, in the place of any that has the same number. That's how one gets a new shadow.
+fn Piece.let_go(self, number: Int) -> Piece {
+  drawn = @wire.sketch
+  if not drawn.hangs_on(number) { return self }
+  (start, end) = (let_go(drawn.start_hook, number), let_go(drawn.end_hook, number))
+  Piece { number: @number, wire: Frozen.of(@wire.on_hooks(start, end)) }
+}
+
+fn let_go(held: Hook?, number: Int) -> Hook? {
+  hook = try held
+  if hook.number == number { hook.loosened() } else { hook }
+}
+
+spec fn is_let_go(before: Piece, after: Piece, number: Int) -> Bool {
+  (was, now) = (before.wire.sketch, after.wire.sketch)
+  is_drawn_alike(before, after)
+    and has_shape_of(before, after)
+    and (was.hangs_on(number) or identical(after, before))
+    and every end: End {
+      if was.hook_at(end) is some(hook) and hook.number == number {
+        now.hook_at(end) == Hook { number: none, depth: hook.depth }
+      } else {
+        now.hook_at(end) == was.hook_at(end)
+      }
+    }
+}
+
+// It has the same number, metal, strokes, viewpoint and sun.
+spec fn is_drawn_alike(before: Piece, after: Piece) -> Bool {
+  now = after.wire.sketch
+  after.number == before.number and identical(now, Sketch {
+    ..before.wire.sketch,
+    start_hook: now.start_hook,
+    end_hook: now.end_hook,
+  })
+}
+
+spec fn has_shape_of(before: Piece, after: Piece) -> Bool {
+  identical(after.wire.places, before.wire.places)
+    and identical(after.wire.guesses, before.wire.guesses)
+}
+
+// Adds a wire, in the place of any that has the same number. That's how one is corrected.
 pub fn Sculpture.put(edit self, number: Int, drawn: Sketch) {
-  require not @is_load_bearing(number)
+  spec before = old @pieces
+  claim @pieces.size == if has(before, number) { before.size } else { before.size + 1 }
   claim any piece in @pieces {
     piece.number == number and identical(piece.wire.sketch, drawn)
   }
 
-  claim keeps_others(old @pieces, @pieces, number)
+  claim every at, piece in before {
+    @pieces[at].number == piece.number
+      and (piece.number == number or follows(piece, @pieces[at], @pieces[..at]))
+  }
+
+  // No other wire changes, unless it hangs on one that has moved.
+  claim every at, piece in before {
+    piece.number == number or identical(@pieces[at], piece) or any holder in 0..at {
+      piece.wire.sketch.hangs_on(before[holder].number)
+        and not identical(@pieces[holder].wire.places, before[holder].wire.places)
+    }
+  }
 
   at = @pieces.find_where(piece => piece.number == number) else return @add(number, drawn)
   var rebuilt = Sculpture { pieces: @pieces[..at], latest: none }
   rebuilt.add(number, drawn)
-  rebuilt.pieces.extend(@pieces[at + 1..])
+
+  // A wire only hangs on earlier ones, so those have all settled by the time that its turn comes.
+  for piece in @pieces[at + 1..] { rebuilt.pieces.push(rebuilt.followed_by(piece)) }
   self = rebuilt
 }
 
-spec fn ends_with(pieces: [Piece], number: Int, drawn: Sketch) -> Bool {
-  pieces.last() is some(piece) and piece.number == number and identical(piece.wire.sketch, drawn)
+// What becomes of a later wire, now that these may have changed.
+fn Sculpture.followed_by(self, piece: Piece) -> Piece {
+  drawn = piece.wire.sketch
+  start_hook = @follow(drawn.from, drawn.point_at(:start), drawn.start_hook)
+  end_hook = @follow(drawn.from, drawn.point_at(:end), drawn.end_hook)
+  if start_hook == drawn.start_hook and end_hook == drawn.end_hook { return piece }
+  hung = if piece.wire.is_held_as_by(start_hook, end_hook) {
+    piece.wire.on_hooks(start_hook, end_hook)
+  } else {
+    Wire(Sketch { ..drawn, start_hook, end_hook })
+  }
+
+  Piece { number: piece.number, wire: Frozen.of(hung) }
+}
+
+fn Sculpture.follow(self, from: Viewpoint, point: Point, held: Hook?) -> Hook? {
+  hook = try held
+  @rehook(from, point, hook) else hook.loosened()
+}
+
+// An end that's still on its wire stays put. Any other is on the same wire at a new depth, or is
+// loose where it was. The wire keeps its shape unless an end has slid.
+spec fn follows(before: Piece, after: Piece, earlier: [Piece]) -> Bool {
+  (was, now) = (before.wire.sketch, after.wire.sketch)
+  has_slid = any end: End { now.hook_at(end)?.depth != was.hook_at(end)?.depth }
+  is_drawn_alike(before, after) and (has_slid or has_shape_of(before, after)) and every end: End {
+    if was.hook_at(end) is some(hook) and not holds(earlier, was.from, was.point_at(end), hook) {
+      now.hook_at(end)?.number == hook.number
+        or now.hook_at(end) == Hook { number: none, depth: hook.depth }
+    } else {
+      now.hook_at(end) == was.hook_at(end)
+    }
+  }
 }
 
 spec fn all_but(pieces: [Piece], number: Int) -> [Piece] {
   pieces.filter(piece => piece.number != number)
 }
 
-spec fn keeps_others(before: [Piece], after: [Piece], number: Int) -> Bool {
-  every piece in before {
-    piece.number == number or any kept in after { identical(kept, piece) }
-  }
+spec fn ends_with(pieces: [Piece], number: Int, drawn: Sketch) -> Bool {
+  pieces.last() is some(piece) and piece.number == number and identical(piece.wire.sketch, drawn)
 }
 
 pub fn Sculpture.piece(self, number: Int) -> Piece? {
@@ -178,7 +261,7 @@ const hook_range = 14.0
 pub data Perch { point: Point, hook: Hook }
 
 pub fn Sculpture.perch_near(self, from: Viewpoint, point: Point) -> Perch? {
-  claim if result is some(perch) { @can_hold(from, perch.point, perch.hook) }
+  claim if result is some(perch) { holds(@pieces, from, perch.point, perch.hook) }
 
   // Depth counts for a little, so that where two wires cross, the one in front is chosen.
   found = @pieces.flat_map(piece => piece.perches_near(from, point))
@@ -209,7 +292,7 @@ fn Piece.perches_near(self, from: Viewpoint, point: Point) -> List<Perch> {
 }
 
 fn Sculpture.can_take(self, from: Viewpoint, point: Point, hook: Hook) -> Bool {
-  is_afloat(from.place(point, hook.depth)) and @can_hold(from, point, hook)
+  is_afloat(from.place(point, hook.depth)) and holds(@pieces, from, point, hook)
 }
 
 // A saved hook may be off its wire, if it was written by hand or if that wire used to be matched
@@ -242,15 +325,15 @@ pub fn Sculpture.rehung(self, drawn: Sketch) -> Sketch {
 }
 
 fn Sculpture.rehook(self, from: Viewpoint, point: Point, wanted: Hook?) -> Hook? {
-  claim @can_hold(from, point, result)
-  claim if @can_hold(from, point, wanted) { identical(result, wanted) }
+  claim holds(@pieces, from, point, result)
+  claim if holds(@pieces, from, point, wanted) { identical(result, wanted) }
   claim if result is some(hook) {
     identical(result, wanted) or is_afloat(from.place(point, hook.depth))
   }
 
-  if @can_hold(from, point, wanted) { return wanted }
+  if holds(@pieces, from, point, wanted) { return wanted }
   hook = try wanted
-  holder = try @pieces.first_where(piece => piece.number == hook.number)
+  holder = try @piece(try hook.number)
   holder.perches_near(from, point)
     .map(perch => perch.hook)
     .sorted_by(other => (other.depth - hook.depth).abs())

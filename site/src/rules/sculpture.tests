@@ -2,6 +2,7 @@ import ./draft
 import ./samples { Setting, Spot }
 import ./saved
 import ./stroke { Stroke }
+import ./sun
 import ./viewpoint { home }
 
 // An end of a line is anywhere in the picture, or is aimed at a point of an earlier wire, or some
@@ -33,9 +34,8 @@ fn moved_along(places: [Place], from: Viewpoint, share: F64) -> List<Place> {
 
 fn stroke_of(spots: [Spot]) -> Stroke { Stroke.through(spots.map(spot => spot.point())) }
 
-fn free_piece(work: Sculpture, which: u8) -> Piece? {
-  free = work.pieces.filter(piece => not work.is_load_bearing(piece.number))
-  if free.is_empty() { none } else { free[Int(which) % free.size] }
+fn chosen_piece(work: Sculpture, which: u8) -> Piece? {
+  if work.is_empty() { none } else { work.pieces[Int(which) % work.pieces.size] }
 }
 
 fn Change.make(self, edit work: Sculpture) {
@@ -51,10 +51,10 @@ fn Change.make(self, edit work: Sculpture) {
       work.put(work.next_number(), drawn)
     }
     :reshadow(which, shadow) => {
-      piece = free_piece(work, which) else return
+      piece = chosen_piece(work, which) else return
       work.put(piece.number, Sketch { ..piece.wire.sketch, shadow: stroke_of(shadow) })
     }
-    :remove(which) => work.remove(free_piece(work, which)?.number else return)
+    :remove(which) => work.remove(chosen_piece(work, which)?.number else return)
   }
 }
 
@@ -116,4 +116,89 @@ test "a wire whose hook is off its wire can't be added" {
     expect work.can_add(2, Sketch { line, start_hook: Hook { number, depth } }) == holds
     expect work.can_add(2, Sketch { line, end_hook: Hook { number, depth } }) == holds
   }
+}
+
+// This tries spots all along each link, and doesn't ask the sculpture.
+fn gap_between(end: Place, places: [Place]) -> F64 {
+  var least = F64.infinity()
+  for at in 1..places.size {
+    steps = ((places[at] - places[at - 1]).length() * 20.0).ceil().to_int_clamped(1, 200_000)
+    if (places[at] - end).length() > F64(steps) / 20.0 + 2.0 { continue }
+    for step in 0..=steps {
+      least = min(least, (places[at - 1].mix(places[at], F64(step) / F64(steps)) - end).length())
+    }
+  }
+
+  least
+}
+
+test "a correction moves only what hangs on that wire, and each end then holds or is loose" (
+  lines: [(Setting?, Aim, Aim, [Spot; 2]); 5],
+  corrections: [(u8, [Spot; 2]?); 4],
+) {
+  var work = Sculpture()
+  work.add(1, Sketch { line: Stroke.through([vec2(-90.0, -40.0), vec2(90.0, 120.0)]) })
+  usual = Setting { heading: 0, tilt: 0, eye_height: 0, sun_bearing: 0, sun_height: 0 }
+  for (setting, start, end, shadow) in lines {
+    Change.draw(setting else usual, start, end, shadow).make(edit work)
+  }
+
+  for (which, shadow) in corrections {
+    before = copy work
+    var changed: List<Int> = [chosen_piece(work, which)?.number else return]
+    if shadow is some(spots) {
+      Change.reshadow(which, spots).make(edit work)
+    } else {
+      Change.remove(which).make(edit work)
+    }
+
+    for was in before.pieces.filter(piece => piece.number != changed[0]) {
+      now = work.piece(was.number) else panic("no other wire is lost")
+      if changed.any(number => was.wire.sketch.hangs_on(number)) {
+        changed.push(was.number)
+      } else {
+        expect now == was
+      }
+
+      if shadow is none { expect now.wire.places == was.wire.places }
+      for end in End.all { check_end(was.wire.value, now.wire.value, end, work) }
+    }
+
+    expect saved.from_code(saved.to_code(work)) == work
+  }
+}
+
+fn check_end(was: Wire, now: Wire, end: End, work: Sculpture) {
+  at = was.sketch.index_of(end)
+  expect (now.sketch.hook_at(end) is none) == (was.sketch.hook_at(end) is none)
+  hook = now.sketch.hook_at(end) else return
+  if hook.is_loose() { expect now.places[at] == was.places[at] }
+  holder = work.piece(was.sketch.hook_at(end)?.number else return)?.wire.value else return
+  if not hook.is_loose() { expect gap_between(now.places[at], holder.places) < 1.55 }
+  if gap_between(was.places[at], holder.places) < 1.45 { expect hook == was.sketch.hook_at(end) }
+
+  // A wire that's drawn from the same spot as another is always in line with it.
+  if holder.sketch.from == was.sketch.from { expect not hook.is_loose() }
+}
+
+test "an end slides to the nearer of two spots where its line of sight meets its wire" {
+  (depth, nearest) = each((760.0, 700.0), (840.0, 900.0))
+  var work = Sculpture()
+  crossing = [
+    (-90.0, 0.0, 700.0), (90.0, 0.0, 700.0), (120.0, 60.0, 900.0), (0.0, 60.0, 900.0),
+    (0.0, -60.0, 900.0),
+  ]
+  places = crossing[..].map(((x, y, deep)) => home.place(vec2(x, y), deep))
+  line = Stroke.through(places.filter_map(place => home.see(place)))
+  work.add(1, Sketch { line, likely_depth: depth })
+  work.add(2, Sketch {
+    line: Stroke.through([vec2(0.0, 0.0), vec2(-90.0, -90.0)]),
+    start_hook: Hook { number: 1, depth },
+  })
+
+  shadow = Stroke.through(places.filter_map(place => home.see(sun.morning.shadow_of(place))))
+  work.put(1, Sketch { line, shadow })
+  expect work.pieces[1].wire.sketch.start_hook is some(hook)
+    and hook.number == 1
+    and hook.depth.is_near(nearest, 20.0)
 }

@@ -22,8 +22,14 @@ pub fn Metal.shade(self, lighter: F64) -> Text {
   "hsl({@hue} {@saturation}% {(@lightness + lighter).round()}%)"
 }
 
-// An end of a wire that hangs on the wire with this number, and so has this depth.
-pub data Hook { number: Int, depth: Depth }
+// An end of a wire that hangs on the wire with this number, and so has this depth. One that has
+// come loose has no number. It holds its end just as before, so that nothing moves.
+pub data Hook { number: Int?, depth: Depth }
+
+pub fn Hook.is_loose(self) -> Bool { @number is none }
+pub fn Hook.loosened(self) -> Hook { Hook { number: none, depth: @depth } }
+
+pub type End = start | end
 
 // If its shadow disagrees with a hook, a wire is tethered. From one point to the next, it may then
 // leave the hook's depth by this share of it, so that the shadow bends it and doesn't tear it off.
@@ -102,6 +108,16 @@ fn Sketch.tethered(self, free: Span, hook: Hook?, links: Int) -> Span {
   slack = F64(links) * max(depth * hook_slope, 1.5 * gap / F64(@line.size() - 1))
   free.narrowed(depth - slack, depth + slack)
 }
+
+pub fn Sketch.hook_at(self, end: End) -> Hook? {
+  if end == :start { @start_hook } else { @end_hook }
+}
+
+pub fn Sketch.index_of(self, end: End) -> Int {
+  if end == :start { 0 } else { @line.size() - 1 }
+}
+
+pub fn Sketch.point_at(self, end: End) -> Point { @line.points[@index_of(end)] }
 
 pub fn Sketch.hangs_on(self, number: Int) -> Bool {
   @start_hook?.number == number or @end_hook?.number == number

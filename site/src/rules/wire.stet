@@ -230,6 +230,19 @@ fn places_at(drawn: Sketch, found: [Depth]) -> List<Place> {
   List.filled_by(found.size, at => from.place(points[at], found[at]))
 }
 
+// The same shape on other hooks, which have to hold its ends at the same depths.
+pub fn Wire.on_hooks(self, start_hook: Hook?, end_hook: Hook?) -> Wire {
+  require @is_held_as_by(start_hook, end_hook)
+  claim identical(result.sketch, Sketch { ..@sketch, start_hook, end_hook })
+  claim identical(result.places, @places) and identical(result.guesses, @guesses)
+
+  Wire { ..self, sketch: Sketch { ..@sketch, start_hook, end_hook } }
+}
+
+pub fn Wire.is_held_as_by(self, start_hook: Hook?, end_hook: Hook?) -> Bool {
+  start_hook?.depth == @sketch.start_hook?.depth and end_hook?.depth == @sketch.end_hook?.depth
+}
+
 fn Wire.has_guess(self) -> Bool { @guesses.has(true) }
 
 // How much of the drawn line is a guess, rounded so that only none is 0 and only all is 100.

@@ -21,7 +21,7 @@ const haze_depth = 4200.0
 pub data Backdrop { from: Viewpoint, light: Sun, ring: Halo?, frame: Frame }
 
 pub fn Backdrop.of(shown: Scene, size: Frame) -> Backdrop {
-  ring = Halo.around(shown.work.places(), shown.light)
+  ring = Halo.around(shown.pieces().flat_map(piece => piece.wire.places), shown.light)
   Backdrop { from: shown.from, light: shown.light, ring, frame: size }
 }
 

@@ -89,7 +89,7 @@ pub fn interrupt() {
 
 // The wire stays as it is until the new shadow is finished.
 pub fn redraw_shadow(piece: Piece) {
-  if @current is not none or studio.work.is_load_bearing(piece.number) { return }
+  if @current is not none { return }
   camera.return_to(piece.wire.sketch, at_once: true)
   afresh = Sketch { ..piece.wire.sketch, is_always_tethered: false }
   await_shadow(Draft { number: piece.number, sketch: afresh })

@@ -28,7 +28,6 @@ li { display: flex; flex: none; margin: 0; }
 .tile svg { flex: 1; width: 100%; height: auto; min-height: 0; }
 polyline { fill: none; stroke-width: 2; stroke-linecap: round; stroke-linejoin: round; vector-effect: non-scaling-stroke; }
 small { color: #b0136d; font-size: 0.62rem; line-height: 1.2; white-space: nowrap; }
-p { margin: 0; padding: 0.4rem 0.6rem; color: var(--muted-foreground); font-size: 0.8rem; }
 
 @media (width < 680px) {
   ul { bottom: 4.5rem; flex-direction: row; max-width: calc(100% - 6.5rem); padding: 0.5rem; }

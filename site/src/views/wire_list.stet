@@ -18,7 +18,6 @@ pub view WireList() {
 
 view WireMenu(piece: Piece) {
   live percent = piece.wire.percent_guessed()
-  live is_load_bearing = studio.work.is_load_bearing(piece.number)
 
   <menus.Menu
     class="glass tile"
@@ -32,13 +31,12 @@ view WireMenu(piece: Piece) {
     <MenuItem on.click={camera.return_to(piece.wire.sketch)}>
       <Icon name={icons.scan_eye}/>"See it as drawn"
     </MenuItem>
-    <MenuItem disabled={@is_load_bearing} on.click={pencil.redraw_shadow(piece)}>
+    <MenuItem on.click={pencil.redraw_shadow(piece)}>
       <Icon name={icons.pencil}/>"Redraw its shadow"
     </MenuItem>
-    <MenuItem disabled={@is_load_bearing} on.click={studio.remove(piece.number)}>
+    <MenuItem on.click={studio.remove(piece.number)}>
       <Icon name={icons.trash_2}/>"Remove it"
     </MenuItem>
-    if @is_load_bearing { <p>"Another wire hangs on this one."</p> }
   </menus.Menu>
 }
 
