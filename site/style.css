@@ -70,3 +70,8 @@ h1 {
 .on-sky:hover:enabled { background: rgb(28 40 96 / 0.8); }
 
 .toasts { --toasts-inset: auto 1rem 12.5rem auto; }
+
+/* While there are notices, the shelf leaves them a strip at the foot of the window. The newest is
+   on top, and the widget's own height is in a style attribute. */
+.shelf { --strip: min(10rem, 30dvh); }
+.shelf .toasts { --toasts-inset: auto 1rem 0.5rem auto; max-height: calc(var(--strip) - 1rem) !important; overflow: auto; }

@@ -66,6 +66,8 @@ pub fn link_from(tab: BrowserTab) -> Text {
 
 pub fn prompt(tab: BrowserTab) -> Text { tab.texts(css(".prompt h2")).join("") }
 
+pub fn notices(tab: BrowserTab) -> List<Text> { tab.texts(css(".toast span")) }
+
 pub fn wire_count(tab: BrowserTab) -> Int? { tab.name_of(stage()).cut(' ').0.to_int() }
 
 // The sculpture that the browser has saved.

@@ -1,5 +1,4 @@
 // Takes the sketcher through a wire's two strokes.
-import widgets/toasts
 import ../rules/draft { Draft, shortest_shadow }
 import ../rules/sculpture { Piece }
 import ../rules/sketch { Metal, Sketch }
@@ -7,6 +6,7 @@ import ../rules/space { Point }
 import ../rules/stroke { Stroke }
 import ../rules/sun { Sun }
 import ./camera
+import ./notices
 import ./studio
 import ./weather
 
@@ -25,7 +25,7 @@ pub fn press(point: Point) {
     it.sketch.shadow = Stroke.through([point])
     it.step = :drawing_shadow
   } else if studio.work.is_full() {
-    toasts.show("A sculpture holds {sculpture.most_wires} wires. Remove one to draw another.")
+    notices.show("A sculpture holds {sculpture.most_wires} wires. Remove one to draw another.")
   } else {
     var drawn = Sketch { from: camera.from, light: weather.light, metal: @metal }
     draft.begin_line(edit drawn, studio.work, point)
@@ -58,7 +58,7 @@ pub fn lift(point: Point) {
 fn end_line(take it: Draft, point: Point) {
   it.trail.end_at(point)
   draft.end_line(edit it.sketch, studio.work, point)
-  if it.sketch.line.is_full() { toasts.show("That's as long as one wire gets.") }
+  if it.sketch.line.is_full() { notices.show("That's as long as one wire gets.") }
   if it.is_stray_tap() { return discard() }
   @dropped = none
   await_shadow(it)
@@ -66,7 +66,7 @@ fn end_line(take it: Draft, point: Point) {
 
 fn end_shadow(take it: Draft, point: Point) {
   it.sketch.shadow.end_at(point)
-  if it.sketch.shadow.is_full() { toasts.show("That's as long as one shadow gets.") }
+  if it.sketch.shadow.is_full() { notices.show("That's as long as one shadow gets.") }
   if it.sketch.shadow.length() < shortest_shadow { await_shadow(it) } else { finish(it) }
 }
 
@@ -133,7 +133,7 @@ pub fn clear() {
 pub action remind() {
   skip if running
 
-  toasts.show("This wire is still flat. Draw its shadow, and then you can walk around it.")
+  notices.show("This wire is still flat. Draw its shadow, and then you can walk around it.")
   await sleep(5s)
 }
 

@@ -1,9 +1,9 @@
 // Sending a sculpture to a friend, as a link or a picture, and opening such a link.
 import browser
 import router
-import widgets/toasts
 import ../rules/saved
 import ./gallery
+import ./notices
 import ./studio
 
 // The sculpture goes after the #, which a browser never sends to a server.
@@ -14,9 +14,9 @@ pub action copy_link() {
 
   link = "{window.location.href.cut('#').0}#{link_prefix}{saved.to_code(studio.work)}"
   if await Clipboard.write(link) {
-    toasts.show("Link copied. The whole sculpture is in it.", kind: :success)
+    notices.show("Link copied. The whole sculpture is in it.", kind: :success)
   } else {
-    toasts.show("This browser wouldn't copy the link.", kind: :error)
+    notices.show("This browser wouldn't copy the link.", kind: :error)
   }
 }
 
@@ -29,7 +29,7 @@ task open_link {
     gallery.visit("A sculpture for you", work)
     await until studio.guest?.work != work
   } else {
-    toasts.show("That link is damaged, or was cut short.", kind: :error)
+    notices.show("That link is damaged, or was cut short.", kind: :error)
   }
 
   // Once the sketcher has moved on, a reload shouldn't open the link again.

@@ -1,10 +1,10 @@
 // The sculpture that's on show, and its earlier versions.
 import storage
 import extra/undo { History }
-import widgets/toasts
 import ../rules/saved { Saved }
 import ../rules/sculpture { Sculpture }
 import ../rules/sketch { Sketch }
+import ./notices
 import ./shelf
 
 const own_key = "sculpture"
@@ -58,12 +58,12 @@ fn replace_own(take other: Sculpture, news: Str) -> Bool {
   @kept.read_again()
   retry_failed_save()
   if not (shelf.keep(unseen() else Sculpture()) and shelf.keep(@own)) {
-    toasts.show(no_room, kind: :error, duration: 15s)
+    notices.show(no_room, kind: :error, duration: 15s)
     return false
   }
 
   if not @own.is_empty() {
-    toasts.show("{news} The one that you had is in My sculptures.", duration: 10s)
+    notices.show("{news} The one that you had is in My sculptures.", duration: 10s)
   }
 
   make_own(other)
@@ -107,7 +107,7 @@ fn restored() -> Sculpture {
 
 task report_damage {
   if @kept.is_unreadable {
-    toasts.show(
+    notices.show(
       "The sculpture that this browser kept is damaged, and can't be opened.",
       kind: :error,
     )

@@ -1,4 +1,6 @@
-.shelf { width: min(44rem, 100% - 2rem); max-width: none; }
+/* It hangs from the top, so that nothing jumps when a notice comes or goes. */
+.shelf { --gap-above: 6dvh; width: min(44rem, 100% - 2rem); max-width: none; max-height: calc(100dvh - 2 * var(--gap-above)); margin-top: var(--gap-above); }
+.shelf:has(:global(.toast)) { max-height: calc(100dvh - var(--gap-above) - var(--strip)); }
 
 header { display: flex; align-items: center; justify-content: space-between; margin-bottom: 0.5rem; }
 h2 { margin: 0; font: italic 400 1.6rem var(--font-heading); }
