@@ -85,7 +85,7 @@ pub fn depths(hung: Wire) -> List<F64> {
   hung.places.map(place => hung.sketch.from.to_local(place).z)
 }
 
-pub type Mark = nothing | copper | green | guess | flat_line | shadow | other
+pub type Mark = nothing | copper | green | guess | loose | flat_line | shadow | other
 
 pub fn mark_at(tab: BrowserTab, x: F64, y: F64) -> Mark {
   color = tab.color_at(stage(), x, y)
@@ -95,9 +95,15 @@ pub fn mark_at(tab: BrowserTab, x: F64, y: F64) -> Mark {
   }
 
   if color.r > 240 and color.g > 240 and color.b > 240 { return :flat_line }
+  if color.b > color.g + 100 and color.g > color.r + 50 { return :loose }
   if color.r > color.b and color.b > color.g + 40 { return :guess }
   if color.r > color.g + 25 and color.g > color.b { return :copper }
   if color.g > color.r + 25 { :green } else { :other }
+}
+
+// Whether the picture has the ring of a loose end around this pixel.
+pub fn is_loose_at(tab: BrowserTab, x: F64, y: F64) -> Bool {
+  [-11.0, 10.0].all(offset => mark_at(tab, x + offset, y) == :loose)
 }
 
 // A guess is dotted, so this looks along a short level stretch for one of its dots.

@@ -3,6 +3,7 @@ import browser
 import ../rules/frame { Frame }
 import ../rules/scene { Scene }
 import ./drafting
+import ./ends
 import ./shadows
 import ./wires
 
@@ -23,6 +24,7 @@ pub fn paint(canvas: HTMLCanvasElement, size: Frame, shown: Scene) {
 
   shadows.paint(pen, shown)
   wires.paint(pen, shown)
+  if shown.marks_loose_ends { ends.mark_loose(pen, shown) }
   if shown.perch is some(point) { drafting.paint_target(pen, point, "hook on") }
   if shown.draft is some(current) {
     drafting.paint(pen, current, size)

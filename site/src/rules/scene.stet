@@ -13,6 +13,7 @@ pub data Scene {
 
   // Where the pen would hook on, if it began or ended a line now.
   perch: Point? = none,
+  marks_loose_ends: Bool = true,
 }
 
 // A wire that's getting a new shadow is shown only as its draft.

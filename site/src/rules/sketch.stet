@@ -119,6 +119,10 @@ pub fn Sketch.index_of(self, end: End) -> Int {
 
 pub fn Sketch.point_at(self, end: End) -> Point { @line.points[@index_of(end)] }
 
+pub fn Sketch.loose_ends(self) -> List<End> {
+  End.all.filter(end => @hook_at(end)?.is_loose() == true)
+}
+
 pub fn Sketch.hangs_on(self, number: Int) -> Bool {
   @start_hook?.number == number or @end_hook?.number == number
 }

@@ -4,7 +4,7 @@ import ./depths { Clue }
 import ./lane { Lane }
 import ./matching { Misses, Partner, is_in_turn, never_doubles_back }
 import ./search
-import ./sketch { Hook, Sketch, miss_of, misses_of }
+import ./sketch { End, Hook, Sketch, miss_of, misses_of }
 import ./space { Place, Point }
 import ./span { Span, is_afloat }
 import ./viewpoint { Depth }
@@ -242,6 +242,8 @@ pub fn Wire.on_hooks(self, start_hook: Hook?, end_hook: Hook?) -> Wire {
 pub fn Wire.is_held_as_by(self, start_hook: Hook?, end_hook: Hook?) -> Bool {
   start_hook?.depth == @sketch.start_hook?.depth and end_hook?.depth == @sketch.end_hook?.depth
 }
+
+pub fn Wire.place_at(self, end: End) -> Place { @places[@sketch.index_of(end)] }
 
 fn Wire.has_guess(self) -> Bool { @guesses.has(true) }
 

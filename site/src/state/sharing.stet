@@ -1,10 +1,15 @@
 // Sending a sculpture to a friend, as a link or a picture, and opening such a link.
 import browser
 import router
+import ../paint/picture
 import ../rules/saved
+import ../rules/scene { Scene }
+import ./camera
 import ./gallery
 import ./notices
+import ./screen
 import ./studio
+import ./weather
 
 // The sculpture goes after the #, which a browser never sends to a server.
 const link_prefix = "wires="
@@ -39,7 +44,15 @@ task open_link {
 pub action save_picture() {
   skip if running
 
-  (back, front) = (document.element("canvas#sky"), document.element("canvas#stage"))
+  (back, front) = (document.element("canvas#sky"), document.create_element("canvas"))
+  shown = Scene {
+    from: camera.from,
+    light: weather.light,
+    work: studio.work,
+    marks_loose_ends: false,
+  }
+
+  picture.paint(front, screen.size, shown)
   both = OffscreenCanvas(front.width, front.height)
   pen = both.get_context("2d") else panic("a new canvas has a 2D context")
   for layer in [back, front] { pen.draw_image(layer, 0, 0, front.width, front.height) }

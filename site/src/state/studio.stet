@@ -1,6 +1,7 @@
 // The sculpture that's on show, and its earlier versions.
 import storage
 import extra/undo { History }
+import ../rules/news
 import ../rules/saved { Saved }
 import ../rules/sculpture { Sculpture }
 import ../rules/sketch { Sketch }
@@ -47,13 +48,19 @@ pub fn remove(number: Int) {
 pub fn clear() -> Bool { replace_own(Sculpture(), "You've started over.") }
 
 fn change_to(take changed: Sculpture) -> Bool {
-  if @guest is not none { return replace_own(changed, "This is your sculpture now.") }
-  make_own(changed)
+  moves = news.of_correction(@work, changed)
+  if @guest is none {
+    make_own(changed)
+  } else if not replace_own(changed, "This is your sculpture now.") {
+    return false
+  }
+
+  if moves is some(text) { notices.show(text, duration: 10s) }
   true
 }
 
 // The sketcher's sculpture only gives way to another once it's on the shelf.
-fn replace_own(take other: Sculpture, news: Str) -> Bool {
+fn replace_own(take other: Sculpture, reason: Str) -> Bool {
   // A tab that was asleep may not have heard of another's change.
   @kept.read_again()
   retry_failed_save()
@@ -63,7 +70,7 @@ fn replace_own(take other: Sculpture, news: Str) -> Bool {
   }
 
   if not @own.is_empty() {
-    notices.show("{news} The one that you had is in My sculptures.", duration: 10s)
+    notices.show("{reason} The one that you had is in My sculptures.", duration: 10s)
   }
 
   make_own(other)

@@ -2,7 +2,7 @@
 import icons { Icon }
 import widgets/menus { MenuItem }
 import ../rules/sculpture { Piece }
-import ../rules/sketch { Sketch }
+import ../rules/sketch { End, Sketch }
 import ../rules/space
 import ../state/camera
 import ../state/pencil
@@ -18,14 +18,18 @@ pub view WireList() {
 
 view WireMenu(piece: Piece) {
   live percent = piece.wire.percent_guessed()
+  live loose = piece.wire.sketch.loose_ends()
 
   <menus.Menu
     class="glass tile"
     aria-label="Wire {piece.number}"
+    aria-description={if @loose.is_empty() { none } else { "It has a loose end." }}
     disabled={pencil.step is not none}
   >
     view label() {
-      <Thumbnail drawn={piece.wire.sketch}/>
+      <span class="number">{piece.number}</span>
+      <Thumbnail drawn={piece.wire.sketch} ringed={@loose}/>
+      if not @loose.is_empty() { <span class="loose">"loose"</span> }
       if @percent > 0 { <small>"{@percent}% guess"</small> }
     }
     <MenuItem on.click={camera.return_to(piece.wire.sketch)}>
@@ -40,7 +44,7 @@ view WireMenu(piece: Piece) {
   </menus.Menu>
 }
 
-view Thumbnail(drawn: Sketch) {
+view Thumbnail(drawn: Sketch, ringed: [End]) {
   (points, metal) = (drawn.line.points, drawn.metal)
   (low, high) = space.bounds(points) else return
   (middle, size) = (low.mix(high, 0.5), max((high - low).max_abs_component(), 1.0))
@@ -53,5 +57,8 @@ view Thumbnail(drawn: Sketch) {
       points={points.map(point => "{point.x},{point.y}").join(" ")}
       stroke="hsl({metal.hue} {metal.saturation}% {metal.lightness - 6.0}%)"
     />
+    for end in ringed {
+      <circle cx={drawn.point_at(end).x} cy={drawn.point_at(end).y} r={size * 0.14}/>
+    }
   </svg>
 }
