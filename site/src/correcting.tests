@@ -3,7 +3,7 @@ import json
 import test_tabs { BrowserTab, css }
 import ./hand {
   depths, draw, draw_wire, far_shadow, kept, kept_wire, mark_at, near_shadow, open_still, pick,
-  post, post_shadow, rod, rod_shadow, wire_count,
+  post, post_shadow, rod, rod_shadow, wire_count, with_post,
 }
 import ./rules/examples { Example }
 import ./rules/saved
@@ -13,13 +13,6 @@ with test_tabs
 fn reshadow(tab: BrowserTab, wire: Str, shadow: [hand.Pixel]) {
   pick(tab, wire, "Redraw its shadow")
   draw(tab, shadow)
-}
-
-fn with_post(shadow: [hand.Pixel]) -> BrowserTab {
-  tab = open_still()
-  draw_wire(tab, rod, rod_shadow)
-  draw_wire(tab, post, shadow)
-  tab
 }
 
 fn shows_loose_post(tab: BrowserTab) -> Bool {
@@ -94,15 +87,46 @@ test "a saved picture doesn't mark a loose end" {
   expect loose.downloads()[0].body == free.downloads()[0].body
 }
 
-test "a post whose rod is removed keeps its shape and its guesses" {
+test "a post whose rod is removed stays as it was, on the shelf too, until it's unhooked" {
   set_time_limit(120s)
   tab = with_post(far_shadow)
   hooked = kept_wire(tab, 2)
+  pick(tab, "Wire 2", "Unhook its start")
+  free = kept_wire(tab, 2)
+  tab.click("Undo")
+
   pick(tab, "Wire 1", "Remove it")
   loose = kept_wire(tab, 2)
   expect loose.places == hooked.places and loose.guesses == hooked.guesses
   expect wire_count(tab) == 1 and mark_at(tab, 700.0, 300.0) == :nothing
-  expect tab.has_text("Wire 2", "79% guess")
+  link = hand.link_from(tab)
+  pick(tab, "More", "Start over")
+  pick(tab, "My sculptures", "1 wire")
+  expect shows_loose_post(tab)
+    and tab.has_text("Wire 2", "79% guess")
+    and hand.link_from(tab) == link
+
+  pick(tab, "Wire 2", "Unhook its start")
+  expect kept_wire(tab, 2).places == free.places and not shows_loose_post(tab)
+  pick(tab, "My sculptures", "1 wire")
+  expect shows_loose_post(tab) and hand.link_from(tab) == link
+}
+
+test "a loose end follows a new shadow, but stays loose if that's called off" {
+  set_time_limit(120s)
+  tab = with_post(post_shadow)
+
+  // The post isn't loose just because its rod is waiting for a shadow.
+  pick(tab, "Wire 1", "Redraw its shadow")
+  expect not hand.is_loose_at(tab, 600.0, 300.0)
+  tab.press("escape")
+
+  pick(tab, "Wire 1", "Remove it")
+  pick(tab, "Wire 2", "Redraw its shadow")
+  tab.click("Keep the old shadow")
+  expect shows_loose_post(tab)
+  reshadow(tab, "Wire 2", far_shadow)
+  expect not shows_loose_post(tab) and depths(kept_wire(tab, 2))[0].is_near(1400.0, 20.0)
 }
 
 test "removing a balloon's basket moves none of its hoops, and shelves my rod" {

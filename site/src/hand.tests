@@ -53,6 +53,13 @@ pub fn draw_wire(tab: BrowserTab, line: [Pixel], shadow: [Pixel]) {
   draw(tab, shadow)
 }
 
+pub fn with_post(shadow: [Pixel]) -> BrowserTab {
+  tab = open_still()
+  draw_wire(tab, rod, rod_shadow)
+  draw_wire(tab, post, shadow)
+  tab
+}
+
 pub fn pick(tab: BrowserTab, menu: Str, item: Str) {
   tab.click(menu)
   tab.click(item)

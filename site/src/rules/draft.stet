@@ -1,9 +1,10 @@
 // A wire that's being drawn.
-import ./sculpture { Sculpture }
-import ./sketch { Sketch }
+import ./sculpture { Piece, Sculpture }
+import ./sketch { End, Sketch }
 import ./space { Point }
 import ./span { has_room }
 import ./stroke { Stroke }
+import ./viewpoint { Depth, Viewpoint }
 
 // A shorter stroke is taken for a stray tap.
 pub const shortest_line = 14.0
@@ -31,7 +32,11 @@ pub fn begin_line(edit drawn: Sketch, work: Sculpture, point: Point) {
   start = perch?.point else point
   drawn.line = if has_room(drawn.from, start) { Stroke.through([start]) } else { Stroke() }
   drawn.start_hook = perch?.hook
-  drawn.likely_depth = span.any_depth.closest(drawn.from.to_local(work.middle(drawn.from)).z)
+  drawn.likely_depth = middle_depth(work, drawn.from)
+}
+
+fn middle_depth(work: Sculpture, from: Viewpoint) -> Depth {
+  span.any_depth.closest(from.to_local(work.middle(from)).z)
 }
 
 // Ends it in the same way. A line that runs out before it gets to a wire isn't hooked onto that.
@@ -41,6 +46,29 @@ pub fn end_line(edit drawn: Sketch, work: Sculpture, point: Point) {
   if has_room(drawn.from, end) { drawn.line.end_at(end) }
   if not drawn.line.is_full() { drawn.end_hook = perch?.hook }
   drawn.likely_depth = drawn.start_hook?.depth else drawn.end_hook?.depth else drawn.likely_depth
+}
+
+// The sketch of the wire with this number, as if that end had never been hooked.
+pub fn unhooked(take drawn: Sketch, end: End, work: Sculpture, number: Int) -> Sketch {
+  claim identical(result, Sketch {
+    ..old drawn,
+    start_hook: if end == :start { none } else { old drawn.start_hook },
+    end_hook: if end == :end { none } else { old drawn.end_hook },
+    likely_depth: result.likely_depth,
+  })
+
+  if end == :start { drawn.start_hook = none } else { drawn.end_hook = none }
+  other_depth = drawn.start_hook?.depth else drawn.end_hook?.depth
+  drawn.likely_depth = other_depth else middle_depth(work.before(number), drawn.from)
+  drawn
+}
+
+// A shadow that's redrawn or touched up frees its wire's loose ends, and lifts an old wire's
+// tether.
+pub fn for_new_shadow(piece: Piece, work: Sculpture) -> Sketch {
+  var drawn = Sketch { ..piece.wire.sketch, is_always_tethered: false }
+  for end in piece.wire.sketch.loose_ends() { drawn = unhooked(drawn, end, work, piece.number) }
+  drawn
 }
 
 pub fn Draft.draw_to(edit self, point: Point) {

@@ -92,3 +92,36 @@ test "a pen that's dragged far below a low eye's window doesn't draw under the c
   expect work.latest_sketch().line.points.last() == vec2(0.0, 1199.0)
   expect work.places().all(place => place.y > -0.001)
 }
+
+test "an unhooked line is just what it would have been if that end had missed the wire" {
+  (work, end) = (rods(-200.0, 0.0), each(End.start, :end))
+  (start, finish) = each(
+    (vec2(0.0, -200.0), vec2(0.0, 0.0)),
+    (vec2(0.0, -200.0), vec2(0.0, -90.0)),
+    (vec2(0.0, -90.0), vec2(0.0, 0.0)),
+  )
+  hooked = line_between(work, home, start, finish)
+
+  // The rods are 1100 and 700 deep, and the middle of their box is half way between.
+  other = if end == :start { hooked.end_hook } else { hooked.start_hook }
+  free = unhooked(hooked, end, work, 3)
+  expect free.line == hooked.line and free.hook_at(end) is none
+  expect Wire(free).places
+    .all(place => home.to_local(place).z.is_near(other?.depth else 900.0, 0.01))
+
+  // It makes no difference whether the wire had been added, or what came after it.
+  var later = copy work
+  later.add(3, hooked)
+  later.add(4, Sketch { line: hooked.line, likely_depth: 300.0 })
+  expect unhooked(hooked, end, later, 3) == free
+}
+
+test "a new shadow frees a loose end, and leaves a hooked one hooked" {
+  var work = rods(-200.0, 0.0)
+  work.add(3, line_between(work, home, vec2(0.0, -200.0), vec2(0.0, 0.0)))
+  work.remove(each(1, 2))
+  piece = work.pieces[1]
+  afresh = for_new_shadow(piece, work)
+  expect piece.wire.sketch.loose_ends().size == 1 and afresh.loose_ends() == []
+  expect afresh.held_ends().size == 1 and afresh.hangs_on(work.pieces[0].number)
+}

@@ -21,6 +21,10 @@ pub fn Frame.point_at(self, x: F64, y: F64) -> Point {
   vec2(x - @width / 2.0, y - @height / 2.0) / @scale()
 }
 
+pub fn Frame.pixel_at(self, point: Point) -> Point {
+  point * @scale() + vec2(@width, @height) / 2.0
+}
+
 // The picture's bottom right corner.
 pub fn Frame.corner(self) -> Point { @point_at(@width, @height) }
 
@@ -34,4 +38,5 @@ pub fn Frame.showing(self, points: [Point]) -> Frame {
 
 expect Frame { width: 1280.0 }.showing([vec2(-640.0, 400.0)]).scale() == 1.0
 expect Frame { width: 1280.0, height: 800.0 }.corner() == vec2(640.0, 400.0)
+expect Frame { width: 300.0, height: 600.0 }.pixel_at(vec2(100.0, -40.0)) == vec2(200.0, 280.0)
 expect Frame { width: 300.0, height: 800.0 }.corner() == vec2(300.0, 800.0)

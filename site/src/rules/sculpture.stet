@@ -181,7 +181,7 @@ pub fn Sculpture.put(edit self, number: Int, drawn: Sketch) {
   }
 
   at = @pieces.find_where(piece => piece.number == number) else return @add(number, drawn)
-  var rebuilt = Sculpture { pieces: @pieces[..at], latest: none }
+  var rebuilt = @before(number)
   rebuilt.add(number, drawn)
 
   // A wire only hangs on earlier ones, so those have all settled by the time that its turn comes.
@@ -234,6 +234,12 @@ spec fn ends_with(pieces: [Piece], number: Int, drawn: Sketch) -> Bool {
 
 pub fn Sculpture.piece(self, number: Int) -> Piece? {
   @pieces.first_where(piece => piece.number == number)
+}
+
+// The wires that were drawn before this one. That's all of them if there's no such wire yet.
+pub fn Sculpture.before(self, number: Int) -> Sculpture {
+  size = @pieces.find_where(piece => piece.number == number) else @pieces.size
+  Sculpture { pieces: @pieces[..size], latest: none }
 }
 
 pub fn Sculpture.make_latest(edit self, number: Int) { @latest = number }

@@ -119,6 +119,9 @@ pub fn Sketch.index_of(self, end: End) -> Int {
 
 pub fn Sketch.point_at(self, end: End) -> Point { @line.points[@index_of(end)] }
 
+// The ends that are hooked or loose.
+pub fn Sketch.held_ends(self) -> List<End> { End.all.filter(end => @hook_at(end) is not none) }
+
 pub fn Sketch.loose_ends(self) -> List<End> {
   End.all.filter(end => @hook_at(end)?.is_loose() == true)
 }

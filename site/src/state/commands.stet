@@ -40,7 +40,7 @@ pub fn is_allowed(command: Command) -> Bool {
     :draw | :sun_left | :sun_right | :sun_up | :sun_down => true
     :discard => is_drafting
     :undo => is_drafting or studio.can_undo
-    :redo => not is_drafting and (pencil.can_redo or studio.can_redo)
+    :redo => pencil.can_redo or (not is_drafting and studio.can_redo)
 
     // A line has no depth until it has a shadow, so it can't be seen from anywhere else.
     :walk | :stroll | :as_drawn => not is_drafting
@@ -55,8 +55,8 @@ pub fn run(command: Command) {
     :walk => pointers.choose(:walk)
     :stroll => camera.toggle_stroll()
     :as_drawn => camera.return_to(studio.work.latest_sketch())
-    :undo => if pencil.step is none { studio.undo_change() } else { pencil.discard() }
-    :redo => if pencil.can_redo { pencil.redo_line() } else { studio.redo_change() }
+    :undo => if pencil.step is none { studio.undo_change() } else { pencil.undo_step() }
+    :redo => if pencil.can_redo { pencil.redo_step() } else { studio.redo_change() }
     :walk_left => camera.walk(Stride { left: step })
     :walk_right => camera.walk(Stride { left: -step })
     :rise => camera.walk(Stride { up: step })

@@ -1,7 +1,8 @@
 // Takes the sketcher through a wire's two strokes.
+import extra/undo { History }
 import ../rules/draft { Draft, shortest_shadow }
 import ../rules/sculpture { Piece }
-import ../rules/sketch { Metal, Sketch }
+import ../rules/sketch { End, Metal, Sketch }
 import ../rules/space { Point }
 import ../rules/stroke { Stroke }
 import ../rules/sun { Sun }
@@ -16,9 +17,19 @@ pub var metal = Metal.copper
 // A finished new line that was discarded, and that Redo can bring back.
 var dropped: Draft? = none
 
+// The new line as it was before each of its ends was unhooked.
+var unhookings = History<Sketch>.new()
+
 pub live step = @current?.step
 pub live is_redrawing = @current is some(it) and it.number != studio.work.next_number()
-pub live can_redo = @dropped is not none
+
+pub live can_redo = if @current is none {
+  @dropped is not none
+} else {
+  @can_unhook and @unhookings.can_redo()
+}
+
+pub live can_unhook = @step == :awaiting_shadow and not @is_redrawing
 
 pub fn press(point: Point) {
   if edit @current is some(it) {
@@ -41,7 +52,10 @@ pub fn drag(point: Point) {
   if edit @current is some(it) { it.draw_to(point) }
 
   // A press isn't another line until the pen has moved, since it may be a tap or start a walk.
-  if @can_redo and @current is some(it) and it.step == :drawing_line and not it.is_stray_tap() {
+  if @dropped is not none
+      and @current is some(it)
+      and it.step == :drawing_line
+      and not it.is_stray_tap() {
     @dropped = none
   }
 }
@@ -61,6 +75,7 @@ fn end_line(take it: Draft, point: Point) {
   if it.sketch.line.is_full() { notices.show("That's as long as one wire gets.") }
   if it.is_stray_tap() { return discard() }
   @dropped = none
+  @unhookings.clear()
   await_shadow(it)
 }
 
@@ -91,8 +106,21 @@ pub fn interrupt() {
 pub fn redraw_shadow(piece: Piece) {
   if @current is not none { return }
   camera.return_to(piece.wire.sketch, at_once: true)
-  afresh = Sketch { ..piece.wire.sketch, is_always_tethered: false }
-  await_shadow(Draft { number: piece.number, sketch: afresh })
+  await_shadow(Draft { number: piece.number, sketch: draft.for_new_shadow(piece, studio.work) })
+}
+
+// Unhooks an end of the new line that's waiting for its shadow.
+pub fn unhook(end: End) {
+  it = @current else return
+  @unhookings.record(it.sketch)
+  @current = Draft { ..it, sketch: draft.unhooked(it.sketch, end, studio.work, it.number) }
+}
+
+// The line keeps any sun or metal that it has been given since.
+fn take_hooks_of(other: Sketch) {
+  if edit @current is some(it) {
+    it.sketch = Sketch { ..other, light: it.sketch.light, metal: it.sketch.metal }
+  }
 }
 
 pub fn choose_metal(chosen: Metal) {
@@ -116,7 +144,18 @@ pub fn discard() {
   @current = none
 }
 
-pub fn redo_line() {
+// Takes back the latest unhooking, or else the line.
+pub fn undo_step() {
+  var drawn = copy @current?.sketch else return
+  if @can_unhook and @unhookings.undo(edit drawn) { take_hooks_of(drawn) } else { discard() }
+}
+
+pub fn redo_step() {
+  var drawn = copy @current?.sketch else return redo_line()
+  if @unhookings.redo(edit drawn) { take_hooks_of(drawn) }
+}
+
+fn redo_line() {
   it = @dropped.take() else return
   await_shadow(it)
   @metal = it.sketch.metal

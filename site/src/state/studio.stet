@@ -1,10 +1,11 @@
 // The sculpture that's on show, and its earlier versions.
 import storage
 import extra/undo { History }
+import ../rules/draft
 import ../rules/news
 import ../rules/saved { Saved }
-import ../rules/sculpture { Sculpture }
-import ../rules/sketch { Sketch }
+import ../rules/sculpture { Piece, Sculpture }
+import ../rules/sketch { End, Sketch }
 import ./notices
 import ./shelf
 
@@ -36,6 +37,10 @@ pub fn put(number: Int, drawn: Sketch) -> Bool {
   var changed = @work
   changed.put(number, drawn)
   change_to(changed)
+}
+
+pub fn unhook(piece: Piece, end: End) {
+  _ = put(piece.number, draft.unhooked(piece.wire.sketch, end, @work, piece.number))
 }
 
 pub fn remove(number: Int) {

@@ -5,6 +5,7 @@ import ../state/pencil
 import ../state/pointers
 import ../state/studio
 import ../state/welcome
+import ./end_tag { EndTag }
 
 pub view Prompt() {
   <div class="prompt" role="status">
@@ -50,6 +51,14 @@ view AskForShadow() {
       if pencil.is_redrawing { "Keep the old shadow" } else { "Discard the wire" }
     </button>
     <button class="on-sky" on.click={pencil.skip_shadow()}>"Just guess"</button>
+  }
+  if pencil.can_unhook and pencil.current is some(it) {
+    <div>
+      for end in it.sketch.held_ends() {
+        <button class="on-sky" on.click={pencil.unhook(end)}>"Unhook its {end.name}"</button>
+        <EndTag end={end} point={it.sketch.point_at(end)}/>
+      }
+    </div>
   }
 }
 

@@ -26,9 +26,11 @@ li { display: flex; flex: none; margin: 0; }
   box-shadow: 0 2px 8px rgb(35 42 85 / 0.2);
 }
 
-.tile svg { flex: 1; width: 100%; height: auto; min-height: 0; overflow: visible; }
+.tile svg { flex: 1; width: 100%; height: auto; min-height: 0; }
+.thumbnail { flex: none; width: 1em; height: 1em; overflow: visible; }
 polyline { fill: none; stroke-width: 2; stroke-linecap: round; stroke-linejoin: round; vector-effect: non-scaling-stroke; }
-circle { fill: white; stroke: #0a58e0; stroke-width: 2; vector-effect: non-scaling-stroke; }
+circle { fill: white; stroke: var(--night); stroke-width: 2; vector-effect: non-scaling-stroke; }
+.tile circle { stroke: #0a58e0; }
 .number { position: absolute; inset: 0.3rem auto auto 0.45rem; font-size: 0.62rem; line-height: 1; }
 .loose { color: #0a58e0; font-size: 0.62rem; line-height: 1.2; }
 small { color: #b0136d; font-size: 0.62rem; line-height: 1.2; white-space: nowrap; }

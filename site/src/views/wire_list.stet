@@ -7,6 +7,7 @@ import ../rules/space
 import ../state/camera
 import ../state/pencil
 import ../state/studio
+import ./end_tag { EndTag }
 
 pub view WireList() {
   <ul aria-label="Wires">
@@ -38,6 +39,14 @@ view WireMenu(piece: Piece) {
     <MenuItem on.click={pencil.redraw_shadow(piece)}>
       <Icon name={icons.pencil}/>"Redraw its shadow"
     </MenuItem>
+    for end in piece.wire.sketch.held_ends() {
+      <MenuItem on.click={studio.unhook(piece, end)}>
+        <Thumbnail drawn={piece.wire.sketch} ringed={[end]}/>"Unhook its {end.name}"
+      </MenuItem>
+      if camera.from.see(piece.wire.place_at(end)) is some(point) {
+        <EndTag end={end} point={point}/>
+      }
+    }
     <MenuItem on.click={studio.remove(piece.number)}>
       <Icon name={icons.trash_2}/>"Remove it"
     </MenuItem>
@@ -50,6 +59,7 @@ view Thumbnail(drawn: Sketch, ringed: [End]) {
   (middle, size) = (low.mix(high, 0.5), max((high - low).max_abs_component(), 1.0))
 
   <svg
+    class="thumbnail"
     viewBox="{middle.x - size * 0.6} {middle.y - size * 0.6} {size * 1.2} {size * 1.2}"
     aria-hidden="true"
   >
