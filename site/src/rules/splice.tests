@@ -1,0 +1,133 @@
+import vectors { vec2 }
+import ./samples
+
+fn through(corners: [(F64, F64)]) -> Stroke { Stroke.through(corners.map(((x, y)) => vec2(x, y))) }
+
+fn turned_around(drawn: Stroke) -> Stroke {
+  var turned = Stroke()
+  for point in drawn.points.reversed() { turned.add(point) }
+  turned
+}
+
+// The stroke's ends, and each point where it turns sharply.
+fn corners(drawn: Stroke) -> List<(F64, F64)> {
+  points = drawn.points
+  List
+    .filled_by(points.size, at => at)
+    .filter(at => {
+      if at == 0 or at == points.size - 1 { return true }
+      (before, after) = (points[at] - points[at - 1], points[at + 1] - points[at])
+      before.normalize_or_zero().dot(after.normalize_or_zero()) < 0.95
+    })
+    .map(at => (points[at].x, points[at].y))
+}
+
+const level = through([(0.0, 0.0), (200.0, 0.0)])
+
+// The corners of the level shadow once it's touched up, which mustn't depend on the stroke's way.
+fn after(path: [(F64, F64)]) -> List<(F64, F64)> {
+  result = touched_up(level, through(path))
+  expect touched_up(level, turned_around(through(path))) == result
+  corners(result)
+}
+
+test "a stroke with both ends on the shadow replaces what's between them" {
+  expect after([(50.0, 0.0), (90.0, 40.0), (130.0, 0.0)])
+    == [(0.0, 0.0), (50.0, 0.0), (90.0, 40.0), (130.0, 0.0), (200.0, 0.0)]
+  expect after([(50.0, 18.0), (130.0, 18.0)])
+    == [(0.0, 0.0), (50.0, 0.0), (50.0, 18.0), (130.0, 18.0), (130.0, 0.0), (200.0, 0.0)]
+  expect after([(0.0, 10.0), (200.0, 10.0)]) == [(0.0, 10.0), (200.0, 10.0)]
+}
+
+test "a stroke with one end on the shadow replaces the shorter side" {
+  expect after([(101.0, 0.0), (101.0, 60.0)]) == [(0.0, 0.0), (101.0, 0.0), (101.0, 60.0)]
+  expect after([(99.0, 0.0), (99.0, 60.0)]) == [(99.0, 60.0), (99.0, 0.0), (200.0, 0.0)]
+}
+
+test "a shadow can be lengthened at either tip, even by less than the range" {
+  more = each(10.0, 90.0)
+  expect after([(202.0, 0.0), (200.0 + more, 0.0)]) == [(0.0, 0.0), (200.0 + more, 0.0)]
+  expect after([(-2.0, 0.0), (-more, 0.0)]) == [(-more, 0.0), (200.0, 0.0)]
+}
+
+test "the shorter side is the one of less length, however many points it has" {
+  var crowded = Stroke()
+  for x in 0..50 { crowded.add(vec2(F64(x), 0.0)) }
+  crowded.end_at(vec2(200.0, 0.0))
+  expect corners(touched_up(crowded, through([(80.0, 0.0), (80.0, 60.0)])))
+    == [(80.0, 60.0), (80.0, 0.0), (200.0, 0.0)]
+}
+
+test "a stroke that's just out of range meets nothing, though its middle crosses the shadow" {
+  expect touched_up(level, through([(50.0, 18.25), (90.0, -18.25)])) fails Refusal.meets_nothing
+  expect touched_up(level, through([(218.25, 0.0), (300.0, 0.0)])) fails Refusal.meets_nothing
+}
+
+test "a tie goes to what was drawn first" {
+  expect after([(100.0, 0.0), (100.0, 60.0)]) == [(0.0, 0.0), (100.0, 0.0), (100.0, 60.0)]
+
+  hairpin = through([(0.0, 0.0), (200.0, 0.0), (200.0, 20.0), (0.0, 20.0)])
+  expect meeting(hairpin, vec2(33.0, 10.0))?.along.round() == 33.0
+  expect meeting(hairpin, vec2(33.0, 10.25))?.along.round() == 387.0
+
+  side = each(-30.0, 30.0)
+  round_trip = through([(50.0, 0.0), (50.0 + side, 60.0), (50.0 - side, 60.0), (50.0, 0.0)])
+  expect corners(touched_up(level, round_trip))[2] == (50.0 + side, 60.0)
+}
+
+fn steps(first: Int, size: Int) -> Stroke {
+  var drawn = Stroke()
+  for at in first..first + size { drawn.add(vec2(F64(at) * 5.0, 0.0)) }
+  drawn
+}
+
+test "a shadow may fill up, but is never cut short" {
+  expect touched_up(steps(0, 700), steps(699, 101)) == steps(0, 800)
+  expect touched_up(steps(0, 700), steps(699, 102)) fails Refusal.too_long
+  expect touched_up(steps(0, 800), steps(300, 50)) == steps(0, 800)
+  expect touched_up(
+    steps(0, 800),
+    through([(500.0, 0.0), (550.0, 90.0), (600.0, 0.0)]),
+  ) fails Refusal.too_long
+  expect touched_up(level, steps(-900, 900)) fails Refusal.too_long
+}
+
+test "a link's shadow of just one point can be touched up" {
+  expect touched_up(steps(0, 1), steps(0, 20)) == steps(0, 20)
+}
+
+fn contains(whole: [Point], part: [Point]) -> Bool {
+  for at in 0..=whole.size - part.size {
+    if whole[at..at + part.size] == part { return true }
+  }
+
+  false
+}
+
+fn shared_start(one: [Point], other: [Point]) -> Int {
+  var size = 0
+  while size < min(one.size, other.size) and one[size] == other[size] { size += 1 }
+  size
+}
+
+test "the rest of a shadow stays as drawn, all of the stroke is used, and there's no gap" (
+  path: [samples.Spot; 4],
+  ends: [u8; 2],
+  middle: samples.Spot,
+  is_branch: Bool,
+) {
+  shadow = Stroke.through(path[..].map(spot => spot.point()))
+  (points, away) = (shadow.points, vec2(0.0, 400.0))
+  aimed = ends[..].map(end => points[Int(end) * 157 % points.size] + vec2(3.0, -4.0))
+  patch = Stroke.through([aimed[0], middle.point(), if is_branch { away } else { aimed[1] }])
+  result = touched_up(shadow, patch).points
+  expect contains(result, patch.points) or contains(result, patch.points.reversed())
+  for at in 1..result.size { expect 0.0 < (result[at] - result[at - 1]).length() < 7.0 }
+
+  // Besides the stroke, only the two spots that it meets are new.
+  (head, tail) = (shared_start(points, result), shared_start(points.reversed(), result.reversed()))
+  expect result.size <= head + tail + patch.size() + 2
+  if is_branch {
+    expect F64(max(head, tail) + 1) * 7.0 >= shadow.length() / 2.0
+  }
+}
