@@ -4,9 +4,11 @@ import vectors { vec2 }
 import ../rules/draft { Draft }
 import ../rules/frame { Frame }
 import ../rules/guide { Guide, Stop }
-import ../rules/lane { reach }
+import ../rules/lane { Lane, reach }
 import ../rules/sketch { Sketch }
 import ../rules/space { Point }
+import ../rules/splice
+import ../rules/wire { Wire }
 import ./ink { Pen }
 import ./shadows
 
@@ -20,7 +22,7 @@ pub fn paint(pen: Pen, current: Draft, size: Frame) {
   if current.step == :drawing_line { return paint_line(pen, drawn, []) }
 
   help = Guide(drawn)
-  paint_rays(pen, drawn.line.points, help)
+  paint_rays(pen, drawn.line.points, help.lanes, help.stops, [help.next])
   pen.begin_path()
   ink.add_path(pen, drawn.shadow.points)
   shadows.stroke_softly(pen, width)
@@ -28,6 +30,25 @@ pub fn paint(pen: Pen, current: Draft, size: Frame) {
   tag_stops(pen, drawn, help, size)
   if help.tip is some(at) and drawn.shadow.points.last() is some(end) {
     paint_pairing(pen, drawn.line.points[at], end)
+  }
+}
+
+// This goes under the wire. A ray is bright if the shadow should reach it and doesn't.
+pub fn paint_touch_up(pen: Pen, current: Draft, hung: Wire) {
+  (drawn, patch) = (current.sketch, current.patch.points)
+  stops = guide.stops_of(drawn)
+  missed = stops.filter(stop => hung.guesses[min(stop.at, hung.guesses.size - 1)])
+  paint_rays(pen, drawn.line.points, drawn.lanes(), stops, missed)
+
+  // These are crisp, to tell them from the shadow that the wire really casts.
+  for (points, color) in [(drawn.shadow.points, ink.night), (patch, ink.patch_color)] {
+    ink.line(pen, points, "white", width)
+    ink.line(pen, points, color, width * 0.6)
+  }
+
+  for end in [patch.first(), patch.last()] {
+    spot = splice.meeting(drawn.shadow, end else continue) else continue
+    paint_ring(pen, spot.point)
   }
 }
 
@@ -44,23 +65,25 @@ fn paint_line(pen: Pen, drawn: Sketch, explained: [Bool]) {
   ink.stroke_path(pen, drawn.metal.shade(2.0), width * 0.7)
 }
 
-fn paint_rays(pen: Pen, points: [Point], help: Guide) {
-  for spread in [2.0, 1.5, 1.0, 0.5] {
-    ink.line(pen, ray(points, help, help.next.at), "rgb(255 226 130 / 0.3)", reach * spread)
+fn paint_rays(pen: Pen, points: [Point], lanes: [Lane?], stops: [Stop], bright: [Stop]) {
+  for stop in bright {
+    for spread in [2.0, 1.5, 1.0, 0.5] {
+      ink.line(pen, ray(points, lanes, stop.at), "rgb(255 226 130 / 0.3)", reach * spread)
+    }
   }
 
   for at in 0..points.size by 3 + points.size / 100 {
-    ink.line(pen, ray(points, help, at), "rgb(250 180 50 / 0.2)", 1.0)
+    ink.line(pen, ray(points, lanes, at), "rgb(250 180 50 / 0.2)", 1.0)
   }
 
-  for stop in help.stops {
-    ink.line(pen, ray(points, help, stop.at), "rgb(240 160 20 / 0.8)", 1.4)
+  for stop in stops {
+    ink.line(pen, ray(points, lanes, stop.at), "rgb(240 160 20 / 0.8)", 1.4)
   }
 }
 
 // The sun's ray from a point of the line, down to the near end of its lane.
-fn ray(points: [Point], help: Guide, at: Int) -> List<Point> {
-  if help.lanes[at] is some(path) { [points[at], path.near.shadow] } else { [] }
+fn ray(points: [Point], lanes: [Lane?], at: Int) -> List<Point> {
+  if lanes[at] is some(path) { [points[at], path.near.shadow] } else { [] }
 }
 
 // Shows which point of the wire casts the shadow that's under the pen.
@@ -98,7 +121,11 @@ fn tag_stop(pen: Pen, help: Guide, stop: Stop, point: Point) {
 }
 
 pub fn paint_target(pen: Pen, point: Point, words: Str) {
+  paint_ring(pen, point)
+  ink.tag(pen, point - vec2(0.0, 34.0), words, ink.night)
+}
+
+fn paint_ring(pen: Pen, point: Point) {
   ink.ring(pen, point, 12.0, "white", 5.0)
   ink.ring(pen, point, 12.0, ink.night, 2.5)
-  ink.tag(pen, point - vec2(0.0, 34.0), words, ink.night)
 }

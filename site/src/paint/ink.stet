@@ -7,6 +7,7 @@ pub type Pen = CanvasRenderingContext2D
 
 pub const night = "#232a55"
 pub const guess_color = "#c2187a"
+pub const patch_color = "#0b8a6b"
 pub const loose_color = "#0a58e0"
 
 pub fn add_path(pen: Pen, points: [Point]) {

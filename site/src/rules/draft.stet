@@ -10,9 +10,10 @@ import ./viewpoint { Depth, Viewpoint }
 pub const shortest_line = 14.0
 pub const shortest_shadow = 5.0
 
-pub type Step = drawing_line | awaiting_shadow | drawing_shadow
+pub type Step = drawing_line | awaiting_shadow | drawing_shadow | awaiting_patch | drawing_patch
 
-// If the sculpture has a wire with this number, the draft gives that one a new shadow.
+// If the sculpture has a wire with this number, the draft gives that one a new shadow, or touches
+// up the one that it has. A patch is a stroke that does that.
 pub data Draft {
   number: Int,
   sketch: Sketch,
@@ -20,6 +21,28 @@ pub data Draft {
 
   // Where the pen itself went as it drew the line, which also runs on to its hooks.
   trail: Stroke = Stroke(),
+  patch: Stroke = Stroke(),
+}
+
+pub fn Draft.is_touch_up(self) -> Bool { @step is :awaiting_patch | :drawing_patch }
+
+// This is none if the wire has no shadow.
+pub fn touch_up_of(piece: Piece, work: Sculpture) -> Draft? {
+  if piece.wire.sketch.shadow.size() == 0 { return none }
+  Draft { number: piece.number, sketch: for_new_shadow(piece, work), step: :awaiting_patch }
+}
+
+// What's left of a draft once the sculpture has changed. Only a touch-up goes on, and only if its
+// wire is still there to be seen from the same spot, under the same sun.
+pub fn Draft.carried_to(self, work: Sculpture) -> Draft? {
+  if not @is_touch_up() { return none }
+  fresh = try touch_up_of(try work.piece(@number), work)
+  (was, now) = (@sketch, fresh.sketch)
+  if now.line == was.line and now.from == was.from and now.light == was.light {
+    fresh
+  } else {
+    none
+  }
 }
 
 pub fn Draft.is_stray_tap(self) -> Bool {
@@ -77,7 +100,8 @@ pub fn Draft.draw_to(edit self, point: Point) {
       @trail.draw_to(point)
       if has_room(@sketch.from, point) { @sketch.line.draw_to(point) }
     }
-    :awaiting_shadow => {}
+    :awaiting_shadow | :awaiting_patch => {}
+    :drawing_patch => @patch.draw_to(point)
     :drawing_shadow => @sketch.shadow.draw_to(point)
   }
 }

@@ -85,7 +85,7 @@ fn next_stop(stops: [Stop], explained: [Bool], is_backward: Bool) -> Stop {
 }
 
 // A shadow turns wherever its wire turns back across the rays by more than a reach.
-fn stops_of(drawn: Sketch) -> List<Stop> {
+pub fn stops_of(drawn: Sketch) -> List<Stop> {
   across = distances_across(drawn)
   var stops: List<Stop> = [Stop { at: 0, landmark: :start }]
   var furthest = 0, direction = 0.0

@@ -18,5 +18,6 @@ pub data Scene {
 
 // A wire that's getting a new shadow is shown only as its draft.
 pub fn Scene.pieces(self) -> List<Piece> {
-  @work.pieces.filter(piece => piece.number != @draft?.number)
+  hidden = if @draft is some(current) and not current.is_touch_up() { current.number } else { none }
+  @work.pieces.filter(piece => piece.number != hidden)
 }

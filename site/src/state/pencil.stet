@@ -1,9 +1,10 @@
-// Takes the sketcher through a wire's two strokes.
+// Takes the sketcher through a wire's two strokes, and any that touch up its shadow.
 import extra/undo { History }
 import ../rules/draft { Draft, shortest_shadow }
 import ../rules/sculpture { Piece }
 import ../rules/sketch { End, Metal, Sketch }
 import ../rules/space { Point }
+import ../rules/splice { Refusal }
 import ../rules/stroke { Stroke }
 import ../rules/sun { Sun }
 import ./camera
@@ -23,6 +24,8 @@ var unhookings = History<Sketch>.new()
 pub live step = @current?.step
 pub live is_redrawing = @current is some(it) and it.number != studio.work.next_number()
 
+pub live is_touching_up = @current?.is_touch_up() == true
+
 pub live can_redo = if @current is none {
   @dropped is not none
 } else {
@@ -32,7 +35,10 @@ pub live can_redo = if @current is none {
 pub live can_unhook = @step == :awaiting_shadow and not @is_redrawing
 
 pub fn press(point: Point) {
-  if edit @current is some(it) {
+  if edit @current is some(it) and it.is_touch_up() {
+    it.patch = Stroke.through([point])
+    it.step = :drawing_patch
+  } else if edit @current is some(it) {
     it.sketch.shadow = Stroke.through([point])
     it.step = :drawing_shadow
   } else if studio.work.is_full() {
@@ -64,8 +70,9 @@ pub fn lift(point: Point) {
   it = @current else return
   match it.step {
     :drawing_line => end_line(it, point)
-    :awaiting_shadow => {}
+    :awaiting_shadow | :awaiting_patch => {}
     :drawing_shadow => end_shadow(it, point)
+    :drawing_patch => end_patch(it, point)
   }
 }
 
@@ -96,10 +103,35 @@ fn finish(take it: Draft) {
   camera.show_depth(studio.work.pieces.size == 1)
 }
 
+// The wire changes at once, and the draft then catches up with it.
+fn end_patch(take it: Draft, point: Point) {
+  await_patch(it)
+  it.patch.end_at(point)
+  if it.patch.length() < shortest_shadow { return }
+  shadow = splice.touched_up(it.sketch.shadow, it.patch) catch refusal {
+    return notices.show(why_not(refusal), duration: 8s)
+  }
+
+  _ = studio.put(it.number, Sketch { ..it.sketch, shadow })
+}
+
+table why_not(refusal: Refusal) -> Str {
+  :meets_nothing => "Nothing changed, since neither end of that stroke meets the shadow."
+  :too_long      => "Nothing changed, since that would make the shadow too long."
+}
+
+fn await_patch(it: Draft) {
+  @current = Draft { ..it, patch: Stroke(), step: :awaiting_patch }
+}
+
 // Drops the stroke that's under way. A finished line is kept.
 pub fn interrupt() {
   it = @current else return
-  if it.step == :drawing_line { discard() } else { await_shadow(it) }
+  match it.step {
+    :drawing_line => discard()
+    :awaiting_shadow | :drawing_shadow => await_shadow(it)
+    :awaiting_patch | :drawing_patch => await_patch(it)
+  }
 }
 
 // The wire stays as it is until the new shadow is finished.
@@ -107,6 +139,12 @@ pub fn redraw_shadow(piece: Piece) {
   if @current is not none { return }
   camera.return_to(piece.wire.sketch, at_once: true)
   await_shadow(Draft { number: piece.number, sketch: draft.for_new_shadow(piece, studio.work) })
+}
+
+pub fn touch_up(piece: Piece) {
+  if @current is not none { return }
+  camera.return_to(piece.wire.sketch, at_once: true)
+  @current = draft.touch_up_of(piece, studio.work)
 }
 
 // Unhooks an end of the new line that's waiting for its shadow.
@@ -125,11 +163,12 @@ fn take_hooks_of(other: Sketch) {
 
 pub fn choose_metal(chosen: Metal) {
   @metal = chosen
-  if edit @current is some(it) { it.sketch.metal = chosen }
+  if edit @current is some(it) and not it.is_touch_up() { it.sketch.metal = chosen }
 }
 
 // A wire that's waiting for its shadow takes the new sun, but a shadow is drawn under just one.
 pub fn move_sun(moved: Sun) {
+  if @is_touching_up { return remind() }
   if @step == :drawing_shadow { return }
   weather.put_sun(moved)
   if edit @current is some(it) { it.sketch.light = moved }
@@ -144,8 +183,9 @@ pub fn discard() {
   @current = none
 }
 
-// Takes back the latest unhooking, or else the line.
+// Takes back a patch that's under way, or the latest unhooking, or else the line.
 pub fn undo_step() {
+  if @is_touching_up { return interrupt() }
   var drawn = copy @current?.sketch else return
   if @can_unhook and @unhookings.undo(edit drawn) { take_hooks_of(drawn) } else { discard() }
 }
@@ -172,7 +212,13 @@ pub fn clear() {
 pub action remind() {
   skip if running
 
-  notices.show("This wire is still flat. Draw its shadow, and then you can walk around it.")
+  notices.show(
+    if @is_touching_up {
+      "The view and the sun stay put while you touch up a shadow. Choose Done to move them."
+    } else {
+      "This wire is still flat. Draw its shadow, and then you can walk around it."
+    }
+  )
   await sleep(5s)
 }
 
@@ -180,5 +226,6 @@ pub action remind() {
 task drop_stale_draft {
   restart on studio.work
 
-  clear()
+  @dropped = none
+  @current = @current?.carried_to(studio.work)
 }

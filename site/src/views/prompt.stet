@@ -1,5 +1,6 @@
 // Says what to do next.
 import ../rules/lesson { Part }
+import ../state/commands
 import ../state/gallery
 import ../state/pencil
 import ../state/pointers
@@ -13,6 +14,10 @@ pub view Prompt() {
       <Demonstrate playing={part}/>
     } else if pencil.step is some(:awaiting_shadow | :drawing_shadow) {
       <AskForShadow/>
+    } else if pencil.is_touching_up {
+      <h2>"Touch up its shadow"</h2>
+      <p>"Draw over a part of the dark line, or on from it. Begin or end on the line."</p>
+      <button class="on-sky" autofocus on.click={commands.run(:done)}>"Done"</button>
     } else if pencil.step == :drawing_line or studio.work.is_empty() {
       <h2>"Draw a wire in the air"</h2>
       <p>"Any line will do. Its shadow comes next."</p>

@@ -35,7 +35,14 @@ pub view ShelfList(on.close) {
       "kept here, in this browser."
     </p>
     if pencil.step is not none and not @keys.is_empty() {
-      <p>"To visit one, first finish or discard the wire that you're drawing."</p>
+      <p>
+        "To visit one, first finish "
+        if pencil.is_touching_up {
+          "touching up."
+        } else {
+          "or discard the wire that you're drawing."
+        }
+      </p>
     }
     <ul aria-label="The shelf, newest first">
       for key in @keys {

@@ -36,6 +36,11 @@ view WireMenu(piece: Piece) {
     <MenuItem on.click={camera.return_to(piece.wire.sketch)}>
       <Icon name={icons.scan_eye}/>"See it as drawn"
     </MenuItem>
+    if piece.wire.sketch.shadow.size() > 0 {
+      <MenuItem on.click={pencil.touch_up(piece)}>
+        <Icon name={icons.brush}/>"Touch up its shadow"
+      </MenuItem>
+    }
     <MenuItem on.click={pencil.redraw_shadow(piece)}>
       <Icon name={icons.pencil}/>"Redraw its shadow"
     </MenuItem>
