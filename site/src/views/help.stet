@@ -22,12 +22,23 @@ pub view Help(on.close) {
         </p>
         <p>
           <strong>"Pink dots are a guess. "</strong>
-          "They mark a stretch that the shadow didn't explain. To try again, pick the wire's "
+          "They mark a stretch that the shadow didn't explain. To correct any wire, pick its "
           "thumbnail."
         </p>
         <p>
+          <strong>"Touch up a shadow "</strong>
+          "with a stroke that meets it. If both ends do, it replaces the part between them. If one "
+          "does, it replaces the shorter side, which lengthens the shadow or swings its end."
+        </p>
+        <p>
           <strong>"Hook wires together "</strong>
-          "by beginning or ending a line on an earlier one, from any side."
+          "by beginning or ending a line on an earlier one, from any side. If a line should only "
+          "pass in front, unhook that end."
+        </p>
+        <p>
+          <strong>"A blue ring is a loose end. "</strong>
+          "When a wire changes, what hangs on it slides to stay hooked, or else comes loose and "
+          "stays where it was. To free the end, unhook it, or touch up or redraw its wire's shadow."
         </p>
         <p>
           <strong>"My sculptures "</strong>
