@@ -71,7 +71,23 @@ h1 {
 
 .toasts { --toasts-inset: auto 1rem 12.5rem auto; }
 
-/* While there are notices, the shelf leaves them a strip at the foot of the window. The newest is
-   on top, and the widget's own height is in a style attribute. */
+/* Notices keep off a shadow that's being touched up. The newest is on top, and the
+   widget's own height is in a style attribute. */
+.touching-up .toasts {
+  --toasts-inset: var(--notices-top) 1rem auto auto;
+  max-height: var(--notices-height) !important;
+  overflow: hidden;
+}
+
+/* They let the pen through. */
+.drafting :is(.toasts, .toast) { pointer-events: none; }
+.drafting .toasts button { pointer-events: auto; }
+
+/* While there are notices, the shelf leaves them a strip at the foot of the window. */
 .shelf { --strip: min(10rem, 30dvh); }
-.shelf .toasts { --toasts-inset: auto 1rem 0.5rem auto; max-height: calc(var(--strip) - 1rem) !important; overflow: auto; }
+
+.shelf .toasts {
+  --toasts-inset: auto 1rem 0.5rem auto;
+  max-height: calc(var(--strip) - 1rem) !important;
+  overflow: auto;
+}

@@ -2,6 +2,7 @@
 import site
 import widgets/dialog
 import widgets/toasts
+import ./rules/clearing
 import ./rules/scene { Scene }
 import ./sky/backdrop { Backdrop }
 import ./state/camera
@@ -39,8 +40,21 @@ live sketchers_scene = Scene {
 live shown = welcome.shown else @sketchers_scene
 live behind = Backdrop.of(@shown, screen.size)
 
+live notice_strip = if pencil.current is some(it) and it.is_touch_up() {
+  clearing.strip_beside(it.sketch.shadow.points, screen.size)
+} else {
+  none
+}
+
 view Page() {
-  <main class="light" on.keydown={commands.press_key(event)}>
+  <main
+    class="light"
+    class.drafting={pencil.step is not none}
+    class.touching-up={pencil.is_touching_up}
+    style.--notices-top="{@notice_strip?.top else 0.0}px"
+    style.--notices-height="{@notice_strip?.height() else 0.0}px"
+    on.keydown={commands.press_key(event)}
+  >
     <Sky shown={@behind}/>
     <div
       class="shade"

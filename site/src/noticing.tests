@@ -1,5 +1,8 @@
 import test_tabs { BrowserTab, css, wait }
+import vectors { vec2 }
 import ./hand { draw_wire, open_still, pick, rod, rod_shadow }
+import ./rules/frame { Frame }
+import ./rules/space { Point }
 
 with test_tabs
 
@@ -42,4 +45,49 @@ test "notices keep off the shelf, however long it is" {
       expect newest.y >= strip.y and newest.y + newest.height <= strip.y + strip.height
     }
   }
+}
+
+// The path is in units of the picture, from the window's middle.
+fn stroke_by_finger(tab: BrowserTab, size: Frame, path: [Point]) {
+  for at, pixel in path.map(point => size.pixel_at(point)) {
+    if at == 0 {
+      tab.finger_down(hand.stage(), pixel.x, pixel.y)
+    } else {
+      tab.finger_move(hand.stage(), pixel.x, pixel.y)
+    }
+  }
+
+  tab.finger_up()
+}
+
+test "on a phone, a finger touches up a shadow, and notices keep off that and Done" {
+  set_time_limit(120s)
+  (width, height) = each((390, 800), (320, 600), (740, 360))
+  (tab, size) = (hand.with_post(hand.post_shadow), Frame { width: F64(width), height: F64(height) })
+  tab.resize(width, height)
+  for target in ["Wire 1", "Touch up its shadow"] { tab.tap(target) }
+  tab.press("shift+down")
+  stroke_by_finger(tab, size, [vec2(-250.0, 120.0), vec2(-200.0, 120.0)])
+  stroke_by_finger(tab, size, [vec2(-20.0, 160.0), vec2(70.0, 200.0), vec2(140.0, 160.0)])
+  expect hand.notices(tab).size == 3 and hand.notices(tab)[0] == "Wire 2 slid to stay hooked."
+
+  (strip, newest) = (tab.bounding_box(css(".toasts")), tab.bounding_boxes(css(".toast"))[0])
+  expect strip.y + strip.height < size.pixel_at(vec2(0.0, 160.0 - 18.0)).y
+  expect newest.y + newest.height <= strip.y + strip.height
+  expect not strip.overlaps(tab.bounding_box("Done"))
+  tab.tap("Done")
+  expect hand.prompt(tab) == "Walk around it, or draw another"
+}
+
+test "a notice doesn't get in the way of a shadow that's being redrawn" {
+  set_time_limit(120s)
+  (tab, size) = (hand.with_post(hand.post_shadow), Frame { width: 320.0, height: 600.0 })
+  tab.resize(320, 600)
+  for y in [190.0, 160.0] {
+    pick(tab, "Wire 1", "Redraw its shadow")
+    stroke_by_finger(tab, size, [vec2(-85.0, y), vec2(205.0, y)])
+    expect hand.notices(tab) == ["Wire 2 slid to stay hooked."]
+  }
+
+  expect tab.count(css(".tile small")) == 0
 }
