@@ -31,6 +31,10 @@ pub type Sculpture {
   claim every piece in @pieces {
     every place in piece.wire.places { place.y >= -2.0 }
   }
+  // A correction relies on this, since it checks the later wires' hooks again.
+  claim every at, piece in @pieces {
+    piece.wire.sketch.can_float() and holds_both(@pieces[..at], piece.wire.sketch)
+  }
 
 spec fn is_hung(hung: Wire, earlier: [Piece]) -> Bool {
   (drawn, places) = (hung.sketch, hung.places)
@@ -77,6 +81,13 @@ fn holds(pieces: [Piece], from: Viewpoint, point: Point, wanted: Hook?) -> Bool 
   pieces.any(piece => piece.number == number and is_on(piece.wire.places, end))
 }
 
+spec fn holds_both(pieces: [Piece], drawn: Sketch) -> Bool {
+  require drawn.line.size() >= 2
+
+  holds(pieces, drawn.from, drawn.point_at(:start), drawn.start_hook)
+    and holds(pieces, drawn.from, drawn.point_at(:end), drawn.end_hook)
+}
+
 pub fn Sculpture.new() -> Sculpture { Sculpture { pieces: [], latest: none } }
 
 pub fn Sculpture.is_empty(self) -> Bool { @pieces.is_empty() }
@@ -108,17 +119,65 @@ pub fn Sculpture.add(edit self, number: Int, drawn: Sketch) {
 // This does nothing if there's no such wire.
 pub fn Sculpture.remove(edit self, number: Int) {
   // That wire goes, and what hung on it comes loose. No other is lost, moved or put out of order.
-  spec others = all_but(old @pieces, number)
-  claim not has(@pieces, number) and @pieces.size == others.size
-  claim every at, piece in others { is_let_go(piece, @pieces[at], number) }
+  spec before = old @pieces
+  claim not has(@pieces, number)
+  claim if before.find_where(piece => piece.number == number) is some(gone) {
+    @pieces.size == before.size - 1
+      and every at, piece in @pieces { is_let_go(before[skip(at, gone)], piece, number) }
+  } else {
+    identical(@pieces, before)
+  }
 
-  var rest = Sculpture()
-  for piece in @pieces.filter(it => it.number != number) { rest.pieces.push(piece.let_go(number)) }
+  gone = @pieces.find_where(piece => piece.number == number) else return
+  var rest = @before(number)
+  for later in gone + 1..@pieces.size {
+    invariant rest.pieces.size == later - 1
+    invariant every at in 0..later - 1 {
+      is_let_go(@pieces[skip(at, gone)], rest.pieces[at], number)
+    }
+
+    piece = @pieces[later].let_go(number)
+    proof holds_without(@pieces[..later], gone, rest.pieces, @pieces[later], piece)
+    rest.push(piece)
+  }
+
   rest.latest = if @latest == number { rest.pieces.last()?.number } else { @latest }
   self = rest
 }
 
+// Where the wire at this position was, before the one at `gone` was removed.
+spec fn skip(at: Int, gone: Int) -> Int {
+  if at < gone { at } else { at + 1 }
+}
+
+proof fn holds_without(before: [Piece], gone: Int, rest: [Piece], was: Piece, now: Piece) {
+  require 0 <= gone < before.size, rest.size == before.size - 1
+  require holds_both(before, was.wire.sketch), is_let_go(was, now, before[gone].number)
+  require every at, piece in rest {
+    piece.number == before[skip(at, gone)].number and has_shape_of(before[skip(at, gone)], piece)
+  }
+
+  claim holds_both(rest, now.wire.sketch)
+
+  prove every at, piece in before {
+    at == gone
+      or (piece.number == rest[if at < gone { at } else { at - 1 }].number
+        and has_shape_of(piece, rest[if at < gone { at } else { at - 1 }]))
+  }
+}
+
+fn Sculpture.push(edit self, piece: Piece) {
+  proved require not @is_full() and not has(@pieces, piece.number)
+  proved require piece.wire.sketch.can_float() and holds_both(@pieces, piece.wire.sketch)
+  claim identical(@pieces, old @pieces + [piece])
+
+  @pieces.push(piece)
+}
+
 fn Piece.let_go(self, number: Int) -> Piece {
+  claim is_let_go(self, result, number)
+  claim result.wire.sketch.can_float() == @wire.sketch.can_float()
+
   drawn = @wire.sketch
   if not drawn.hangs_on(number) { return self }
   (start, end) = (let_go(drawn.start_hook, number), let_go(drawn.end_hook, number))
@@ -173,24 +232,67 @@ pub fn Sculpture.put(edit self, number: Int, drawn: Sketch) {
   }
 
   // No other wire changes, unless it hangs on one that has moved.
-  claim every at, piece in before {
-    piece.number == number or identical(@pieces[at], piece) or any holder in 0..at {
-      piece.wire.sketch.hangs_on(before[holder].number)
-        and not identical(@pieces[holder].wire.places, before[holder].wire.places)
-    }
-  }
+  claim every at, piece in before { piece.number == number or is_spared(before, @pieces, at) }
 
   at = @pieces.find_where(piece => piece.number == number) else return @add(number, drawn)
   var rebuilt = @before(number)
   rebuilt.add(number, drawn)
 
   // A wire only hangs on earlier ones, so those have all settled by the time that its turn comes.
-  for piece in @pieces[at + 1..] { rebuilt.pieces.push(rebuilt.followed_by(piece)) }
+  for later in at + 1..@pieces.size {
+    invariant rebuilt.pieces.size == later and identical(rebuilt.pieces[at].wire.sketch, drawn)
+    invariant every done in 0..later { rebuilt.pieces[done].number == @pieces[done].number }
+    invariant every done in 0..later {
+      done == at or follows(@pieces[done], rebuilt.pieces[done], rebuilt.pieces[..done])
+    }
+
+    invariant every done in 0..later { done == at or is_spared(@pieces, rebuilt.pieces, done) }
+
+    proof still_holds(@pieces[..later], rebuilt.pieces, @pieces[later].wire.sketch)
+    rebuilt.rehang(@pieces[later])
+  }
+
   self = rebuilt
+}
+
+spec fn is_spared(before: [Piece], after: [Piece], at: Int) -> Bool {
+  require 0 <= at < before.size, at < after.size
+
+  identical(after[at], before[at])
+    or hangs_on_moved(before[at].wire.sketch, before[..at], after[..at])
+}
+
+spec fn hangs_on_moved(drawn: Sketch, before: [Piece], after: [Piece]) -> Bool {
+  require before.size == after.size
+
+  any at, holder in before {
+    drawn.hangs_on(holder.number) and not identical(after[at].wire.places, holder.wire.places)
+  }
+}
+
+proof fn still_holds(before: [Piece], after: [Piece], drawn: Sketch) {
+  require before.size == after.size, drawn.line.size() >= 2, holds_both(before, drawn)
+  require every at, piece in before { after[at].number == piece.number }
+  claim holds_both(after, drawn) or hangs_on_moved(drawn, before, after)
+}
+
+fn Sculpture.rehang(edit self, piece: Piece) {
+  proved require not @is_full() and not has(@pieces, piece.number) and piece.wire.sketch.can_float()
+  spec size = old @pieces.size
+  claim @pieces.size == size + 1 and identical(@pieces[..size], old @pieces[..])
+  claim follows(piece, @pieces[size], old @pieces)
+  claim if holds_both(old @pieces, piece.wire.sketch) { identical(@pieces[size], piece) }
+
+  @push(@followed_by(piece))
 }
 
 // What becomes of a later wire, now that these may have changed.
 fn Sculpture.followed_by(self, piece: Piece) -> Piece {
+  proved require piece.wire.sketch.can_float()
+  claim result.wire.sketch.can_float() and holds_both(@pieces, result.wire.sketch)
+  claim follows(piece, result, @pieces)
+  claim if holds_both(@pieces, piece.wire.sketch) { identical(result, piece) }
+
   drawn = piece.wire.sketch
   start_hook = @follow(drawn.from, drawn.point_at(:start), drawn.start_hook)
   end_hook = @follow(drawn.from, drawn.point_at(:end), drawn.end_hook)
@@ -222,10 +324,6 @@ spec fn follows(before: Piece, after: Piece, earlier: [Piece]) -> Bool {
       now.hook_at(end) == was.hook_at(end)
     }
   }
-}
-
-spec fn all_but(pieces: [Piece], number: Int) -> [Piece] {
-  pieces.filter(piece => piece.number != number)
 }
 
 spec fn ends_with(pieces: [Piece], number: Int, drawn: Sketch) -> Bool {
@@ -283,6 +381,8 @@ pub fn Sculpture.perch_near(self, from: Viewpoint, point: Point) -> Perch? {
 
 // Each link that passes within range of the point gives one, where it's closest.
 fn Piece.perches_near(self, from: Viewpoint, point: Point) -> List<Perch> {
+  claim every perch in result { perch.hook.number == @number }
+
   places = @wire.places
   var found = List<Perch>()
   for at in 1..places.size {
@@ -336,6 +436,8 @@ fn Sculpture.rehook(self, from: Viewpoint, point: Point, wanted: Hook?) -> Hook?
   claim if result is some(hook) {
     identical(result, wanted) or is_afloat(from.place(point, hook.depth))
   }
+
+  claim if result is some(hook) { hook.number == wanted?.number }
 
   if holds(@pieces, from, point, wanted) { return wanted }
   hook = try wanted
