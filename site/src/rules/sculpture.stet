@@ -4,7 +4,7 @@ import ./sketch { End, Hook, Sketch }
 import ./space { Place, Point }
 import ./span { has_room, is_afloat }
 import ./stroke
-import ./viewpoint { Depth, Viewpoint, is_in_picture, project }
+import ./viewpoint { Viewpoint, is_in_picture, project }
 import ./wire { Wire }
 
 // A wire keeps its number when others are removed. It's frozen so that copies of a sculpture, such
@@ -388,8 +388,10 @@ fn Piece.perches_near(self, from: Viewpoint, point: Point) -> List<Perch> {
   for at in 1..places.size {
     place = from.pick_between(places[at - 1], places[at], point) else continue
     local = from.to_local(place)
-    (seen, some(depth)) = (project(local), Depth.of(local.z)) else continue
-    if (seen - point).length() <= hook_range {
+    (seen, depth) = (project(local), span.any_depth.closest(local.z))
+
+    // A wire that's at the least or the greatest depth may be rounded to just beyond it.
+    if (seen - point).length() <= hook_range and depth.is_near(local.z, 1e-6) {
       found.push(Perch { point: seen, hook: Hook { number: @number, depth } })
     }
   }

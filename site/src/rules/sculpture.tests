@@ -202,3 +202,20 @@ test "an end slides to the nearer of two spots where its line of sight meets its
     and hook.number == 1
     and hook.depth.is_near(nearest, 20.0)
 }
+
+test "an end slides with its wire all the way to the least depth, or the greatest" (
+  setting: Setting,
+  along: u8,
+) {
+  (from, x) = (setting.from(), samples.scatter(along, -80.0, 80.0))
+  rod = Sketch { from, line: Stroke.through([vec2(-90.0, -200.0), vec2(90.0, -230.0)]) }
+  var work = Sculpture(), drawn = Sketch { from }
+  work.add(1, rod)
+  draft.begin_line(edit drawn, work, vec2(x, -215.0))
+  draft.end_line(edit drawn, work, vec2(x, -300.0))
+  work.add(2, drawn)
+  for likely_depth in [60.0, 6000.0] {
+    work.put(1, Sketch { ..rod, likely_depth })
+    expect work.pieces[1].wire.sketch.hangs_on(1)
+  }
+}
