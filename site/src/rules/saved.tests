@@ -209,3 +209,17 @@ test "an old wire that its hook held back keeps its shape, even once it's saved 
   expect (work.pieces[1].wire.places[5] - vec3(212.391, 319.020, 281.781)).length() < 0.001
   expect from_code(to_code(work)) == work
 }
+
+// The first version that had loose ends wrote this, for the wire above once its holder was removed.
+test "a saved loose end keeps its place, its wire's shape and its wire's number" {
+  text = """
+    \{"wires":[\{"eye":[0,380,-860],"heading":0,"tilt":0.19,"sun":[-1.9,1.22],
+    "line":\{"x":480,"y":-400,"moves":"mHiYeJh4mHiYeA=="},
+    "shadow":\{"x":776,"y":640,"moves":"hmeFaIZnhWiGZ4VnhmiFZ4ZnhWiGZ4Vohmc="},
+    "metal":"copper","depth":985,"is_always_tethered":true,"loose_start":985,"number":2}]}
+    """
+  work = Saved.read(text)?.restore() else panic("it can be read")
+  expect (work.pieces[0].wire.places[5] - vec3(212.391, 319.020, 281.781)).length() < 0.001
+  expect work.pieces[0].number == 2 and work.pieces[0].wire.sketch.loose_ends() == [:start]
+  expect json.encode(Saved.of(work)) == text.replace("\n", "")
+}
