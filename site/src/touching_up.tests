@@ -193,3 +193,12 @@ test "touching up begins and ends by keyboard" {
   tab.press("enter")
   expect prompt(tab) == "Walk around it, or draw another"
 }
+
+test "a wire in front doesn't hide the shadow that's being touched up" {
+  tab = open_still()
+  draw_wire(tab, rod, rod_shadow)
+  draw_wire(tab, [(650.0, 520.0), (650.0, 600.0)], [(680.0, 690.0), (660.0, 690.0)])
+  expect mark_at(tab, 650.0, 560.0) == :copper
+  pick(tab, "Wire 1", touch_up)
+  expect has_dark_line_at(tab, 650.0, 560.0)
+}

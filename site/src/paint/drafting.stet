@@ -20,6 +20,7 @@ const tag_spacing = 130.0
 pub fn paint(pen: Pen, current: Draft, size: Frame) {
   drawn = current.sketch
   if current.step == :drawing_line { return paint_line(pen, drawn, []) }
+  if current.is_touch_up() { return paint_touch_up(pen, drawn, current.patch.points) }
 
   help = Guide(drawn)
   paint_rays(pen, drawn.line.points, help.lanes, help.stops, [help.next])
@@ -33,15 +34,16 @@ pub fn paint(pen: Pen, current: Draft, size: Frame) {
   }
 }
 
-// This goes under the wire. A ray is bright if the shadow should reach it and doesn't.
-pub fn paint_touch_up(pen: Pen, current: Draft, hung: Wire) {
-  (drawn, patch) = (current.sketch, current.patch.points)
+// In a touch-up, a ray is bright if the shadow should reach it and doesn't.
+pub fn paint_touch_up_rays(pen: Pen, drawn: Sketch, hung: Wire) {
   stops = guide.stops_of(drawn)
   missed = stops.filter(stop => hung.guesses[min(stop.at, hung.guesses.size - 1)])
   paint_rays(pen, drawn.line.points, drawn.lanes(), stops, missed)
+}
 
-  // These are crisp, to tell them from the shadow that the wire really casts.
-  for (points, color) in [(drawn.shadow.points, ink.night), (patch, ink.patch_color)] {
+// These strokes are crisp, to tell them from the shadow that the wire really casts.
+fn paint_touch_up(pen: Pen, drawn: Sketch, patch: [Point]) {
+  for (points, color) in [(drawn.shadow.points[..], ink.night), (patch, ink.patch_color)] {
     ink.line(pen, points, "white", width)
     ink.line(pen, points, color, width * 0.6)
   }

@@ -26,15 +26,12 @@ pub fn paint(canvas: HTMLCanvasElement, size: Frame, shown: Scene) {
   if shown.draft is some(current)
       and current.is_touch_up()
       and shown.work.piece(current.number) is some(piece) {
-    drafting.paint_touch_up(pen, current, piece.wire.value)
+    drafting.paint_touch_up_rays(pen, current.sketch, piece.wire.value)
   }
 
   wires.paint(pen, shown)
   if shown.marks_loose_ends { ends.mark_loose(pen, shown) }
   if shown.perch is some(point) { drafting.paint_target(pen, point, "hook on") }
-  if shown.draft is some(current) and not current.is_touch_up() {
-    drafting.paint(pen, current, size)
-  } else {
-    wires.tag_guess(pen, shown)
-  }
+  if shown.draft is some(current) { drafting.paint(pen, current, size) }
+  if shown.draft?.is_touch_up() else true { wires.tag_guess(pen, shown) }
 }

@@ -28,7 +28,8 @@ pub view Help(on.close) {
         <p>
           <strong>"Touch up a shadow "</strong>
           "with a stroke that meets it. If both ends do, it replaces the part between them. If one "
-          "does, it replaces the shorter side, which lengthens the shadow or swings its end."
+          "does, it replaces the shorter side, which lengthens the shadow or swings its end. "
+          "Go on until Done or Escape."
         </p>
         <p>
           <strong>"Hook wires together "</strong>
