@@ -74,6 +74,7 @@ test "a new shadow is called off if another tab hangs a wire on the old one" {
 }
 
 test "a wire keeps its number through a new shadow, a removal and a reload" {
+  set_time_limit(120s)
   tab = open_still()
   draw_wire(tab, [(200.0, 200.0), (300.0, 200.0)], rod_shadow)
   draw_wire(tab, rod, rod_shadow)
