@@ -1,6 +1,7 @@
 // Decides which links of a wire are solid, by casting their real shadows. It doesn't ask the lanes
 // or the search, so no mistake of theirs can pass a guess off as solid.
 import ./lane { reach }
+import ./matching { Misses }
 import ./sketch { Sketch }
 import ./space { Place, Point }
 
@@ -48,6 +49,13 @@ pub fn is_explained(drawn: Sketch, start: Place, end: Place, shadow: [Point]) ->
   }
 
   true
+}
+
+// By how much a place's real shadow misses each of these points. Up to 1 lands on that point.
+pub fn misses_from(drawn: Sketch, place: Place, shadow: [Point]) -> Misses {
+  cast = drawn.from.see(drawn.light.shadow_of(place))
+    else return List.filled(shadow.size, F64.infinity())
+  shadow.map(point => (point - cast).length() / widest_miss)
 }
 
 fn is_on(cast: Point, target: Point) -> Bool { (target - cast).length() <= widest_miss }

@@ -51,6 +51,21 @@ pub data Sketch {
 
   // An old saved wire is tethered whatever its shadow says, since it would otherwise change shape.
   is_always_tethered: Bool = false,
+
+  // A ring's end is joined to its start, and so has no hook of its own.
+  is_ring: Bool = false,
+} where not is_ring or (is_loop(line) and end_hook is none)
+
+pub fn is_loop(line: Stroke) -> Bool {
+  line.size() >= 2 and line.points[0] == line.points[line.size() - 1]
+}
+
+// The same line as an open wire, whose end is free.
+pub fn Sketch.opened(self) -> Sketch { Sketch { ..self, is_ring: false } }
+
+// A ring's start hook holds its end too.
+fn Sketch.hold_on_end(self) -> Hook? {
+  if @is_ring { @start_hook } else { @end_hook }
 }
 
 // The depths that each point of the line may take, whichever point of the shadow it's matched to.
@@ -58,25 +73,25 @@ pub fn Sketch.spans(self) -> List<Span> {
   require @line.size() >= 2
   claim result.size == @line.size()
   claim if @start_hook is some(hook) { identical(result[0], hook.only()) }
-  claim if @end_hook is some(hook) { identical(result[result.size - 1], hook.only()) }
+  claim if @hold_on_end() is some(hook) { identical(result[result.size - 1], hook.only()) }
   claim every at, allowed in result {
     @is_hooked_at(at) or allowed.is_within(span.above_clouds(@from, @line.points[at]))
   }
 
   last = @line.size() - 1
-  (start, end) = (@tether(@start_hook, 0), @tether(@end_hook, last))
+  (start, end) = (@tether(@start_hook, 0), @tether(@hold_on_end(), last))
   var spans = List.filled_by(last + 1, at => {
     free = span.above_clouds(@from, @line.points[at])
     @tethered(@tethered(free, start, at), end, last - at)
   })
 
   if @start_hook is some(hook) { spans[0] = hook.only() }
-  if @end_hook is some(hook) { spans[last] = hook.only() }
+  if @hold_on_end() is some(hook) { spans[last] = hook.only() }
   spans
 }
 
 pub spec fn Sketch.is_hooked_at(self, at: Int) -> Bool {
-  (at == 0 and @start_hook is not none) or (at == @line.size() - 1 and @end_hook is not none)
+  (at == 0 and @start_hook is not none) or (at == @line.size() - 1 and @hold_on_end() is not none)
 }
 
 // Whether the whole line can hang above the clouds, with its ends on their hooks.

@@ -3,6 +3,7 @@ import ./casting { casts_on, runs_along }
 import ./depths { Clue }
 import ./lane { Lane }
 import ./matching { Misses, Partner, is_in_turn, never_doubles_back }
+import ./ring
 import ./search
 import ./sketch { End, Hook, Sketch, miss_of, misses_of }
 import ./space { Place, Point }
@@ -41,6 +42,8 @@ pub type Wire {
   claim every at, is_guess in @guesses {
     is_guess or (hits_shadow(@sketch, @places[at]) and hits_shadow(@sketch, @places[at + 1]))
   }
+  // A ring's ends are one point, so they meet from every side.
+  claim if @sketch.is_ring { identical(@places[0], @places[@places.size - 1]) }
   // A sculpture relies on these, to keep its wires on their hooks and above the clouds.
   claim is_held(@sketch, @places, 0, @sketch.start_hook)
   claim is_held(@sketch, @places, @places.size - 1, @sketch.end_hook)
@@ -75,35 +78,59 @@ spec fn hits_shadow(drawn: Sketch, place: Place) -> Bool {
 pub fn Wire.new(drawn: Sketch) -> Wire {
   require drawn.line.size() >= 2
   claim identical(result.sketch, drawn)
-  claim is_honest(drawn.lanes(), result.shadow, result.partners)
-  claim is_placed_by_matches(result)
+  claim if not drawn.is_ring { identical(result, best_reading(drawn).wire) }
+
+  if drawn.is_ring { ring_of(drawn) } else { best_reading(drawn).wire }
+}
+
+fn best_reading(drawn: Sketch) -> Reading {
+  require drawn.line.size() >= 2, not drawn.is_ring
+  claim identical(result.wire.sketch, drawn)
+  claim is_honest(drawn.lanes(), result.wire.shadow, result.wire.partners)
+  claim is_placed_by_matches(result.wire)
 
   // There's a guess only if there would be one whichever way the shadow was read.
-  claim result.has_guess()
+  claim result.wire.has_guess()
     == (read_shadow(drawn, :forward).wire.has_guess()
       and read_shadow(drawn, :backward).wire.has_guess())
 
-  Reading { wire: forward, misses, cost } = read_shadow(drawn, :forward)
-  seems_backward = search.runs_backward(misses, cost, :finished)
-  if not seems_backward and not forward.has_guess() { return forward }
+  forward = read_shadow(drawn, :forward)
+  seems_backward = search.runs_backward(forward.misses, forward.cost, :finished)
+  if not seems_backward and not forward.wire.has_guess() { return forward }
 
-  backward = read_shadow(drawn, :backward).wire
-  is_backward = if forward.has_guess() == backward.has_guess() {
+  backward = read_shadow(drawn, :backward)
+  is_backward = if forward.wire.has_guess() == backward.wire.has_guess() {
     seems_backward
   } else {
-    forward.has_guess()
+    forward.wire.has_guess()
   }
 
   if is_backward { backward } else { forward }
 }
 
+fn ring_of(drawn: Sketch) -> Wire {
+  require drawn.is_ring
+
+  // The open wire is taken off any hook, so that both its ends bend into that alike.
+  likely_depth = drawn.start_hook?.depth else drawn.likely_depth
+  open = best_reading(Sketch { ..drawn.opened(), start_hook: none, likely_depth })
+  places = places_at(drawn, ring.closed(open.depths, drawn.spans()))
+
+  // A point keeps its match unless it has been bent away from that, and may then find another.
+  shadow = open.wire.shadow
+  misses = places.map(place => casting.misses_from(drawn, place, shadow))
+  partners = matching.settle(misses, open.wire.partners)
+  guesses = guesses_of(drawn, shadow, partners, places)
+  Wire { sketch: drawn, shadow, partners, places, guesses }
+}
+
 type Direction = forward | backward
 
 // The wire that a shadow gives when it's read in one direction, and how well it fits that way.
-data Reading { wire: Wire, misses: List<Misses>, cost: F64 }
+data Reading { wire: Wire, depths: List<Depth>, misses: List<Misses>, cost: F64 }
 
 fn read_shadow(drawn: Sketch, direction: Direction) -> Reading {
-  require drawn.line.size() >= 2
+  require drawn.line.size() >= 2, not drawn.is_ring
   claim identical(result.wire.sketch, drawn)
   claim is_honest(drawn.lanes(), result.wire.shadow, result.wire.partners)
   claim is_placed_by_matches(result.wire)
@@ -125,13 +152,16 @@ fn read_shadow(drawn: Sketch, direction: Direction) -> Reading {
     span.stays_afloat(drawn.from, drawn.line.points[at], found[at])
   }
 
-  guesses = List.filled_by(places.size - 1, at => {
+  guesses = guesses_of(drawn, shadow, partners, places)
+  wire = Wire { sketch: drawn, shadow, partners, places, guesses }
+  Reading { wire, depths: found, misses, cost: proposal.cost }
+}
+
+fn guesses_of(drawn: Sketch, shadow: [Point], partners: [Partner], places: [Place]) -> List<Bool> {
+  List.filled_by(places.size - 1, at => {
     (some(first), some(last)) = (partners[at], partners[at + 1]) else return true
     not casting.is_explained(drawn, places[at], places[at + 1], shadow[first..last + 1])
   })
-
-  wire = Wire { sketch: drawn, shadow, partners, places, guesses }
-  Reading { wire, misses, cost: proposal.cost }
 }
 
 // A point has a match only if that explains it, and has none only if nothing in turn explains it.

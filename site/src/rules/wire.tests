@@ -241,3 +241,22 @@ test "whatever is drawn, the solid parts cast the drawn shadow, and nothing is u
   expect is_true_to_its_shadow(wire)
   expect wire.places.all(place => place.y > -0.001)
 }
+
+test "a ring's true shadow leaves no guess, from any side and whether or not it's hooked" {
+  set_time_limit(120s)
+  var rng = random.new(3), tried = 0
+  while tried < 100 {
+    var corners = List<Place>()
+    for _ in 0..3 {
+      corners.push(vec3(rng.float() - 0.5, rng.float() * 0.5 + 0.1, rng.float() - 0.5) * 800.0)
+    }
+
+    free = Sketch { ..(sketch_of(corners + corners[..1], edit rng) else continue), is_ring: true }
+    hook = sketch.Hook { number: 1, depth: free.from.to_local(corners[0]).z }
+    for drawn in [free, Sketch { ..turned_around(free), start_hook: hook }] {
+      expect Wire(drawn).percent_guessed() == 0
+    }
+
+    tried += 1
+  }
+}
