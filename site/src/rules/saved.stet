@@ -5,7 +5,7 @@ import codec
 import json { Json }
 import vectors { vec2, vec3 }
 import ./sculpture { Sculpture, most_wires }
-import ./sketch { Hook, Metal, Sketch }
+import ./sketch { Hook, Metal, Sketch, is_loop }
 import ./space { Angle }
 import ./span { is_afloat }
 import ./stroke { Stroke, grid }
@@ -36,6 +36,9 @@ pub data SavedWire is Json {
 
   // This is left out if the wire's number comes straight after that of the one before.
   number: u32? = none,
+
+  // This is left out for an open wire, so one that was saved before there were rings stays open.
+  is_ring: Bool? = none,
 }
 
 // `wire` is a position in the list of wires.
@@ -81,6 +84,7 @@ fn save_wire(drawn: Sketch, work: Sculpture) -> SavedWire {
     is_always_tethered: drawn.is_always_tethered,
     loose_start: loose_depth(drawn.start_hook),
     loose_end: loose_depth(drawn.end_hook),
+    is_ring: if drawn.is_ring { true } else { none },
   }
 }
 
@@ -159,6 +163,9 @@ fn SavedWire.restore(self, numbers: [Int]) -> Sketch? {
   // An old line may run on to where there's no room above the clouds, and the pen now stops.
   line = (try @line.restore()).keeping(point => is_afloat(from.place(point, nearest)))
   if line.size() < 2 { return none }
+  end_hook = @end?.restore(numbers) else @loose_end.map(loose_at)
+  is_ring = @is_ring == true
+  if is_ring and not (is_loop(line) and end_hook is none) { return none }
   Sketch {
     from,
     light: Sun(@sun.0, @sun.1),
@@ -166,9 +173,10 @@ fn SavedWire.restore(self, numbers: [Int]) -> Sketch? {
     shadow: if @shadow is some(kept) { try kept.restore() } else { Stroke() },
     metal: @metal,
     start_hook: @start?.restore(numbers) else @loose_start.map(loose_at),
-    end_hook: @end?.restore(numbers) else @loose_end.map(loose_at),
+    end_hook,
     likely_depth: @depth,
     is_always_tethered: @is_always_tethered,
+    is_ring,
   }
 }
 

@@ -223,3 +223,34 @@ test "a saved loose end keeps its place, its wire's shape and its wire's number"
   expect work.pieces[0].number == 2 and work.pieces[0].wire.sketch.loose_ends() == [:start]
   expect json.encode(Saved.of(work)) == text.replace("\n", "")
 }
+
+fn triangle(is_ring: Bool) -> Sculpture {
+  var work = Sculpture()
+  work.add(1, Sketch {
+    line: Stroke.through([vec2(0.0, -90.0), vec2(40.0, -60.0), vec2(0.0, -60.0), vec2(0.0, -90.0)]),
+    shadow: Stroke.through([vec2(86.0, 170.0), vec2(120.0, 170.0), vec2(85.0, 185.0)]),
+    is_ring,
+  })
+
+  work
+}
+
+test "a ring comes back closed, and an opened one comes back open" {
+  is_ring = each(true, false)
+  work = from_code(to_code(triangle(is_ring))) else panic("it was just saved")
+  hung = work.pieces[0].wire
+  expect work == triangle(is_ring) and (hung.place_at(:start) == hung.place_at(:end)) == is_ring
+  expect json.encode(Saved.of(work)).contains("is_ring") == is_ring
+}
+
+test "a ring is refused if its line doesn't close, or if its end has a hook of its own" {
+  (rod, ring) = (Saved.of(chain()).wires[0], Saved.of(triangle(true)).wires[0])
+  expect Saved { wires: [rod, ring] }.can_restore()
+  for bad in [
+    SavedWire { ..rod, is_ring: true },
+    SavedWire { ..ring, end: SavedHook { wire: 0, depth: 500.0 } },
+    SavedWire { ..ring, loose_end: 500.0 },
+  ] {
+    expect Saved.read(json.encode(Saved { wires: [rod, bad] })) is none
+  }
+}
