@@ -35,6 +35,7 @@ live sketchers_scene = Scene {
   work: studio.work,
   draft: pencil.current,
   perch: pointers.perch,
+  joint: pointers.joint,
 }
 
 live shown = welcome.shown else @sketchers_scene

@@ -28,6 +28,7 @@ pub fn paint(pen: Pen, current: Draft, size: Frame) {
   ink.add_path(pen, drawn.shadow.points)
   shadows.stroke_softly(pen, width)
   paint_line(pen, drawn, help.explained)
+  if drawn.is_ring { paint_target(pen, drawn.point_at(:start), "closed") }
   tag_stops(pen, drawn, help, size)
   if help.tip is some(at) and drawn.shadow.points.last() is some(end) {
     paint_pairing(pen, drawn.line.points[at], end)

@@ -32,6 +32,7 @@ pub fn paint(canvas: HTMLCanvasElement, size: Frame, shown: Scene) {
   wires.paint(pen, shown)
   if shown.marks_loose_ends { ends.mark_loose(pen, shown) }
   if shown.perch is some(point) { drafting.paint_target(pen, point, "hook on") }
+  if shown.joint is some(point) { drafting.paint_target(pen, point, "close the ring") }
   if shown.draft is some(current) { drafting.paint(pen, current, size) }
   if shown.draft?.is_touch_up() else true { wires.tag_guess(pen, shown) }
 }

@@ -1,4 +1,5 @@
 // A wire that's being drawn.
+import ./ring
 import ./sculpture { Piece, Sculpture }
 import ./sketch { End, Sketch }
 import ./space { Point }
@@ -62,13 +63,23 @@ fn middle_depth(work: Sculpture, from: Viewpoint) -> Depth {
   span.any_depth.closest(from.to_local(work.middle(from)).z)
 }
 
-// Ends it in the same way. A line that runs out before it gets to a wire isn't hooked onto that.
+// Ends it in the same way, unless it closes into a ring.
 pub fn end_line(edit drawn: Sketch, work: Sculpture, point: Point) {
+  if ring.closed_line(drawn.line, point) is some(line) {
+    drawn = Sketch { ..drawn, line, is_ring: true }
+  } else {
+    end_open_line(edit drawn, work, point)
+  }
+
+  drawn.likely_depth = drawn.start_hook?.depth else drawn.end_hook?.depth else drawn.likely_depth
+}
+
+// A line that runs out before it gets to a wire isn't hooked onto that.
+fn end_open_line(edit drawn: Sketch, work: Sculpture, point: Point) {
   perch = work.perch_near(drawn.from, point)
   end = perch?.point else point
   if has_room(drawn.from, end) { drawn.line.end_at(end) }
   if not drawn.line.is_full() { drawn.end_hook = perch?.hook }
-  drawn.likely_depth = drawn.start_hook?.depth else drawn.end_hook?.depth else drawn.likely_depth
 }
 
 // The sketch of the wire with this number, as if that end had never been hooked.

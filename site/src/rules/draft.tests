@@ -1,5 +1,6 @@
 import vectors { vec2, vec3 }
 import ./orbit { Stride }
+import ./saved
 import ./viewpoint { Viewpoint, home }
 import ./wire { Wire }
 
@@ -124,4 +125,55 @@ test "a new shadow frees a loose end, and leaves a hooked one hooked" {
   afresh = for_new_shadow(piece, work)
   expect piece.wire.sketch.loose_ends().size == 1 and afresh.loose_ends() == []
   expect afresh.held_ends().size == 1 and afresh.hangs_on(work.pieces[0].number)
+}
+
+fn line_through(work: Sculpture, path: [Point]) -> Sketch {
+  var drawn = Sketch {}
+  begin_line(edit drawn, work, path[0])
+  for point in path[1..] { drawn.line.draw_to(point) }
+  end_line(edit drawn, work, path[path.size - 1])
+  drawn
+}
+
+test "a line closes if it ends within 14 of its start, having been 30 away" {
+  (furthest, end, is_ring) =
+    each((30.0, 14.0, true), (30.0, 0.0, true), (29.75, 5.0, false), (90.0, 14.25, false))
+  drawn = line_through(Sculpture(), [vec2(0.0, 0.0), vec2(furthest, 0.0), vec2(0.0, end)])
+  expect drawn.is_ring == is_ring
+  expect drawn.line.points.last() == vec2(0.0, if is_ring { 0.0 } else { end })
+}
+
+test "closing wins over a hook, and only an end that's too far to close is hooked" {
+  (start, end, hooks) = each(
+    (vec2(0.0, -16.0), vec2(0.0, -3.0), 0),
+    (vec2(0.0, -9.0), vec2(12.0, 3.0), 1),
+    (vec2(0.0, -9.0), vec2(12.0, -9.0), 2),
+  )
+  drawn = line_through(rods(-200.0, 0.0), [start, vec2(0.0, -90.0), vec2(50.0, -90.0), end])
+  expect drawn.held_ends() == End.all[..hooks] and drawn.is_ring == (hooks < 2)
+}
+
+test "a line that runs out before it gets back to its start isn't a ring" {
+  path = List.filled_by(21, n => vec2(F64(n % 2) * 600.0, -300.0))
+  drawn = line_through(Sculpture(), path)
+  expect not drawn.is_ring and drawn.line == Stroke.through(path)
+}
+
+fn is_joined_at(hung: Wire, depth: F64) -> Bool {
+  hung.place_at(:start) == hung.place_at(:end)
+    and home.to_local(hung.place_at(:end)).z.is_near(depth, 0.01)
+}
+
+test "a ring slides with its holder, comes loose and is freed, and is closed all along" {
+  var work = rods(-200.0, 0.0)
+  path: List<Point> = [vec2(0.0, 0.0), vec2(0.0, -90.0), vec2(50.0, -90.0), vec2(5.0, -5.0)]
+  work.add(3, line_through(work, path))
+  expect is_joined_at(work.pieces[2].wire.value, 700.0)
+  work.put(2, Sketch { ..work.pieces[1].wire.sketch, likely_depth: 500.0 })
+  expect is_joined_at(work.pieces[2].wire.value, 500.0)
+  work.remove(2)
+  expect is_joined_at(work.pieces[1].wire.value, 500.0)
+  expect work.pieces[1].wire.sketch.loose_ends() == [:start]
+  expect saved.from_code(saved.to_code(work)) == work
+  expect is_joined_at(Wire(for_new_shadow(work.pieces[1], work)), 1100.0)
 }

@@ -14,3 +14,8 @@ test "the balloon's hoops hang on its basket, and the handle on its cup" {
     expect piece.wire.sketch.start_hook?.number == 1 and piece.wire.sketch.end_hook?.number == 1
   }
 }
+
+test "the knot is the only example that closes into a ring" {
+  example = each(Example.balloon, :teacup, :knot)
+  expect example.build().pieces.all(piece => piece.wire.sketch.is_ring == (example == :knot))
+}

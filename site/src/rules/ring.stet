@@ -1,8 +1,28 @@
 // A ring is a wire whose two ends are one point, its joint. It's matched as an open wire first, and
 // its ends are then bent to meet.
-import ./space { eased }
+import ./sketch { is_loop }
+import ./space { Point, eased }
 import ./span { Span }
+import ./stroke { Stroke }
 import ./viewpoint { Depth }
+
+// A line closes if it ends this near its start, having been at least this far from it.
+const closing_range = 14.0
+const least_width = 30.0
+
+// The line carried on to its start, if ending it at this point makes it a ring.
+pub fn closed_line(line: Stroke, end: Point) -> Stroke? {
+  start = try line.points.first()
+  is_near = (end - start).length() <= closing_range
+  if not (is_near and line.points.any(point => (point - start).length() >= least_width)) {
+    return none
+  }
+
+  // It may run out before it gets there.
+  var carried = line
+  carried.end_at(start)
+  if is_loop(carried) { carried } else { none }
+}
 
 // From one point to the next, a bend adds up to this share of the joint's depth, if it has the
 // room.
@@ -15,7 +35,7 @@ const ease_steepness = 1.5
 pub fn is_far_from_joint(at: Int, size: Int) -> Bool { 4 * min(at, size - 1 - at) >= size - 1 }
 
 // The depths of a ring, given those of the open wire and those that each point may take.
-pub fn closed(open: [Depth], spans: [Span]) -> List<Depth> {
+pub fn closed_depths(open: [Depth], spans: [Span]) -> List<Depth> {
   require open.size >= 2, spans.size == open.size
 
   last = open.size - 1

@@ -13,6 +13,9 @@ pub data Scene {
 
   // Where the pen would hook on, if it began or ended a line now.
   perch: Point? = none,
+
+  // Where the line would close into a ring, if it ended now.
+  joint: Point? = none,
   marks_loose_ends: Bool = true,
 }
 

@@ -114,7 +114,7 @@ fn ring_of(drawn: Sketch) -> Wire {
   // The open wire is taken off any hook, so that both its ends bend into that alike.
   likely_depth = drawn.start_hook?.depth else drawn.likely_depth
   open = best_reading(Sketch { ..drawn.opened(), start_hook: none, likely_depth })
-  places = places_at(drawn, ring.closed(open.depths, drawn.spans()))
+  places = places_at(drawn, ring.closed_depths(open.depths, drawn.spans()))
 
   // A point keeps its match unless it has been bent away from that, and may then find another.
   shadow = open.wire.shadow

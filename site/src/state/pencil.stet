@@ -25,6 +25,7 @@ pub live step = @current?.step
 pub live is_redrawing = @current is some(it) and it.number != studio.work.next_number()
 
 pub live is_touching_up = @current?.is_touch_up() == true
+pub live is_ring = @current?.sketch.is_ring == true
 
 pub live can_redo = if @current is none {
   @dropped is not none

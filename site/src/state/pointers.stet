@@ -1,6 +1,7 @@
 // Decides what each press, drag and lift on the picture is for.
 import extra/gestures
 import ../rules/orbit { Stride }
+import ../rules/ring
 import ../rules/space { Point }
 import ./camera
 import ./pencil
@@ -23,7 +24,16 @@ var held = gestures.Pointers.new()
 // Where the pointer is, if it's over the picture.
 var hovering: Point? = none
 
+pub live joint: Point? = if pencil.current is some(it)
+    and it.step == :drawing_line
+    and @hovering is some(point) {
+  ring.closed_line(it.sketch.line, point)?.points[0]
+} else {
+  none
+}
+
 pub live perch: Point? = if @tool == :draw
+    and @joint is none
     and pencil.step is none | some(:drawing_line)
     and @hovering is some(point) {
   studio.work.perch_near(camera.from, point)?.point

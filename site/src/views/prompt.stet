@@ -50,7 +50,10 @@ view Demonstrate(playing: Part) {
 
 view AskForShadow() {
   <h2>"Now draw its shadow on the clouds"</h2>
-  <p>"Go from one bright ray to the next. Dip down to bring the wire nearer."</p>
+  <p>
+    if pencil.is_ring { "It has closed into a ring. " }
+    "Go from one bright ray to the next. Dip down to bring the wire nearer."
+  </p>
   if pencil.step == :awaiting_shadow {
     <button class="on-sky" on.click={pencil.discard()}>
       if pencil.is_redrawing { "Keep the old shadow" } else { "Discard the wire" }
