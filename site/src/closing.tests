@@ -1,9 +1,12 @@
 import test_tabs { BrowserTab, css }
 import vectors { vec2 }
 import ./hand { Pixel, depths, draw, draw_wire, kept, kept_wire, mark_at, open_still, pick }
+import ./rules/frame { Frame }
 import ./rules/wire { Wire }
 
 with test_tabs
+
+const open = "Open the ring"
 
 const diamond: List<Pixel> = [
   (640.0, 190.0), (760.0, 300.0), (640.0, 410.0), (520.0, 300.0), (633.0, 196.0),
@@ -70,9 +73,11 @@ test "a line that ends by its start closes, and is the same ring after a reload 
 test "a line that ends further off is an open wire" {
   tab = open_still()
   draw(tab, diamond[..4] + [(625.0, 204.0)])
-  expect not says_closed(tab) and not is_ringed(tab, 640.0, 190.0)
+  expect not says_closed(tab) and not is_ringed(tab, 640.0, 190.0) and not tab.is_visible(open)
   draw(tab, its_shadow)
   expect has_ends_at(kept_wire(tab, 1), 919.0, 867.0)
+  tab.click("Wire 1")
+  expect tab.is_visible("Remove it") and not tab.is_visible(open)
 }
 
 test "a line that never got 30 from its start isn't a ring" {
@@ -125,9 +130,10 @@ test "the pen is shown where it will close, in place of where it would hook on" 
   expect is_ringed(tab, 600.0, 283.0) and not is_ringed(tab, 600.0, 300.0)
 }
 
-test "a ring is still one when it's taken from the shelf" {
+test "the shelf keeps a ring closed, and an opened one open" {
   set_time_limit(120s)
   tab = with_ring()
+  if each(false, true) { pick(tab, "Wire 1", open) }
   ring = kept_wire(tab, 1)
   pick(tab, "More", "Start over")
   pick(tab, "My sculptures", css(".shelf .entry"))
@@ -135,4 +141,95 @@ test "a ring is still one when it's taken from the shelf" {
   draw(tab, [(200.0, 200.0), (300.0, 200.0)])
   tab.click("Just guess")
   expect kept_wire(tab, 1) == ring
+}
+
+test "opening a ring is one step, and gives the same wire before its shadow as after" {
+  set_time_limit(120s)
+  tab = with_ring()
+  ring = kept_wire(tab, 1)
+  pick(tab, "Wire 1", open)
+  opened = kept_wire(tab, 1)
+  expect has_ends_at(opened, 919.0, 872.0) and opened.sketch.line == ring.sketch.line
+  tab.click("Undo")
+  expect kept_wire(tab, 1) == ring
+  tab.click("Redo")
+  tab.reload()
+  expect kept_wire(tab, 1) == opened and mark_at(tab, 640.0, 190.0) == :copper
+  pick(tab, "Wire 1", "Redraw its shadow")
+  expect not says_closed(tab) and not tab.is_visible(open)
+
+  other = open_still(browser: "other")
+  draw(other, diamond)
+  other.click(open)
+  expect not says_closed(other) and not is_ringed(other, 640.0, 190.0)
+  draw(other, its_shadow)
+  expect kept_wire(other, 1) == opened
+}
+
+test "opening a waiting ring by keyboard is a step of its own, and its end isn't hooked" {
+  set_time_limit(120s)
+  tab = open_still()
+  draw_wire(tab, hand.rod, hand.rod_shadow)
+  draw(tab, hoop)
+  tab.press_in(open, "enter")
+  tab.press("ctrl+z")
+  expect says_closed(tab) and tab.is_visible(open)
+  tab.press("ctrl+z")
+  expect not tab.is_visible("Just guess") and hand.wire_count(tab) == 1
+  for _ in 0..2 { tab.press("ctrl+shift+z") }
+  draw(tab, hoop_shadow)
+  drawn = kept_wire(tab, 2).sketch
+  expect not drawn.is_ring and drawn.held_ends() == [:start]
+}
+
+test "opening a ring from its menu by keyboard takes along what hangs on it, in one step" {
+  set_time_limit(120s)
+  tab = with_ring()
+  draw(tab, [(646.0, 195.0), (760.0, 160.0)])
+  tab.click("Just guess")
+  before = kept(tab)
+  tab.press_in("Wire 1", "enter")
+  for key in ["o", "enter"] { tab.press(key) }
+  expect hand.notices(tab) == ["Wire 2 slid to stay hooked."]
+  expect depths(kept_wire(tab, 2))[0].is_near(916.0, 4.0)
+  tab.press("ctrl+z")
+  expect kept(tab) == before
+}
+
+test "a ring that's opened while its shadow is redrawn only changes with that shadow" {
+  set_time_limit(120s)
+  tab = with_ring()
+  before = kept(tab)
+
+  // This line is dropped, and has no part in the ring's steps.
+  draw(tab, hand.rod[..1] + [(300.0, 300.0)])
+  tab.click("Discard the wire")
+  pick(tab, "Wire 1", "Redraw its shadow")
+  for button in [open, "Undo", open, "Keep the old shadow", "Redo"] { tab.click(button) }
+  expect kept(tab) == before and mark_at(tab, 350.0, 300.0) == :flat_line
+  tab.click("Undo")
+  expect not tab.is_visible("Just guess")
+
+  pick(tab, "Wire 1", "Redraw its shadow")
+  expect tab.is_disabled("Redo")
+  tab.click(open)
+  draw(tab, its_shadow)
+  expect has_ends_at(kept_wire(tab, 1), 919.0, 872.0)
+  tab.click("Undo")
+  expect kept(tab) == before
+}
+
+test "on a phone, a finger closes a ring, and opens it" {
+  set_time_limit(120s)
+  (width, height) = each((390, 800), (320, 600), (740, 360))
+  (tab, size) = (open_still(), Frame { width: F64(width), height: F64(height) })
+  tab.resize(width, height)
+  hand.stroke_by_finger(tab, size, diamond.map(((x, y)) => vec2(x - 640.0, y - 400.0)))
+  box = tab.bounding_box(open)
+  expect box.x >= 0.0 and box.x + box.width <= F64(width)
+  expect not tab.bounding_boxes(css("h1, nav, .toolbar")).any(other => other.overlaps(box))
+  for target in [open, "Undo", "Just guess"] { tab.tap(target) }
+  expect kept_wire(tab, 1).sketch.is_ring
+  for target in ["Wire 1", open] { tab.tap(target) }
+  expect not kept_wire(tab, 1).sketch.is_ring
 }

@@ -1,8 +1,10 @@
 // What the page tests draw with, and how they read the picture. Positions are in pixels of a window
 // that's 1280 by 800, where the horizon is at 246.
 import test_tabs { BrowserTab, css, open_blank_tab }
+import ./rules/frame { Frame }
 import ./rules/saved { Saved }
 import ./rules/sculpture { Sculpture }
+import ./rules/space { Point }
 import ./rules/wire { Wire }
 
 pub type Pixel = (F64, F64)
@@ -46,6 +48,19 @@ pub fn begin(tab: BrowserTab, path: [Pixel]) {
 pub fn draw(tab: BrowserTab, path: [Pixel]) {
   begin(tab, path)
   tab.pointer_up()
+}
+
+// The path is in units of the picture, from the window's middle.
+pub fn stroke_by_finger(tab: BrowserTab, size: Frame, path: [Point]) {
+  for at, pixel in path.map(point => size.pixel_at(point)) {
+    if at == 0 {
+      tab.finger_down(stage(), pixel.x, pixel.y)
+    } else {
+      tab.finger_move(stage(), pixel.x, pixel.y)
+    }
+  }
+
+  tab.finger_up()
 }
 
 pub fn draw_wire(tab: BrowserTab, line: [Pixel], shadow: [Pixel]) {

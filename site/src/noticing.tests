@@ -1,6 +1,6 @@
 import test_tabs { BrowserTab, css, wait }
 import vectors { vec2 }
-import ./hand { draw_wire, open_still, pick, rod, rod_shadow }
+import ./hand { draw_wire, open_still, pick, rod, rod_shadow, stroke_by_finger }
 import ./rules/frame { Frame }
 import ./rules/space { Point }
 
@@ -45,19 +45,6 @@ test "notices keep off the shelf, however long it is" {
       expect newest.y >= strip.y and newest.y + newest.height <= strip.y + strip.height
     }
   }
-}
-
-// The path is in units of the picture, from the window's middle.
-fn stroke_by_finger(tab: BrowserTab, size: Frame, path: [Point]) {
-  for at, pixel in path.map(point => size.pixel_at(point)) {
-    if at == 0 {
-      tab.finger_down(hand.stage(), pixel.x, pixel.y)
-    } else {
-      tab.finger_move(hand.stage(), pixel.x, pixel.y)
-    }
-  }
-
-  tab.finger_up()
 }
 
 test "on a phone, a finger touches up a shadow, and notices keep off that and Done" {

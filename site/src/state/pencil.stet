@@ -15,11 +15,11 @@ import ./weather
 pub var current: Draft? = none
 pub var metal = Metal.copper
 
-// A finished new line that was discarded, and that Redo can bring back.
-var dropped: Draft? = none
+// The waiting line as it was before each time that an end was unhooked, or its ring was opened.
+var releases = History<Sketch>.new()
 
-// The new line as it was before each of its ends was unhooked.
-var unhookings = History<Sketch>.new()
+// A finished new line that was discarded, and that Redo can bring back with its releases.
+var dropped: (Draft, History<Sketch>)? = none
 
 pub live step = @current?.step
 pub live is_redrawing = @current is some(it) and it.number != studio.work.next_number()
@@ -30,10 +30,11 @@ pub live is_ring = @current?.sketch.is_ring == true
 pub live can_redo = if @current is none {
   @dropped is not none
 } else {
-  @can_unhook and @unhookings.can_redo()
+  @step == :awaiting_shadow and @releases.can_redo()
 }
 
 pub live can_unhook = @step == :awaiting_shadow and not @is_redrawing
+pub live can_open = @step == :awaiting_shadow and @is_ring
 
 pub fn press(point: Point) {
   if edit @current is some(it) and it.is_touch_up() {
@@ -83,7 +84,7 @@ fn end_line(take it: Draft, point: Point) {
   if it.sketch.line.is_full() { notices.show("That's as long as one wire gets.") }
   if it.is_stray_tap() { return discard() }
   @dropped = none
-  @unhookings.clear()
+  @releases.clear()
   await_shadow(it)
 }
 
@@ -139,6 +140,7 @@ pub fn interrupt() {
 pub fn redraw_shadow(piece: Piece) {
   if @current is not none { return }
   camera.return_to(piece.wire.sketch, at_once: true)
+  @releases.clear()
   await_shadow(Draft { number: piece.number, sketch: draft.for_new_shadow(piece, studio.work) })
 }
 
@@ -151,12 +153,19 @@ pub fn touch_up(piece: Piece) {
 // Unhooks an end of the new line that's waiting for its shadow.
 pub fn unhook(end: End) {
   it = @current else return
-  @unhookings.record(it.sketch)
+  @releases.record(it.sketch)
   @current = Draft { ..it, sketch: draft.unhooked(it.sketch, end, studio.work, it.number) }
 }
 
+// Opens the ring that's waiting for its shadow.
+pub fn open_ring() {
+  it = @current else return
+  @releases.record(it.sketch)
+  @current = Draft { ..it, sketch: it.sketch.opened() }
+}
+
 // The line keeps any sun or metal that it has been given since.
-fn take_hooks_of(other: Sketch) {
+fn take_ends_of(other: Sketch) {
   if edit @current is some(it) {
     it.sketch = Sketch { ..other, light: it.sketch.light, metal: it.sketch.metal }
   }
@@ -180,24 +189,28 @@ pub fn skip_shadow() {
 }
 
 pub fn discard() {
-  if @step is some(:awaiting_shadow | :drawing_shadow) and not @is_redrawing { @dropped = @current }
+  if @current is some(it) and it.step is :awaiting_shadow | :drawing_shadow and not @is_redrawing {
+    @dropped = (it, @releases)
+  }
+
   @current = none
 }
 
-// Takes back a patch that's under way, or the latest unhooking, or else the line.
+// Takes back a patch that's under way, or the latest release, or else the line.
 pub fn undo_step() {
   if @is_touching_up { return interrupt() }
   var drawn = copy @current?.sketch else return
-  if @can_unhook and @unhookings.undo(edit drawn) { take_hooks_of(drawn) } else { discard() }
+  if @step == :awaiting_shadow and @releases.undo(edit drawn) { take_ends_of(drawn) } else { discard() }
 }
 
 pub fn redo_step() {
   var drawn = copy @current?.sketch else return redo_line()
-  if @unhookings.redo(edit drawn) { take_hooks_of(drawn) }
+  if @releases.redo(edit drawn) { take_ends_of(drawn) }
 }
 
 fn redo_line() {
-  it = @dropped.take() else return
+  (it, its_releases) = @dropped.take() else return
+  @releases = its_releases
   await_shadow(it)
   @metal = it.sketch.metal
   camera.return_to(it.sketch, at_once: true)

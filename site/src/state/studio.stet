@@ -43,6 +43,8 @@ pub fn unhook(piece: Piece, end: End) {
   _ = put(piece.number, draft.unhooked(piece.wire.sketch, end, @work, piece.number))
 }
 
+pub fn open_ring(piece: Piece) { _ = put(piece.number, piece.wire.sketch.opened()) }
+
 pub fn remove(number: Int) {
   var changed = @work
   changed.remove(number)

@@ -14,6 +14,9 @@ p { margin: 0.2rem 0 0; font-size: 0.95rem; text-wrap: balance; }
 
 button { margin: 0.5rem 0.25rem 0; pointer-events: auto; }
 
+/* A ring's buttons run on, since a third row would cover the drawing on a small phone. */
+.same-row { display: inline; }
+
 ol { display: flex; justify-content: center; gap: 0.2rem; margin: 0.6rem 0 0; padding: 0; }
 
 li {
@@ -40,4 +43,5 @@ li {
   .prompt { inset: 0.5rem 12.5rem auto; }
   h2 { font-size: 1.1rem; }
   p { display: none; }
+  .prompt button { padding-inline: 0.5rem; }
 }

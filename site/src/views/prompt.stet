@@ -60,8 +60,11 @@ view AskForShadow() {
     </button>
     <button class="on-sky" on.click={pencil.skip_shadow()}>"Just guess"</button>
   }
+  if pencil.can_open {
+    <button class="on-sky" on.click={pencil.open_ring()}>"Open the ring"</button>
+  }
   if pencil.can_unhook and pencil.current is some(it) {
-    <div>
+    <div class.same-row={pencil.is_ring}>
       for end in it.sketch.held_ends() {
         <button class="on-sky" on.click={pencil.unhook(end)}>"Unhook its {end.name}"</button>
         <EndTag end={end} point={it.sketch.point_at(end)}/>

@@ -52,6 +52,11 @@ view WireMenu(piece: Piece) {
         <EndTag end={end} point={point}/>
       }
     }
+    if piece.wire.sketch.is_ring {
+      <MenuItem on.click={studio.open_ring(piece)}>
+        <Icon name={icons.loader_circle}/>"Open the ring"
+      </MenuItem>
+    }
     <MenuItem on.click={studio.remove(piece.number)}>
       <Icon name={icons.trash_2}/>"Remove it"
     </MenuItem>
