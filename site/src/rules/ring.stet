@@ -26,7 +26,7 @@ pub fn closed_line(line: Stroke, end: Point) -> Stroke? {
 
 // From one point to the next, a bend adds up to this share of the joint's depth, if it has the
 // room.
-const bend_slope = 0.005
+const bend_slope = 0.002
 
 // At its steepest, an eased bend is this many times as steep as a straight one.
 const ease_steepness = 1.5

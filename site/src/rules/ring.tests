@@ -36,9 +36,9 @@ test "a ring's joint is halfway between the open wire's ends, and it bends gentl
   expect steepest(ring) < 10.0 and ring[26..79] == open[26..79]
 }
 
-test "a small miss bends only a little of a ring, and leaves no guess" {
+test "a small miss bends less than a quarter on each side of the joint, and leaves no guess" {
   drawn = diamond_missing_by(15.0)
-  expect depths_of(drawn)[9..96] == depths_of(drawn.opened())[9..96]
+  expect depths_of(drawn)[21..84] == depths_of(drawn.opened())[21..84]
   expect Wire(drawn).percent_guessed() == 0
 }
 
@@ -50,7 +50,7 @@ test "a bend that the shadow can't explain is a guess, on both sides of the join
 }
 
 // This level hoop begins at its side, about 682 deep, where its shadow runs along a ray.
-test "a bend that slides along the drawn shadow finds new matches, and isn't a guess" {
+test "a bend that slides along the drawn shadow finds new matches, wherever it's within reach" {
   hoop = List.filled_by(110, step => {
     angle = F64(step) / 100.0 * tau
     vec3(200.0 * angle.cos(), 200.0, 200.0 * angle.sin() - 200.0)
@@ -63,7 +63,11 @@ test "a bend that slides along the drawn shadow finds new matches, and isn't a g
     is_ring: true,
   })
 
-  expect hung.percent_guessed() == 0 and hung.partners[0] != 0
+  expect not hung.guesses[0] and hung.guesses.last() == false and hung.partners[0] != 0
+  for at, place in hung.places {
+    cast = home.see(morning.shadow_of(place)) else panic("it's ahead")
+    expect (hung.partners[at] is not none) == hung.shadow.any(it => (it - cast).length() <= 18.01)
+  }
 }
 
 test "a hooked or loose ring's joint is at its hook, and both its ends bend gently into that" {
