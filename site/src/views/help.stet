@@ -37,6 +37,12 @@ pub view Help(on.close) {
           "pass in front, unhook that end."
         </p>
         <p>
+          <strong>"Close a ring "</strong>
+          "by ending a line where it began. Its two ends then meet from every side, whatever its "
+          "shadow. If you meant one turn of a spring, choose Open the ring, while the line waits "
+          "for its shadow or from its thumbnail."
+        </p>
+        <p>
           <strong>"A blue ring is a loose end. "</strong>
           "When a wire changes, what hangs on it slides to stay hooked, or else comes loose and "
           "stays where it was. To free the end, unhook it, or touch up or redraw its wire's shadow."
