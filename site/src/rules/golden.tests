@@ -58,7 +58,7 @@ test "a link to a rod that's bent back on itself opens with no guess, and where 
 }
 
 test "a sculpture opens with the shape, the guesses and the hooks that it was saved with" {
-  expect recordings().size >= 50
+  expect recordings().size >= 55
   expect recordings().filter_map(it => it.change_in(saved.from_code(it.code))) == []
 }
 
