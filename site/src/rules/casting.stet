@@ -51,11 +51,24 @@ pub fn is_explained(drawn: Sketch, start: Place, end: Place, shadow: [Point]) ->
   true
 }
 
-// By how much a place's real shadow misses each of these points. Up to 1 lands on that point.
+// By how much a place's real shadow misses each of these points. It's up to 1 for those it lands
+// on.
 pub fn misses_from(drawn: Sketch, place: Place, shadow: [Point]) -> Misses {
-  cast = drawn.from.see(drawn.light.shadow_of(place))
-    else return List.filled(shadow.size, F64.infinity())
-  shadow.map(point => (point - cast).length() / widest_miss)
+  claim result.size == shadow.size
+  claim every at, point in shadow { (result[at] <= 1.0) == casts_on(drawn, place, point) }
+
+  cast =
+    drawn.from.see(drawn.light.shadow_of(place)) else return List.filled(shadow.size, out_of_reach)
+  shadow.map(point => miss_between(cast, point))
+}
+
+const out_of_reach = 2.0
+
+fn miss_between(cast: Point, target: Point) -> F64 {
+  claim (result <= 1.0) == is_on(cast, target)
+
+  distance = (target - cast).length()
+  if distance <= widest_miss { distance / widest_miss } else { out_of_reach }
 }
 
 fn is_on(cast: Point, target: Point) -> Bool { (target - cast).length() <= widest_miss }

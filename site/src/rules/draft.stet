@@ -65,6 +65,15 @@ fn middle_depth(work: Sculpture, from: Viewpoint) -> Depth {
 
 // Ends it in the same way, unless it closes into a ring.
 pub fn end_line(edit drawn: Sketch, work: Sculpture, point: Point) {
+  require not drawn.is_ring
+
+  // Only a line that has been 30 from its start, and ends within 14 of it, becomes a ring.
+  claim if drawn.is_ring {
+    (old drawn).line.points.first() is some(start)
+      and (point - start).length() <= 14.0
+      and any drawn_point in (old drawn).line.points { (drawn_point - start).length() >= 30.0 }
+  }
+
   if ring.closed_line(drawn.line, point) is some(line) {
     drawn = Sketch { ..drawn, line, is_ring: true }
   } else {
@@ -100,6 +109,8 @@ pub fn unhooked(take drawn: Sketch, end: End, work: Sculpture, number: Int) -> S
 // A shadow that's redrawn or touched up frees its wire's loose ends, and lifts an old wire's
 // tether.
 pub fn for_new_shadow(piece: Piece, work: Sculpture) -> Sketch {
+  claim result.is_ring == piece.wire.sketch.is_ring
+
   var drawn = Sketch { ..piece.wire.sketch, is_always_tethered: false }
   for end in piece.wire.sketch.loose_ends() { drawn = unhooked(drawn, end, work, piece.number) }
   drawn

@@ -32,11 +32,17 @@ const bend_slope = 0.002
 const ease_steepness = 1.5
 
 // Whether the point `at` is a quarter of the way round from the joint, or more.
-pub fn is_far_from_joint(at: Int, size: Int) -> Bool { 4 * min(at, size - 1 - at) >= size - 1 }
+fn is_far_from_joint(at: Int, size: Int) -> Bool { 4 * min(at, size - 1 - at) >= size - 1 }
 
 // The depths of a ring, given those of the open wire and those that each point may take.
 pub fn closed_depths(open: [Depth], spans: [Span]) -> List<Depth> {
   require open.size >= 2, spans.size == open.size
+  claim result.size == open.size and identical(result[0], result[result.size - 1])
+  claim identical(result[0], spans[0].closest((open[0] + open[open.size - 1]) / 2.0))
+  claim every at in 0..open.size - 1 { spans[at].has(result[at]) }
+  claim every at, depth in open {
+    if is_far_from_joint(at, open.size) and spans[at].has(depth) { identical(result[at], depth) }
+  }
 
   last = open.size - 1
   joint = spans[0].closest((open[0] + open[last]) / 2.0)

@@ -78,6 +78,12 @@ pub fn Sketch.spans(self) -> List<Span> {
     @is_hooked_at(at) or allowed.is_within(span.above_clouds(@from, @line.points[at]))
   }
 
+  claim if @start_hook is none and @end_hook is none {
+    every at, allowed in result {
+      identical(allowed, span.above_clouds(@from, @line.points[at]))
+    }
+  }
+
   last = @line.size() - 1
   (start, end) = (@tether(@start_hook, 0), @tether(@hold_on_end(), last))
   var spans = List.filled_by(last + 1, at => {

@@ -77,6 +77,11 @@ pub fn Viewpoint.sees_at(self, place: Place, point: Point) -> Bool {
   (seen.x - point.x).abs() <= 0.01 and (seen.y - point.y).abs() <= 0.01
 }
 
+pub proof fn sees_at_equal(from: Viewpoint, place: Place, point: Point, twin: Point) {
+  require from.sees_at(place, point), point == twin
+  claim from.sees_at(place, twin)
+}
+
 // Whatever depth a point is given, it still shows where it was drawn.
 pub proof fn depth_is_invisible(from: Viewpoint, point: Point, depth: Depth) {
   require is_in_picture(point)

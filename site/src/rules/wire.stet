@@ -79,6 +79,7 @@ pub fn Wire.new(drawn: Sketch) -> Wire {
   require drawn.line.size() >= 2
   claim identical(result.sketch, drawn)
   claim if not drawn.is_ring { identical(result, best_reading(drawn).wire) }
+  claim if drawn.is_ring { identical(result, ring_of(drawn)) }
 
   if drawn.is_ring { ring_of(drawn) } else { best_reading(drawn).wire }
 }
@@ -87,7 +88,7 @@ fn best_reading(drawn: Sketch) -> Reading {
   require drawn.line.size() >= 2, not drawn.is_ring
   claim identical(result.wire.sketch, drawn)
   claim is_honest(drawn.lanes(), result.wire.shadow, result.wire.partners)
-  claim is_placed_by_matches(result.wire)
+  claim is_placed_by_matches(result.wire) and has_its_depths(result)
 
   // There's a guess only if there would be one whichever way the shadow was read.
   claim result.wire.has_guess()
@@ -110,11 +111,33 @@ fn best_reading(drawn: Sketch) -> Reading {
 
 fn ring_of(drawn: Sketch) -> Wire {
   require drawn.is_ring
+  claim identical(result.sketch, drawn)
+  claim is_matched_by_casts(result)
+
+  // A ring that has no hook is the open wire, from a quarter of the way round to three quarters.
+  claim if drawn.start_hook is none {
+    last = result.places.size - 1
+    every at, place in best_reading(drawn.opened()).wire.places {
+      if last <= 4 * at <= 3 * last { identical(result.places[at], place) }
+    }
+  }
 
   // The open wire is taken off any hook, so that both its ends bend into that alike.
   likely_depth = drawn.start_hook?.depth else drawn.likely_depth
-  open = best_reading(Sketch { ..drawn.opened(), start_hook: none, likely_depth })
-  places = places_at(drawn, ring.closed_depths(open.depths, drawn.spans()))
+  free = Sketch { ..drawn.opened(), start_hook: none, likely_depth }
+  prove if drawn.start_hook is none { identical(free, drawn.opened()) }
+  open = best_reading(free)
+  found = ring.closed_depths(open.depths, drawn.spans())
+  var places = places_at(drawn, found)
+  prove every at in 0..found.size - 1 {
+    if drawn.can_float() and not drawn.is_hooked_at(at) { is_afloat(places[at]) }
+  } by {
+    span.stays_afloat(drawn.from, drawn.line.points[at], found[at])
+  }
+
+  // The line's two ends may differ in the sign of a zero.
+  proof viewpoint.sees_at_equal(drawn.from, places[0], drawn.point_at(:start), drawn.point_at(:end))
+  places[places.size - 1] = places[0]
 
   // A point keeps its match unless it has been bent away from that, and may then find another.
   shadow = open.wire.shadow
@@ -129,11 +152,20 @@ type Direction = forward | backward
 // The wire that a shadow gives when it's read in one direction, and how well it fits that way.
 data Reading { wire: Wire, depths: List<Depth>, misses: List<Misses>, cost: F64 }
 
+spec fn has_its_depths(reading: Reading) -> Bool {
+  (drawn, places) = (reading.wire.sketch, reading.wire.places)
+  reading.depths.size == places.size and every at, depth in reading.depths {
+    identical(places[at], drawn.from.place(drawn.line.points[at], depth))
+      and (drawn.is_hooked_at(at)
+        or span.above_clouds(drawn.from, drawn.line.points[at]).has(depth))
+  }
+}
+
 fn read_shadow(drawn: Sketch, direction: Direction) -> Reading {
   require drawn.line.size() >= 2, not drawn.is_ring
   claim identical(result.wire.sketch, drawn)
   claim is_honest(drawn.lanes(), result.wire.shadow, result.wire.partners)
-  claim is_placed_by_matches(result.wire)
+  claim is_placed_by_matches(result.wire) and has_its_depths(result)
   claim identical(
     result.wire.shadow,
     if direction == :forward { drawn.shadow.points } else { drawn.shadow.points.reversed() },
@@ -172,6 +204,19 @@ pub spec fn is_honest(lanes: [Lane?], shadow: [Point], partners: [Partner]) -> B
     } else {
       every index, point in shadow {
         not (miss_of(lanes[at], point) <= 1.0 and is_in_turn(partners, at, index))
+      }
+    }
+  }
+}
+
+// The same goes for a ring, by where each point's real shadow lands once it has been bent.
+spec fn is_matched_by_casts(wire: Wire) -> Bool {
+  every at, partner in wire.partners {
+    if partner is some(index) {
+      0 <= index < wire.shadow.size and casts_on(wire.sketch, wire.places[at], wire.shadow[index])
+    } else {
+      every index, point in wire.shadow {
+        not (casts_on(wire.sketch, wire.places[at], point) and is_in_turn(wire.partners, at, index))
       }
     }
   }
@@ -266,7 +311,13 @@ pub fn Wire.on_hooks(self, start_hook: Hook?, end_hook: Hook?) -> Wire {
   claim identical(result.sketch, Sketch { ..@sketch, start_hook, end_hook })
   claim identical(result.places, @places) and identical(result.guesses, @guesses)
 
-  Wire { ..self, sketch: Sketch { ..@sketch, start_hook, end_hook } }
+  rehooked = Sketch { ..@sketch, start_hook, end_hook }
+  prove every at in 0..@guesses.size {
+    casts_its_match(rehooked, @shadow, @partners, @places, at)
+      == casts_its_match(@sketch, @shadow, @partners, @places, at)
+  }
+
+  Wire { ..self, sketch: rehooked }
 }
 
 pub fn Wire.is_held_as_by(self, start_hook: Hook?, end_hook: Hook?) -> Bool {

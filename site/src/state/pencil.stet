@@ -200,7 +200,11 @@ pub fn discard() {
 pub fn undo_step() {
   if @is_touching_up { return interrupt() }
   var drawn = copy @current?.sketch else return
-  if @step == :awaiting_shadow and @releases.undo(edit drawn) { take_ends_of(drawn) } else { discard() }
+  if @step == :awaiting_shadow and @releases.undo(edit drawn) {
+    take_ends_of(drawn)
+  } else {
+    discard()
+  }
 }
 
 pub fn redo_step() {
