@@ -4,6 +4,7 @@ import test_tabs { BrowserTab, css, open_blank_tab }
 import ./rules/frame { Frame }
 import ./rules/saved { Saved }
 import ./rules/sculpture { Sculpture }
+import ./rules/shelved { Shelved }
 import ./rules/space { Point }
 import ./rules/wire { Wire }
 
@@ -68,6 +69,18 @@ pub fn draw_wire(tab: BrowserTab, line: [Pixel], shadow: [Pixel]) {
   draw(tab, shadow)
 }
 
+pub fn add_guess(tab: BrowserTab, y: F64) {
+  tab.click("Draw")
+  draw(tab, [(200.0, y), (300.0, y)])
+  tab.click("Just guess")
+}
+
+pub fn with_rod() -> BrowserTab {
+  tab = open_still()
+  draw_wire(tab, rod, rod_shadow)
+  tab
+}
+
 pub fn with_post(shadow: [Pixel]) -> BrowserTab {
   tab = open_still()
   draw_wire(tab, rod, rod_shadow)
@@ -100,6 +113,38 @@ pub fn kept(tab: BrowserTab) -> Sculpture {
 
 pub fn kept_wire(tab: BrowserTab, number: Int) -> Wire {
   kept(tab).piece(number)?.wire.value else panic("there's such a wire")
+}
+
+// What each entry says, from the first to the last.
+pub fn shelf_of(tab: BrowserTab) -> List<Text> {
+  tab.click("My sculptures")
+  entries = tab.texts(css(".shelf .entry"))
+  tab.click("Close")
+  entries
+}
+
+// `place` counts from 1.
+pub fn visit_shelved(tab: BrowserTab, place: Int) {
+  pick(tab, "My sculptures", css(".shelf li:nth-child({place}) .entry"))
+}
+
+// The shelf has to be open.
+pub fn delete(tab: BrowserTab, place: Int, answer: Str) {
+  tab.click(css(".shelf li:nth-child({place}) button:last-child"))
+  tab.click(css("dialog.confirm button", text: answer))
+}
+
+// The sculptures that the browser has on the shelf, newest first.
+pub fn on_shelf(tab: BrowserTab) -> List<Sculpture> {
+  shelved.newest_first(tab.stored_keys(:local)).map(key => {
+    text = tab.stored(:local, key) else panic("it's listed")
+    Shelved.read(text)?.sculpture.restore() else panic("it can be read")
+  })
+}
+
+// The y at which each wire's line starts, which tells the tests' sculptures apart.
+pub fn rows(work: Sculpture) -> List<F64> {
+  work.pieces.map(piece => piece.wire.sketch.point_at(:start).y + 400.0)
 }
 
 // How deep each of a wire's points is, from its own viewpoint.

@@ -2,7 +2,10 @@ import json
 import math { tau }
 import test_tabs { BrowserTab, css }
 import vectors { vec2 }
-import ./hand { draw, draw_wire, mark_at, open_still, pick, prompt, rod, rod_shadow, wire_count }
+import ./hand {
+  add_guess, delete, draw, mark_at, open_still, pick, prompt, shelf_of, visit_shelved, wire_count,
+  with_rod,
+}
 import ./rules/golden
 import ./rules/sculpture { Sculpture }
 import ./rules/shelved { Shelved }
@@ -11,36 +14,11 @@ import ./rules/stroke { Stroke }
 
 with test_tabs
 
-// What each entry says, from the first to the last.
-fn shelf_of(tab: BrowserTab) -> List<Text> {
-  tab.click("My sculptures")
-  entries = tab.texts(css(".shelf .entry"))
-  tab.click("Close")
-  entries
-}
-
-// `place` counts from 1.
-fn visit_shelved(tab: BrowserTab, place: Int) {
-  pick(tab, "My sculptures", css(".shelf li:nth-child({place}) .entry"))
-}
-
-fn add_guess(tab: BrowserTab, y: F64) {
-  tab.click("Draw")
-  draw(tab, [(200.0, y), (300.0, y)])
-  tab.click("Just guess")
-}
-
 fn shows_only_rod(tab: BrowserTab) -> Bool {
   wire_count(tab) == 1
     and tab.count(css(".tile small")) == 0
     and [442.0, 758.0].all(x => mark_at(tab, x, 300.0) == :copper)
     and [432.0, 768.0].all(x => mark_at(tab, x, 300.0) == :nothing)
-}
-
-fn with_rod() -> BrowserTab {
-  tab = open_still()
-  draw_wire(tab, rod, rod_shadow)
-  tab
 }
 
 test "after drawing on an example and reloading, my sculpture is on the shelf" {
@@ -162,12 +140,6 @@ test "if there's no room to keep my sculpture, nothing replaces it, and the page
   expect shows_only_rod(tab)
   tab.reload()
   expect shows_only_rod(tab) and shelf_of(tab) == ["1 wire"]
-}
-
-// The shelf has to be open.
-fn delete(tab: BrowserTab, place: Int, answer: Str) {
-  tab.click(css(".shelf li:nth-child({place}) button:last-child"))
-  tab.click(css("dialog.confirm button", text: answer))
 }
 
 test "a sculpture is shelved once, for every tab, until I agree to delete it" {
