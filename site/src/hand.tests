@@ -142,6 +142,13 @@ pub fn on_shelf(tab: BrowserTab) -> List<Sculpture> {
   })
 }
 
+// Leaves too little of Chromium's real quota for any sculpture. Unlike `set_storage_full`, this
+// lets a text replace a longer one.
+pub fn fill_storage(tab: BrowserTab) {
+  used = tab.stored_keys(:local).sum(key => key.size + (tab.stored(:local, key)?.size else 0))
+  tab.store(:local, "filler", "x".repeat(5 * 1024 * 1024 - used - 200))
+}
+
 // The y at which each wire's line starts, which tells the tests' sculptures apart.
 pub fn rows(work: Sculpture) -> List<F64> {
   work.pieces.map(piece => piece.wire.sketch.point_at(:start).y + 400.0)

@@ -1,6 +1,12 @@
 // A tab that saves while the browser keeps a sculpture that it has never shown.
-import test_tabs
-import ./hand { add_guess, kept, notices, on_shelf, open_still, rows, with_rod }
+import json
+import test_tabs { BrowserTab }
+import vectors { vec2 }
+import ./hand { add_guess, kept, notices, on_shelf, open_still, pick, rows, with_rod }
+import ./rules/saved { Saved }
+import ./rules/sculpture { Sculpture }
+import ./rules/sketch { Sketch }
+import ./rules/stroke { Stroke }
 
 with test_tabs
 
@@ -20,4 +26,71 @@ test "a tab whose save failed shelves what another tab has drawn since, and says
   tab.reload()
   expect rows(kept(tab)) == if is_undo { [300.0] } else { [300.0, 200.0, 100.0] }
   expect hand.shelf_of(tab) == ["3 wires"]
+}
+
+// This is larger than anything that these tests save over it.
+fn five_wires() -> Text {
+  var work = Sculpture()
+  line = Stroke.through([vec2(-300.0, -50.0), vec2(300.0, -50.0)])
+  for number in 1..=5 { work.add(number, Sketch { line }) }
+  json.encode(Saved.of(work))
+}
+
+const theirs = five_wires()
+
+type Lapse = failed_save | asleep
+
+// The tab has the rod and a guess, with a step to redo, and the browser has `theirs`.
+fn left_behind(lapse: Lapse) -> BrowserTab {
+  tab = with_rod()
+  if lapse == :failed_save { tab.set_storage_full(true) }
+  for y in [200.0, 250.0] { add_guess(tab, y) }
+  tab.press("ctrl+z")
+  tab.set_storage_full(false)
+  tab.store(:local, "sculpture", theirs, is_heard: lapse != :asleep)
+  tab
+}
+
+type Change = add_wire | remove_wire | undo | redo | start_over | change_example
+
+fn Change.make(self, tab: BrowserTab) {
+  match self {
+    :add_wire => add_guess(tab, 100.0)
+    :remove_wire => pick(tab, "Wire 1", "Remove it")
+    :undo => tab.press("ctrl+z")
+    :redo => tab.press("ctrl+shift+z")
+    :start_over => pick(tab, "More", "Start over")
+    :change_example => {
+      pick(tab, "Examples", "A knot")
+      pick(tab, "Wire 1", "Remove it")
+    }
+  }
+}
+
+fn each_change() -> Change {
+  each(Change.add_wire, :remove_wire, :undo, :redo, :start_over, :change_example)
+}
+
+test "however a tab fell behind, and whatever it saves, the sculpture that it missed is shelved" {
+  set_time_limit(120s)
+  (tab, change) = (left_behind(each(Lapse.failed_save, :asleep)), each_change())
+  change.make(tab)
+  expect on_shelf(tab).count(work => json.encode(Saved.of(work)) == theirs) == 1
+  expect notices(tab).any(text => text.ends_with(" is in My sculptures."))
+  expect kept(tab).pieces.size == hand.wire_count(tab) and tab.stored(:local, "sculpture") != theirs
+}
+
+test "with no room to shelve the sculpture that a tab missed, it stays saved, and the tab says so" {
+  set_time_limit(120s)
+  (tab, change) = (left_behind(each(Lapse.failed_save, :asleep)), each_change())
+  hand.fill_storage(tab)
+  change.make(tab)
+  expect tab.stored(:local, "sculpture") == theirs and on_shelf(tab) == []
+  outcome = if change is :start_over | :change_example {
+    "nothing was changed"
+  } else {
+    "wasn't saved"
+  }
+
+  expect notices(tab).size == 1 and notices(tab)[0].contains(outcome)
 }
