@@ -27,7 +27,7 @@ const config = site.Config { base: "./" }
 
 // Nothing leaves the shelf unless the sketcher has said yes, and nothing else can write to it.
 claim before shelf.erase(_) { dialog.confirm returned true }
-claim never uses Storage.set except [shelf.keep, shelf.erase, studio.save, studio.retry_failed_save]
+claim never uses Storage.set except [shelf.keep, shelf.erase, studio.save]
 
 live sketchers_scene = Scene {
   from: camera.from,

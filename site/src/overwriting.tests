@@ -94,3 +94,38 @@ test "with no room to shelve the sculpture that a tab missed, it stays saved, an
 
   expect notices(tab).size == 1 and notices(tab)[0].contains(outcome)
 }
+
+test "a change that was held back outlasts the other tab's next, and is saved once there's room" {
+  set_time_limit(120s)
+  tab = with_rod()
+  tab.store(:local, "shelf/1-a", "damaged")
+  tab.store(:local, "sculpture", theirs, is_heard: false)
+  tab.set_storage_full(true)
+  add_guess(tab, 200.0)
+  tab.set_storage_full(false)
+  other = open_still()
+  pick(other, "Wire 1", "Remove it")
+  expect (hand.wire_count(tab), hand.wire_count(other)) == (2, 4)
+
+  tab.click("My sculptures")
+  hand.delete(tab, 1, "Delete")
+  expect tab.texts(test_tabs.css(".shelf .entry")) == ["4 wires"]
+  expect rows(kept(tab)) == [300.0, 200.0]
+
+  // It follows the other tab again.
+  add_guess(other, 150.0)
+  expect hand.wire_count(tab) == 3
+}
+
+test "nothing is shelved for a save that only failed, or for a change that the tab has shown" {
+  set_time_limit(120s)
+  (tab, other) = (with_rod(), open_still())
+  add_guess(other, 150.0)
+  tab.set_storage_full(true)
+  add_guess(tab, 200.0)
+  tab.set_storage_full(false)
+  add_guess(tab, 100.0)
+  add_guess(other, 250.0)
+  expect rows(kept(tab)) == [300.0, 150.0, 200.0, 100.0, 250.0] and on_shelf(tab) == []
+  expect notices(tab) == [] and notices(other) == []
+}

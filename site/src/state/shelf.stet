@@ -44,6 +44,6 @@ pub fn delete(key: Str, name: Str) -> Bool {
 
 fn erase(key: Str) -> Bool { Storage.set(:local, key, none) }
 
-fn has(wanted: Saved) -> Bool {
+pub fn has(wanted: Saved) -> Bool {
   keys().any(key => Storage.get(:local, key) is some(text) and shelved.holds(text, wanted))
 }

@@ -14,6 +14,9 @@ const own_key = "sculpture"
 const no_room = "There's no room to keep your sculpture in My sculptures, so nothing was changed. "
   + "This browser's storage is full or turned off."
 
+const no_room_for_unseen = "Your change wasn't saved. Another tab has saved a different sculpture, "
+  + "and there's no room to keep that one in My sculptures."
+
 // A sculpture from elsewhere. Looking at one leaves the sketcher's own as it is.
 pub data Guest { title: Text, work: Sculpture }
 
@@ -23,6 +26,12 @@ live kept =
 pub var own = restored()
 pub var guest: Guest? = none
 var history = History<Sculpture>.new()
+
+// What the browser was keeping when this tab last showed that, or saved.
+var seen = @kept.value
+
+// Whether the latest save was called off, to spare a sculpture that this tab hasn't shown.
+var is_held_back = false
 
 pub live work = @guest?.work else @own
 pub live can_undo = @guest is none and @history.can_undo()
@@ -70,8 +79,7 @@ fn change_to(take changed: Sculpture) -> Bool {
 fn replace_own(take other: Sculpture, reason: Str) -> Bool {
   // A tab that was asleep may not have heard of another's change.
   @kept.read_again()
-  retry_failed_save()
-  if not (shelf.keep(unseen() else Sculpture()) and shelf.keep(@own)) {
+  if not (shelve_unseen() and shelf.keep(@own)) {
     notices.show(no_room, kind: :error, duration: 15s)
     return false
   }
@@ -99,20 +107,54 @@ pub fn redo_change() {
   if @history.redo(edit @own) { save() }
 }
 
-fn save() { @kept.set(Saved.of(@own)) }
+fn save() {
+  claim before write() { shelve_unseen returned true }
 
-// Unlike `save`, this goes on failing if another tab has saved since.
-pub fn retry_failed_save() {
-  if not @kept.has_failed { return }
-  mine = Saved.of(@own)
-  @kept.change(it => it = copy mine)
+  @is_held_back = not shelve_unseen()
+  if @is_held_back {
+    notices.show(no_room_for_unseen, kind: :error, duration: 15s)
+  } else {
+    write()
+  }
 }
 
-// While a save is failing, this tab doesn't follow the others, so the browser may be keeping a
-// sculpture that it has never shown.
-fn unseen() -> Sculpture? {
-  if not @kept.has_failed { return none }
-  Saved.read(try Storage.get(:local, own_key))?.restore()
+fn write() {
+  mine = Saved.of(@own)
+  @kept.set(mine)
+  if not @kept.has_failed { @seen = mine }
+}
+
+// A change that failed before another tab saved is the older of the two, so that one isn't retried.
+pub fn retry_failed_save() {
+  if @is_held_back or (@kept.has_failed and unseen() is none) { save() }
+}
+
+// A tab doesn't follow the others while it's asleep or has a change that isn't saved, so the
+// browser may be keeping a sculpture that it has never shown.
+fn unseen() -> Saved? {
+  found = try Saved.read(try Storage.get(:local, own_key))
+  if found == @seen or found.wires.is_empty() { none } else { found }
+}
+
+// Returns false if there's such a sculpture, and no room for it on the shelf.
+fn shelve_unseen() -> Bool {
+  claim if result {
+    unseen returned none or shelf.has returned true or shelf.keep returned true
+  }
+
+  other = unseen() else return true
+
+  // Restoring it can take seconds, so this looks for a copy first.
+  is_shelved =
+    shelf.has(other) or shelf.keep(other.restore() else panic("it was checked when it was read"))
+  if is_shelved {
+    notices.show(
+      "Another tab had saved a different sculpture. That one is in My sculptures.",
+      duration: 10s,
+    )
+  }
+
+  is_shelved
 }
 
 fn restored() -> Sculpture {
@@ -128,8 +170,12 @@ task report_damage {
   }
 }
 
-// Undo would now erase the other tab's work.
 fn follow_other_tab() {
+  // This tab has the only copy of a change that isn't saved.
+  if @is_held_back or @kept.has_failed { return }
+
+  // Undo would now erase the other tab's work.
   @history.clear()
   @own = restored()
+  @seen = @kept.value
 }
