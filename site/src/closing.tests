@@ -1,6 +1,9 @@
 import test_tabs { BrowserTab, css }
 import vectors { vec2 }
-import ./hand { Pixel, depths, draw, draw_wire, kept, kept_wire, mark_at, open_still, pick }
+import ./hand {
+  Pixel, depth_at, depths, diamond, diamond_shadow, draw, draw_wire, kept, kept_wire, mark_at,
+  open_still, pick, with_ring,
+}
 import ./rules/frame { Frame }
 import ./rules/wire { Wire }
 
@@ -8,34 +11,15 @@ with test_tabs
 
 const open = "Open the ring"
 
-const diamond: List<Pixel> = [
-  (640.0, 190.0), (760.0, 300.0), (640.0, 410.0), (520.0, 300.0), (633.0, 196.0),
-]
-
-const its_shadow: List<Pixel> = [
-  (756.0, 540.0), (842.0, 572.0), (713.0, 611.0), (627.0, 572.0), (761.0, 554.0),
-]
-
 // This hangs on the rod.
 const hoop: List<Pixel> = [(600.0, 300.0), (540.0, 200.0), (660.0, 200.0), (606.0, 294.0)]
 const hoop_shadow: List<Pixel> = [(694.0, 560.0), (678.0, 572.0), (782.0, 572.0), (694.0, 560.0)]
-
-fn with_ring() -> BrowserTab {
-  tab = open_still()
-  draw_wire(tab, diamond, its_shadow)
-  tab
-}
 
 fn is_closed(hung: Wire) -> Bool { hung.place_at(:start) == hung.place_at(:end) }
 
 fn has_ends_at(hung: Wire, start: F64, end: F64) -> Bool {
   found = depths(hung)
   found[0].is_near(start, 2.0) and found[found.size - 1].is_near(end, 2.0)
-}
-
-fn depth_at(hung: Wire, pixel: Pixel) -> F64 {
-  at = hung.sketch.line.points.find(vec2(pixel.0 - 640.0, pixel.1 - 400.0)) else panic("it's drawn")
-  depths(hung)[at]
 }
 
 // Whether the picture has a dark ring around this pixel.
@@ -53,7 +37,7 @@ test "a line that ends by its start closes, and is the same ring after a reload 
   draw(tab, diamond)
   expect says_closed(tab) and is_ringed(tab, 640.0, 190.0)
   expect mark_at(tab, 636.0, 193.0) == :flat_line
-  draw(tab, its_shadow)
+  draw(tab, diamond_shadow)
   (ring, found) = (kept_wire(tab, 1), depths(kept_wire(tab, 1)))
   expect ring.sketch.point_at(:end) == vec2(0.0, -210.0)
   expect is_closed(ring) and has_ends_at(ring, 895.0, 895.0)
@@ -74,7 +58,7 @@ test "a line that ends further off is an open wire" {
   tab = open_still()
   draw(tab, diamond[..4] + [(625.0, 204.0)])
   expect not says_closed(tab) and not is_ringed(tab, 640.0, 190.0) and not tab.is_visible(open)
-  draw(tab, its_shadow)
+  draw(tab, diamond_shadow)
   expect has_ends_at(kept_wire(tab, 1), 919.0, 867.0)
   tab.click("Wire 1")
   expect tab.is_visible("Remove it") and not tab.is_visible(open)
@@ -96,9 +80,9 @@ test "a ring stays one with no shadow, a redrawn one or a touched-up one" {
   expect kept_wire(tab, 1).sketch.is_ring and tab.has_text("Wire 1", "100% guess")
   pick(tab, "Wire 1", "Redraw its shadow")
   expect says_closed(tab)
-  draw(tab, its_shadow)
+  draw(tab, diamond_shadow)
   other = open_still(browser: "other")
-  draw_wire(other, diamond, its_shadow)
+  draw_wire(other, diamond, diamond_shadow)
   expect kept(tab) == kept(other)
 
   pick(tab, "Wire 1", "Touch up its shadow")
@@ -162,7 +146,7 @@ test "opening a ring is one step, and gives the same wire before its shadow as a
   draw(other, diamond)
   other.click(open)
   expect not says_closed(other) and not is_ringed(other, 640.0, 190.0)
-  draw(other, its_shadow)
+  draw(other, diamond_shadow)
   expect kept_wire(other, 1) == opened
 }
 
@@ -213,7 +197,7 @@ test "a ring that's opened while its shadow is redrawn only changes with that sh
   pick(tab, "Wire 1", "Redraw its shadow")
   expect tab.is_disabled("Redo")
   tab.click(open)
-  draw(tab, its_shadow)
+  draw(tab, diamond_shadow)
   expect has_ends_at(kept_wire(tab, 1), 919.0, 872.0)
   tab.click("Undo")
   expect kept(tab) == before

@@ -1,6 +1,7 @@
 // What the page tests draw with, and how they read the picture. Positions are in pixels of a window
 // that's 1280 by 800, where the horizon is at 246.
 import test_tabs { BrowserTab, css, open_blank_tab }
+import vectors { vec2 }
 import ./rules/frame { Frame }
 import ./rules/saved { Saved }
 import ./rules/sculpture { Sculpture }
@@ -27,6 +28,15 @@ pub const far_shadow: List<Pixel> = [(656.0, 454.0), (692.0, 446.0)]
 // So were the pixels where the tests expect to find that rod from other sides, and its shadow.
 pub const slant: List<Pixel> = [(459.0, 344.0), (754.0, 308.0)]
 pub const slant_shadow: List<Pixel> = [(591.0, 656.0), (817.0, 516.0)]
+
+// This closes into a ring, though its shadow stops 15 short of its own start.
+pub const diamond: List<Pixel> = [
+  (640.0, 190.0), (760.0, 300.0), (640.0, 410.0), (520.0, 300.0), (633.0, 196.0),
+]
+
+pub const diamond_shadow: List<Pixel> = [
+  (756.0, 540.0), (842.0, 572.0), (713.0, 611.0), (627.0, 572.0), (761.0, 554.0),
+]
 
 // The page makes no moves of its own in this tab, so the picture can be read at once.
 pub fn open_still(address: Str = "/", browser: Str = "tab") -> BrowserTab {
@@ -78,6 +88,12 @@ pub fn add_guess(tab: BrowserTab, y: F64) {
 pub fn with_rod() -> BrowserTab {
   tab = open_still()
   draw_wire(tab, rod, rod_shadow)
+  tab
+}
+
+pub fn with_ring() -> BrowserTab {
+  tab = open_still()
+  draw_wire(tab, diamond, diamond_shadow)
   tab
 }
 
@@ -157,6 +173,11 @@ pub fn rows(work: Sculpture) -> List<F64> {
 // How deep each of a wire's points is, from its own viewpoint.
 pub fn depths(hung: Wire) -> List<F64> {
   hung.places.map(place => hung.sketch.from.to_local(place).z)
+}
+
+pub fn depth_at(hung: Wire, pixel: Pixel) -> F64 {
+  at = hung.sketch.line.points.find(vec2(pixel.0 - 640.0, pixel.1 - 400.0)) else panic("it's drawn")
+  depths(hung)[at]
 }
 
 pub type Mark = nothing | copper | green | guess | loose | flat_line | shadow | other

@@ -1,8 +1,10 @@
 import test_tabs { BrowserTab, css }
+import vectors { vec2 }
 import ./hand {
   depths, draw, draw_wire, is_guess_near, kept, kept_wire, mark_at, notices, open_still, pick,
   prompt, rod, rod_shadow, with_post,
 }
+import ./rules/wire { Wire }
 
 with test_tabs
 
@@ -201,4 +203,64 @@ test "a wire in front doesn't hide the shadow that's being touched up" {
   expect mark_at(tab, 650.0, 560.0) == :copper
   pick(tab, "Wire 1", touch_up)
   expect has_dark_line_at(tab, 650.0, 560.0)
+}
+
+// Wire 1 after this stroke, which has to leave it no guess.
+fn touched_up(tab: BrowserTab, path: [hand.Pixel]) -> Wire {
+  pick(tab, "Wire 1", touch_up)
+  draw(tab, path)
+  expect tab.texts(css(".tile small")) == []
+  kept_wire(tab, 1)
+}
+
+const to_joint: List<hand.Pixel> = [(740.0, 556.0), (756.0, 540.0)]
+const over_joint: List<hand.Pixel> = [(735.0, 557.0), (758.0, 547.0), (783.0, 550.0)]
+
+test "a short stroke at a ring's joint changes its shadow only there, in one step" {
+  set_time_limit(120s)
+  (path, joint, length) =
+    each((to_joint, (756.0, 540.0), 458.0), (over_joint, (758.0, 547.0), 452.0))
+  tab = hand.with_ring()
+  before = kept(tab)
+  ring = touched_up(tab, path)
+  (shadow, tip) = (ring.sketch.shadow, vec2(joint.0 - 640.0, joint.1 - 400.0))
+  expect shadow.points.first() == tip and shadow.points.last() == tip
+  expect shadow.length().is_near(length, 1.0)
+  expect hand.depth_at(ring, (640.0, 410.0)).is_near(785.0, 2.0)
+  tab.click("Undo")
+  expect kept(tab) == before
+}
+
+test "a short stroke where a shadow runs beside itself changes just one strand" {
+  set_time_limit(120s)
+  tab = open_still()
+  draw_wire(
+    tab,
+    [(500.0, 200.0), (700.0, 260.0), (520.0, 320.0)],
+    [(628.0, 560.0), (792.0, 560.0), (612.0, 564.0)],
+  )
+
+  // It was 344 long, and the stroke's ends are 1 and 5 from the upper strand.
+  shadow = touched_up(tab, [(650.0, 559.0), (685.0, 565.0)]).sketch.shadow
+  expect shadow.points.has(vec2(152.0, 160.0)) and shadow.length().is_near(350.0, 1.0)
+}
+
+test "a short stroke still cuts off a spike" {
+  set_time_limit(120s)
+  tab = open_still()
+  draw_wire(tab, rod, [
+    (550.0, 560.0), (670.0, 560.0), (690.0, 660.0), (710.0, 560.0), (840.0, 560.0),
+  ])
+  level = touched_up(tab, [(660.0, 560.0), (720.0, 560.0)])
+  expect level.sketch.shadow.length() == 290.0 and depths(level).all(is_about_887)
+}
+
+test "a long stroke still replaces the far side of a ring's shadow" {
+  set_time_limit(120s)
+  ring = touched_up(hand.with_ring(), [
+    (800.0, 556.0), (842.0, 572.0), (713.0, 625.0), (627.0, 572.0), (690.0, 563.0),
+  ])
+
+  expect ring.sketch.shadow.length().is_near(468.0, 1.0)
+  expect hand.depth_at(ring, (640.0, 410.0)).is_near(754.0, 2.0)
 }
