@@ -1,3 +1,4 @@
+import math { tau }
 import vectors { vec2 }
 import ./samples
 
@@ -129,5 +130,74 @@ test "the rest of a shadow stays as drawn, all of the stroke is used, and there'
   expect result.size <= head + tail + patch.size() + 2
   if is_branch {
     expect F64(max(head, tail) + 1) * 7.0 >= shadow.length() / 2.0
+  }
+}
+
+// An oval that's 3 to 160 high, so its sides may run beside each other, and so may its turns.
+data Oval { width: u8, height: u8, start: u8, is_backward: Bool }
+
+fn Oval.point(self, turns: F64) -> Point {
+  angle = samples.scatter(@start, 0.0, tau) + tau * if @is_backward { -turns } else { turns }
+  (width, height) =
+    (samples.scatter(@width, 160.0, 400.0), samples.scatter(@height, 1.7, 12.6).pow(2.0))
+  vec2(width * angle.cos(), height * angle.sin()) / 2.0
+}
+
+// Each turn is `drift` lower than the one before.
+fn Oval.shadow(self, turns: F64, drift: F64 = 0.0) -> Stroke {
+  Stroke.through(List.filled_by(301, at => {
+    turned = turns * F64(at) / 300.0
+    @point(turned) + vec2(0.0, drift * turned)
+  }))
+}
+
+// A hand that follows these points, and misses by up to 4 each way at its ends.
+fn traced(path: [Point], misses: [samples.Spot; 2], is_backward: Bool) -> Stroke {
+  drawn = Stroke.through(List.filled_by(path.size, at => {
+    path[at] + misses[0].point().mix(misses[1].point(), F64(at) / F64(path.size - 1)) / 75.0
+  }))
+
+  if is_backward { turned_around(drawn) } else { drawn }
+}
+
+// At most twice the stroke's length has gone, and nothing that's far from it.
+fn expect_small_change(shadow: Stroke, patch: Stroke, result: Stroke) {
+  expect result.length() >= shadow.length() - patch.length() - 1.0
+  for point in shadow.points.filter(point => not result.points.has(point)) {
+    expect patch.points.any(near => (near - point).length() <= patch.length() + 18.0)
+  }
+}
+
+test "tracing a little of a coiled shadow costs little of it, whatever runs beside that" (
+  oval: Oval,
+  turns: u8,
+  drift: u8,
+  start: u8,
+  misses: [samples.Spot; 2],
+  is_backward: Bool,
+) {
+  shadow = oval.shadow(samples.scatter(turns, 0.8, 3.0), drift: samples.scatter(drift, 0.0, 30.0))
+  from = Int(start) * 157 % (shadow.size() - 10)
+  patch = traced(shadow.points[from..from + 10], misses, is_backward)
+  expect_small_change(shadow, patch, touched_up(shadow, patch))
+}
+
+test "tracing a little of a ring's shadow costs little of it, even across its joint" (
+  oval: Oval,
+  turns: u8,
+  start: u8,
+  misses: [samples.Spot; 2],
+  is_backward: Bool,
+) {
+  shadow = oval.shadow(samples.scatter(turns, 0.985, 1.0))
+  (points, from) = (shadow.points, shadow.size() - 15 + Int(start) * 157 % 20)
+  patch = traced((points + points)[from..from + 10], misses, is_backward)
+  result = touched_up(shadow, patch)
+  expect_small_change(shadow, patch, result)
+  for (was, now) in [
+    (points[0], result.points[0]),
+    (points[points.size - 1], result.points[result.size() - 1]),
+  ] {
+    expect now == was or (patch.points.has(now) and (now - was).length() <= 36.0)
   }
 }
