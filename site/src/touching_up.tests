@@ -264,3 +264,11 @@ test "a long stroke still replaces the far side of a ring's shadow" {
   expect ring.sketch.shadow.length().is_near(468.0, 1.0)
   expect hand.depth_at(ring, (640.0, 410.0)).is_near(754.0, 2.0)
 }
+
+test "while the pen is down, the rings show where the stroke will join the shadow" {
+  tab = open_still()
+  draw_wire(tab, rod, [(550.0, 560.0), (840.0, 560.0), (840.0, 576.0), (550.0, 576.0)])
+  pick(tab, "Wire 1", touch_up)
+  hand.begin(tab, [(620.0, 560.0), (700.0, 571.0)])
+  expect has_dark_line_at(tab, 700.0, 548.0) and not has_dark_line_at(tab, 700.0, 587.0)
+}

@@ -8,6 +8,7 @@ import ../rules/lane { Lane, reach }
 import ../rules/sketch { Sketch }
 import ../rules/space { Point }
 import ../rules/splice
+import ../rules/stroke { Stroke }
 import ../rules/wire { Wire }
 import ./ink { Pen }
 import ./shadows
@@ -20,7 +21,7 @@ const tag_spacing = 130.0
 pub fn paint(pen: Pen, current: Draft, size: Frame) {
   drawn = current.sketch
   if current.step == :drawing_line { return paint_line(pen, drawn, []) }
-  if current.is_touch_up() { return paint_touch_up(pen, drawn, current.patch.points) }
+  if current.is_touch_up() { return paint_touch_up(pen, drawn, current.patch) }
 
   help = Guide(drawn)
   paint_rays(pen, drawn.line.points, help.lanes, help.stops, [help.next])
@@ -43,16 +44,16 @@ pub fn paint_touch_up_rays(pen: Pen, drawn: Sketch, hung: Wire) {
 }
 
 // These strokes are crisp, to tell them from the shadow that the wire really casts.
-fn paint_touch_up(pen: Pen, drawn: Sketch, patch: [Point]) {
-  for (points, color) in [(drawn.shadow.points[..], ink.night), (patch, ink.patch_color)] {
+fn paint_touch_up(pen: Pen, drawn: Sketch, patch: Stroke) {
+  for (points, color) in [
+    (drawn.shadow.points[..], ink.night),
+    (patch.points[..], ink.patch_color),
+  ] {
     ink.line(pen, points, "white", width)
     ink.line(pen, points, color, width * 0.6)
   }
 
-  for end in [patch.first(), patch.last()] {
-    spot = splice.meeting(drawn.shadow, end else continue) else continue
-    paint_ring(pen, spot.point)
-  }
+  for point in splice.joins(drawn.shadow, patch, drawn.is_ring) { paint_ring(pen, point) }
 }
 
 // The line is hollow, and fills with metal as its shadow explains it.

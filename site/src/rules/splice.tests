@@ -68,12 +68,82 @@ test "a tie goes to what was drawn first" {
   expect after([(100.0, 0.0), (100.0, 60.0)]) == [(0.0, 0.0), (100.0, 0.0), (100.0, 60.0)]
 
   hairpin = through([(0.0, 0.0), (200.0, 0.0), (200.0, 20.0), (0.0, 20.0)])
-  expect meeting(hairpin, vec2(33.0, 10.0))?.along.round() == 33.0
-  expect meeting(hairpin, vec2(33.0, 10.25))?.along.round() == 387.0
+  expect meetings(hairpin, vec2(33.0, 10.0))[0].along.round() == 33.0
+  expect meetings(hairpin, vec2(33.0, 10.25))[0].along.round() == 387.0
 
   side = each(-30.0, 30.0)
   round_trip = through([(50.0, 0.0), (50.0 + side, 60.0), (50.0 - side, 60.0), (50.0, 0.0)])
   expect corners(touched_up(level, round_trip))[2] == (50.0 + side, 60.0)
+}
+
+// The corners of this shadow once it's touched up, which mustn't depend on the stroke's way.
+fn mended(shadow: [(F64, F64)], path: [(F64, F64)], is_ring: Bool = false) -> List<(F64, F64)> {
+  result = touched_up(through(shadow), through(path), is_ring: is_ring)
+  expect touched_up(through(shadow), turned_around(through(path)), is_ring: is_ring) == result
+  corners(result)
+}
+
+fn hairpin_to(tip: F64) -> List<(F64, F64)> {
+  [(-200.0, 0.0), (tip, 0.0), (tip, 15.0), (-200.0, 15.0)]
+}
+
+test "the closest spots are met until the part between them is over twice the stroke" {
+  // This is 20 long, and the ways round these bends are 40 and 40.5.
+  path = [(0.0, 1.0), (16.0, 13.0)]
+  expect mended(hairpin_to(20.5), path)
+    == [(-200.0, 0.0), (0.0, 0.0), (0.0, 1.0), (16.0, 13.0), (16.0, 15.0), (-200.0, 15.0)]
+  expect mended(hairpin_to(20.75), path)[3..]
+    == [(16.0, 13.0), (16.0, 0.0), (20.75, 0.0), (20.75, 15.0), (-200.0, 15.0)]
+}
+
+test "a stroke follows the strand that it runs along, and not one that it crosses" {
+  crossed = [(-100.0, 0.0), (100.0, 0.0), (100.0, 10.0), (0.0, 10.0), (0.0, -100.0)]
+  expect mended(crossed, [(-15.0, 1.0), (15.0, 6.0)])[..6]
+    == [(-100.0, 0.0), (-15.0, 0.0), (-15.0, 1.0), (15.0, 6.0), (15.0, 0.0), (100.0, 0.0)]
+}
+
+const spiked = [(0.0, 0.0), (120.0, 0.0), (125.0, 200.0), (130.0, 0.0), (250.0, 0.0)]
+
+test "a spike is cut off by a stroke whose ends are each out of range of its other side" {
+  // A ring's shadow that's far from closed has no short way across its joint.
+  is_ring = each(false, true)
+  expect mended(spiked, [(20.0, 0.0), (230.0, 0.0)], is_ring: is_ring) == [(0.0, 0.0), (250.0, 0.0)]
+  expect mended(spiked, [(50.0, 0.0), (200.0, 0.0)], is_ring: is_ring) == [(0.0, 0.0), (250.0, 0.0)]
+  expect mended(spiked, [(111.0, 8.0), (139.0, 8.0)], is_ring: is_ring)
+    == [(0.0, 0.0), (111.0, 0.0), (111.0, 8.0), (139.0, 8.0), (139.0, 0.0), (250.0, 0.0)]
+  expect mended(spiked, [(100.0, 0.0), (137.0, 0.0)], is_ring: is_ring).has((125.0, 200.0))
+}
+
+test "a spike that leans over an end of the stroke is cut off whole" {
+  leaning = [(0.0, 0.0), (100.0, 0.0), (40.0, 80.0), (140.0, 0.0), (250.0, 0.0)]
+  expect mended(leaning, [(88.0, 0.0), (150.0, 0.0)]) == [(0.0, 0.0), (250.0, 0.0)]
+}
+
+test "cutting off a spike spares the rest, though one end is closer to a strand that comes back" {
+  shadow = spiked[..] + [(400.0, 0.0), (150.0, -10.0)]
+  expect mended(shadow, [(90.0, 0.0), (160.0, -8.0)])[1..]
+    == [(160.0, -8.0), (160.0, 0.0), (400.0, 0.0), (150.0, -10.0)]
+}
+
+const square = [
+  (0.0, 0.0), (100.0, 0.0), (100.0, 200.0), (-100.0, 200.0), (-100.0, 0.0), (0.0, 0.0),
+]
+
+test "only a ring has a way across its joint, and its shadow then starts and ends on the stroke" {
+  arch = [(-40.0, 0.0), (-40.0, -30.0), (0.0, -30.0), (40.0, -30.0), (40.0, 0.0)]
+  expect mended(square, arch, is_ring: true)
+    == [(0.0, -30.0), (40.0, -30.0), (40.0, 0.0)]
+      + square[1..5]
+      + [(-40.0, 0.0), (-40.0, -30.0), (0.0, -30.0)]
+  expect mended(square, arch)
+    == [(0.0, 0.0), (40.0, 0.0), (40.0, -30.0), (-40.0, -30.0), (-40.0, 0.0), (0.0, 0.0)]
+}
+
+test "a flat ring keeps its joint when a stroke nearby could follow one strand" {
+  flat = [(0.0, 0.0), (300.0, -10.0), (300.0, 10.0), (0.0, 0.0)]
+  result = mended(flat, [(30.0, 1.0), (100.0, -3.0)], is_ring: true)
+  expect result.first() == (0.0, 0.0) and result.last() == (0.0, 0.0)
+  expect result.has((300.0, -10.0)) and result.has((300.0, 10.0))
 }
 
 fn steps(first: Int, size: Int) -> Stroke {
@@ -125,9 +195,16 @@ test "the rest of a shadow stays as drawn, all of the stroke is used, and there'
   expect contains(result, patch.points) or contains(result, patch.points.reversed())
   for at in 1..result.size { expect 0.0 < (result[at] - result[at - 1]).length() < 7.0 }
 
-  // Besides the stroke, only the two spots that it meets are new.
+  // Besides the stroke, only the two spots that it meets are new, and a point for each whole step
+  // of the way to one that's on a further strand.
+  gaps = joins(shadow, patch, false).map(spot => {
+    min((spot - patch.points[0]).length(), (spot - patch.points[patch.size() - 1]).length())
+  })
+
+  expect gaps.all(gap => gap <= 18.0)
   (head, tail) = (shared_start(points, result), shared_start(points.reversed(), result.reversed()))
-  expect result.size <= head + tail + patch.size() + 2
+  expect result.size
+    <= head + tail + patch.size() + 2 + gaps.sum(gap => [6.3, 12.8].count(step => gap > step))
   if is_branch {
     expect F64(max(head, tail) + 1) * 7.0 >= shadow.length() / 2.0
   }
@@ -160,12 +237,15 @@ fn traced(path: [Point], misses: [samples.Spot; 2], is_backward: Bool) -> Stroke
   if is_backward { turned_around(drawn) } else { drawn }
 }
 
-// At most twice the stroke's length has gone, and nothing that's far from it.
+fn far_from(patch: Stroke, drawn: Stroke) -> List<Point> {
+  range = patch.length() + 18.0
+  drawn.points.filter(point => patch.points.all(near => (near - point).length() > range))
+}
+
+// At most twice the stroke's length has gone, and all that's far from it is as it was drawn.
 fn expect_small_change(shadow: Stroke, patch: Stroke, result: Stroke) {
   expect result.length() >= shadow.length() - patch.length() - 1.0
-  for point in shadow.points.filter(point => not result.points.has(point)) {
-    expect patch.points.any(near => (near - point).length() <= patch.length() + 18.0)
-  }
+  expect far_from(patch, result) == far_from(patch, shadow)
 }
 
 test "tracing a little of a coiled shadow costs little of it, whatever runs beside that" (
@@ -192,7 +272,7 @@ test "tracing a little of a ring's shadow costs little of it, even across its jo
   shadow = oval.shadow(samples.scatter(turns, 0.985, 1.0))
   (points, from) = (shadow.points, shadow.size() - 15 + Int(start) * 157 % 20)
   patch = traced((points + points)[from..from + 10], misses, is_backward)
-  result = touched_up(shadow, patch)
+  result = touched_up(shadow, patch, is_ring: true)
   expect_small_change(shadow, patch, result)
   for (was, now) in [
     (points[0], result.points[0]),

@@ -110,7 +110,7 @@ fn end_patch(take it: Draft, point: Point) {
   await_patch(it)
   it.patch.end_at(point)
   if it.patch.length() < shortest_shadow { return }
-  shadow = splice.touched_up(it.sketch.shadow, it.patch) catch refusal {
+  shadow = splice.touched_up(it.sketch.shadow, it.patch, is_ring: it.sketch.is_ring) catch refusal {
     return notices.show(why_not(refusal), duration: 8s)
   }
 

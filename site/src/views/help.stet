@@ -27,8 +27,9 @@ pub view Help(on.close) {
         </p>
         <p>
           <strong>"Touch up a shadow "</strong>
-          "with a stroke that meets it. If both ends do, it replaces the part between them. If one "
-          "does, it replaces the shorter side, which lengthens the shadow or swings its end. "
+          "with a stroke that meets it. If both ends do, it replaces the part between them, and a "
+          "short stroke takes the short way if there is one. If one does, it replaces the shorter "
+          "side, which lengthens the shadow or swings its end. "
           "Go on until Done or Escape."
         </p>
         <p>
