@@ -142,6 +142,34 @@ test "if there's no room to keep my sculpture, nothing replaces it, and the page
   expect shows_only_rod(tab) and shelf_of(tab) == ["1 wire"]
 }
 
+test "redoing Start over shelves my sculpture once, even if I've deleted its spare copy" {
+  set_time_limit(120s)
+  tab = with_rod()
+  pick(tab, "More", "Start over")
+  tab.click("Undo")
+  if each(true, false) {
+    tab.click("My sculptures")
+    delete(tab, 1, "Delete")
+    tab.click("Close")
+  }
+
+  tab.click("Redo")
+  tab.reload()
+  expect wire_count(tab) == 0 and hand.on_shelf(tab).map(hand.rows) == [[300.0]]
+}
+
+test "undoing my first change to a link shelves it, and undoing a later one doesn't" {
+  set_time_limit(120s)
+  is_first = each(true, false)
+  tab = open_still(hand.link_from(with_rod()), browser: "friend")
+  add_guess(tab, 200.0)
+  if not is_first { add_guess(tab, 150.0) }
+  tab.click("Undo")
+  tab.reload()
+  expect (wire_count(tab), shelf_of(tab).join(", "))
+    == if is_first { (0, "2 wires") } else { (2, "") }
+}
+
 test "a sculpture is shelved once, for every tab, until I agree to delete it" {
   set_time_limit(120s)
   (tab, other) = (with_rod(), open_still())
