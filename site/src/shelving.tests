@@ -170,6 +170,56 @@ test "undoing my first change to a link shelves it, and undoing a later one does
     == if is_first { (0, "2 wires") } else { (2, "") }
 }
 
+// Deletes every spare copy, and dismisses the notices.
+fn tidy_up(tab: BrowserTab) {
+  for key in shelved.newest_first(tab.stored_keys(:local)) { tab.store(:local, key, none) }
+  while tab.count(css(".toast")) > 0 { tab.click(css(".toast:first-of-type button")) }
+}
+
+test "whatever replaced my sculpture, crossing that either way shelves what goes, or is refused" {
+  set_time_limit(120s)
+  replacement = each_replacement()
+  tab = with_rod()
+  tab.store(:local, "shelf/1-a", old_entry)
+  before = hand.kept(tab)
+  replacement.make(tab)
+  after = hand.kept(tab)
+  for (key, going, coming) in [("ctrl+z", after, before), ("ctrl+shift+z", before, after)] {
+    tidy_up(tab)
+    if not going.is_empty() {
+      tab.set_storage_full(true)
+      tab.press(key)
+      expect hand.notices(tab).any(text => text.contains("There's no room"))
+      expect wire_count(tab) == going.pieces.size and hand.kept(tab) == going
+      tab.set_storage_full(false)
+    }
+
+    tab.press(key)
+    spared = [going].filter(work => not work.is_empty())
+    expect hand.kept(tab) == coming and hand.on_shelf(tab) == spared
+    expect hand.notices(tab).has("The sculpture that you had is in My sculptures.")
+      == not spared.is_empty()
+  }
+}
+
+test "no other Undo or Redo adds to the shelf, or says that it has" {
+  set_time_limit(120s)
+  tab = with_rod()
+  pick(tab, "More", "Start over")
+  add_guess(tab, 200.0)
+  pick(tab, "Wire 1", "Remove it")
+  tidy_up(tab)
+  for button in ["Undo", "Undo", "Redo", "Redo"] { tab.click(button) }
+  expect shelf_of(tab) == [] and hand.notices(tab) == []
+
+  // The rod that this Redo takes away is on the shelf already, so that needs no room.
+  for button in ["Undo", "Undo", "Undo", "Redo", "Undo"] { tab.click(button) }
+  while tab.count(css(".toast")) > 0 { tab.click("Dismiss") }
+  hand.fill_storage(tab)
+  tab.click("Redo")
+  expect wire_count(tab) == 0 and shelf_of(tab) == ["1 wire"] and hand.notices(tab) == []
+}
+
 test "a sculpture is shelved once, for every tab, until I agree to delete it" {
   set_time_limit(120s)
   (tab, other) = (with_rod(), open_still())
