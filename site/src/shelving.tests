@@ -64,8 +64,11 @@ test "changing a shelved sculpture makes it mine, and leaves its copy as it was"
   for y in [200.0, 250.0] { add_guess(tab, y) }
   for button in ["Undo", "Undo", "Undo", "Redo", "Redo", "Redo"] { tab.click(button) }
   tab.reload()
-  expect wire_count(tab) == 3 and shelf_of(tab) == ["2 wires", "1 wire"]
-  visit_shelved(tab, 2)
+
+  // The third Undo shelved the rod with its first guess.
+  expect wire_count(tab) == 3
+  expect hand.on_shelf(tab).map(hand.rows) == [[300.0, 200.0], [200.0, 250.0], [300.0]]
+  visit_shelved(tab, 3)
   expect shows_only_rod(tab)
 }
 

@@ -20,12 +20,16 @@ const no_room_for_unseen = "Your change wasn't saved. Another tab has saved a di
 // A sculpture from elsewhere. Looking at one leaves the sketcher's own as it is.
 pub data Guest { title: Text, work: Sculpture }
 
+// The sketcher's own sculpture at one step. `swaps` counts how often another has taken its place,
+// by Start over or by a change to a guest, so it tells Undo and Redo when they cross one of those.
+data Version { work: Sculpture, swaps: Int = 0 }
+
 live kept =
   storage.slot(own_key, Saved {}, from_text: Saved.read, on.outside_change: follow_other_tab())
 
-pub var own = restored()
+var version = Version { work: restored() }
 pub var guest: Guest? = none
-var history = History<Sculpture>.new()
+var history = History<Version>.new()
 
 // What the browser was keeping when this tab last showed that, or saved.
 var seen = @kept.value
@@ -33,6 +37,7 @@ var seen = @kept.value
 // Whether the latest save was called off, to spare a sculpture that this tab hasn't shown.
 var is_held_back = false
 
+pub live own = @version.work
 pub live work = @guest?.work else @own
 pub live can_undo = @guest is none and @history.can_undo()
 pub live can_redo = @guest is none and @history.can_redo()
@@ -66,7 +71,7 @@ pub fn clear() -> Bool { replace_own(Sculpture(), "You've started over.") }
 fn change_to(take changed: Sculpture) -> Bool {
   moves = news.of_correction(@work, changed)
   if @guest is none {
-    make_own(changed)
+    make_own(Version { ..@version, work: changed })
   } else if not replace_own(changed, "This is your sculpture now.") {
     return false
   }
@@ -75,36 +80,61 @@ fn change_to(take changed: Sculpture) -> Bool {
   true
 }
 
-// The sketcher's sculpture only gives way to another once it's on the shelf.
 fn replace_own(take other: Sculpture, reason: Str) -> Bool {
+  claim if result { make_way returned true }
+
   // A tab that was asleep may not have heard of another's change.
   @kept.read_again()
-  if not (shelve_unseen() and shelf.keep(@own)) {
-    notices.show(no_room, kind: :error, duration: 15s)
-    return false
-  }
-
+  if not make_way() { return false }
   if not @own.is_empty() {
     notices.show("{reason} The one that you had is in My sculptures.", duration: 10s)
   }
 
-  make_own(other)
+  make_own(Version { work: other, swaps: @version.swaps + 1 })
   true
 }
 
-fn make_own(take changed: Sculpture) {
-  @history.record(@own)
-  @own = changed
+// The sketcher's sculpture only gives way to another once it's on the shelf.
+fn make_way() -> Bool {
+  claim if result { shelve_unseen returned true and shelf.keep returned true }
+
+  if shelve_unseen() and shelf.keep(@own) { return true }
+  notices.show(no_room, kind: :error, duration: 15s)
+  false
+}
+
+fn make_own(take changed: Version) {
+  @history.record(@version)
+  @version = changed
   show_own()
   save()
 }
 
 pub fn undo_change() {
-  if @history.undo(edit @own) { save() }
+  var steps = copy @history, earlier = @version
+  if steps.undo(edit earlier) { go_to(earlier, steps) }
 }
 
 pub fn redo_change() {
-  if @history.redo(edit @own) { save() }
+  var steps = copy @history, later = @version
+  if steps.redo(edit later) { go_to(later, steps) }
+}
+
+// If this is refused, the history stays as it was too.
+fn go_to(take other: Version, take steps: History<Version>) {
+  claim before save() { other.swaps == old @version.swaps or make_way returned true }
+
+  if other.swaps != @version.swaps {
+    is_added = not @own.is_empty() and not shelf.has(Saved.of(@own))
+    if not make_way() { return }
+    if is_added {
+      notices.show("The sculpture that you had is in My sculptures.", duration: 10s)
+    }
+  }
+
+  @history = steps
+  @version = other
+  save()
 }
 
 fn save() {
@@ -176,6 +206,6 @@ fn follow_other_tab() {
 
   // Undo would now erase the other tab's work.
   @history.clear()
-  @own = restored()
+  @version = Version { work: restored() }
   @seen = @kept.value
 }

@@ -50,7 +50,8 @@ pub view Help(on.close) {
         </p>
         <p>
           <strong>"My sculptures "</strong>
-          "keeps yours when you start over, or change one that you're visiting."
+          "keeps yours when you start over, or change one that you're visiting, and when you undo "
+          "or redo either. It also keeps one that another tab saved, if this tab saves over it."
         </p>
         <p>
           <strong>"To walk with the pencil in hand, "</strong>
