@@ -149,3 +149,29 @@ test "a drag with Shift held walks, and doesn't draw" {
   draw(tab, [(300.0, 450.0), (500.0, 450.0)])
   expect not shows_rod(tab) and tab.is_enabled("Walk")
 }
+
+type Retreat = notches(Int) | presses(Int) | pinches(Int)
+
+fn Retreat.make(self, tab: BrowserTab) {
+  match self {
+    :notches(count) => for _ in 0..count { tab.scroll_by(stage(), 0.0, 100.0) }
+    :presses(count) => for _ in 0..count { tab.press("-") }
+    :pinches(count) => for _ in 0..count {
+      tab.finger_down(stage(), 240.0, 600.0)
+      tab.finger_down(stage(), 1040.0, 600.0, finger: 2)
+      tab.finger_move(stage(), 620.0, 600.0)
+      tab.finger_move(stage(), 660.0, 600.0, finger: 2)
+      tab.finger_up(finger: 2)
+      tab.finger_up()
+    }
+  }
+}
+
+test "however far I step back from an empty sky, the rod's shadow still works" {
+  set_time_limit(120s)
+  tab = open_still()
+  each(Retreat.notches(45), :notches(90), :presses(200), :pinches(5)).make(tab)
+  draw_wire(tab, rod, rod_shadow)
+  expect tab.texts(css(".tile small")) == []
+  expect hand.depths(hand.kept_wire(tab, 1)).all(depth => 2000.0 < depth < 5000.0)
+}
