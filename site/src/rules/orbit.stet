@@ -1,5 +1,6 @@
 // Walking around the sculpture. Its middle is the pivot, which keeps its place in the picture.
 import vectors { vec3 }
+import ./sculpture { Sculpture }
 import ./space { Angle, Place, mix, wrapped }
 import ./viewpoint { Viewpoint, can_stand_at, home }
 
@@ -7,6 +8,8 @@ const least_tilt = -0.15
 const greatest_tilt = 1.45
 const closest = 300.0
 const furthest = 4000.0
+
+pub fn pivot_of(work: Sculpture, from: Viewpoint) -> Place { work.middle(from) }
 
 // `offset` is where the pivot is, in the viewer's own axes.
 data Orbit { heading: F64, tilt: F64, offset: Place }

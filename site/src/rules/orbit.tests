@@ -1,4 +1,8 @@
 import math { pi }
+import vectors { vec2 }
+import ./samples
+import ./sketch { Sketch }
+import ./stroke { Stroke }
 
 const middle = vec3(60.0, 300.0, 40.0)
 
@@ -29,4 +33,38 @@ test "no walk loses sight of the sculpture" (steps: [(i8, i8, i8)]) {
     from = walk(from, middle, step)
     expect from.see(middle) is some(point) and point.length() < 400.0
   }
+}
+
+// Each move is made over and over, as by a key that's held down.
+test "no walk strays far from where it began, whether or not there's a sculpture" (
+  has_wire: Bool,
+  moves: [(i8, i8, i8)],
+) {
+  var work = Sculpture(), from = home
+  if has_wire {
+    work.add(1, Sketch { line: Stroke.through([vec2(-10.0, 0.0), vec2(10.0, 0.0)]) })
+  }
+
+  for (left, up, zoom) in moves {
+    step = Stride { left: F64(left) / 400.0, up: F64(up) / 400.0, zoom: (F64(zoom) / 200.0).exp() }
+    for _ in 0..30 { from = walk(from, pivot_of(work, from), step) }
+    expect (from.eye - home.place(vec2(0.0, 0.0), 880.0)).length() < 4100.0
+  }
+}
+
+// The last wire may have been far from the middle of the world.
+test "wherever the sky was emptied, a step back goes backward, and the steps come to an end" (
+  setting: samples.Setting,
+  spot: samples.Spot,
+) {
+  start = setting.from()
+  var from = Viewpoint { ..start, eye: start.eye + vec3(spot.point().x, 0.0, spot.point().y) * 6.0 }
+  for count in 0..300 {
+    next = walk(from, pivot_of(Sculpture(), from), Stride { zoom: 0.88 })
+    if count == 0 { expect from.to_local(next.eye).z < 0.0 }
+    if count == 299 { expect (next.eye - from.eye).length() < 0.001 }
+    from = next
+  }
+
+  expect from.eye.length() < 4500.0
 }

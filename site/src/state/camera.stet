@@ -15,7 +15,7 @@ type Move = glide(to: Viewpoint) | sway(radians: F64, seconds: F64)
 pub var from = studio.work.latest_sketch().from
 pub var is_strolling = false
 
-live pivot = studio.work.middle(@from)
+live pivot = orbit.pivot_of(studio.work, @from)
 
 pub fn stand_still() {
   play.stop()
