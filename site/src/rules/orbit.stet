@@ -1,6 +1,7 @@
 // Walking around the sculpture. Its middle is the pivot, which keeps its place in the picture.
-import vectors { vec3 }
+import vectors { vec2, vec3 }
 import ./sculpture { Sculpture }
+import ./sketch
 import ./space { Angle, Place, mix, wrapped }
 import ./viewpoint { Viewpoint, can_stand_at, home }
 
@@ -9,7 +10,19 @@ const greatest_tilt = 1.45
 const closest = 300.0
 const furthest = 4000.0
 
-pub fn pivot_of(work: Sculpture, from: Viewpoint) -> Place { work.middle(from) }
+// An empty sky's pivot has to stay put, or no step would bring the eye any nearer to a limit.
+const empty_pivot = home.place(vec2(0.0, 0.0), sketch.usual_depth)
+
+pub fn pivot_of(work: Sculpture, from: Viewpoint) -> Place {
+  if not work.is_empty() { return work.middle(from) }
+
+  // The last wire may have left the eye past that, where a step away from it would go forward.
+  if from.to_local(empty_pivot).z >= closest {
+    empty_pivot
+  } else {
+    from.place(vec2(0.0, 0.0), closest)
+  }
+}
 
 // `offset` is where the pivot is, in the viewer's own axes.
 data Orbit { heading: F64, tilt: F64, offset: Place }
