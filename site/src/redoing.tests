@@ -1,4 +1,4 @@
-import test_tabs { BrowserTab }
+import test_tabs { BrowserTab, role }
 import ./hand {
   draw, draw_wire, mark_at, open_still, pick, post, prompt, rod, rod_shadow, wire_count,
 }
@@ -139,4 +139,19 @@ test "a second try at a shadow isn't a new line, so calling it off leaves nothin
   tab.click("Try the shadow again")
   tab.press("escape")
   expect tab.is_disabled("Redo")
+}
+
+test "a wire's menu closes when Redo brings back a line, which is seen from where it was drawn" {
+  set_time_limit(120s)
+  tab = hand.with_rod()
+  for _ in 0..6 { tab.press("left") }
+  draw(tab, post)
+  tab.press("escape")
+  tab.click("Wire 1")
+  expect tab.count(role(:menu)) == 1
+  tab.press("ctrl+shift+z")
+  expect tab.count(role(:menu)) == 0 and prompt(tab) == asking_for_shadow
+  expect mark_at(tab, 600.0, 220.0) == :flat_line and mark_at(tab, 442.0, 300.0) == :nothing
+  tab.click("Just guess")
+  expect wire_count(tab) == 2
 }
