@@ -155,3 +155,19 @@ test "a wire's menu closes when Redo brings back a line, which is seen from wher
   tab.click("Just guess")
   expect wire_count(tab) == 2
 }
+
+test "every menu closes when a line comes back, and the keys go on working" {
+  set_time_limit(120s)
+  tab = hand.with_rod()
+  draw(tab, post)
+  menus = test_tabs.css("[aria-haspopup]")
+  expect tab.count(menus) == 5
+  for menu in ["Wire 1", "Examples", "Share", "More", "Metal"] {
+    tab.press("escape")
+    expect prompt(tab) != asking_for_shadow
+    tab.click(menu)
+    expect tab.count(role(:menu)) == 1
+    tab.press("ctrl+shift+z")
+    expect tab.count(role(:menu)) == 0 and prompt(tab) == asking_for_shadow
+  }
+}
