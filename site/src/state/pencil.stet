@@ -1,5 +1,6 @@
 // Takes the sketcher through a wire's two strokes, and any that touch up its shadow.
 import extra/undo { History }
+import widgets/menus
 import ../rules/draft { Draft, shortest_shadow }
 import ../rules/sculpture { Piece }
 import ../rules/sketch { End, Metal, Sketch }
@@ -95,6 +96,8 @@ fn end_shadow(take it: Draft, point: Point) {
 }
 
 fn await_shadow(take it: Draft) {
+  // Disabling a menu's button doesn't stop one that's open from moving the view or changing a wire.
+  menus.close_menu()
   it.sketch.shadow = Stroke()
   @current = Draft { ..it, step: :awaiting_shadow }
 }
