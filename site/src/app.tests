@@ -42,6 +42,7 @@ test "the help can be read while a wire waits for its shadow" {
   tab.click("More")
   tab.click("How it works")
   expect tab.has_text(css("dialog"), "Follow the rays.")
+  expect tab.has_text(css("dialog"), "from under the line's start, the same way round")
   expect ["Touch up a shadow", "unhook that end", "a loose end", "Open the ring"].all(
     words => tab.has_text(css("dialog"), words)
   )

@@ -18,6 +18,7 @@ pub view Help(on.close) {
         <p>
           <strong>"Follow the rays. "</strong>
           "Draw the shadow in one stroke, from either end, and turn back wherever the wire does. "
+          "It's surest when drawn from under the line's start, the same way round. "
           "Lower on the page is nearer. Try a zigzag with a looping shadow."
         </p>
         <p>
@@ -28,7 +29,7 @@ pub view Help(on.close) {
         <p>
           <strong>"Touch up a shadow "</strong>
           "with a stroke that meets it. If both ends do, it replaces the part between them, and a "
-          "short stroke takes the short way if there is one. If one does, it replaces the shorter "
+          "short stroke takes the short way. If just one end does, it replaces the shorter "
           "side, which lengthens the shadow or swings its end. "
           "Go on until Done or Escape."
         </p>
