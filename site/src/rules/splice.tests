@@ -197,10 +197,8 @@ test "the rest of a shadow stays as drawn, all of the stroke is used, and there'
 
   // Besides the stroke, only the two spots that it meets are new, and a point for each whole step
   // of the way to one that's on a further strand.
-  gaps = joins(shadow, patch, false).map(spot => {
-    min((spot - patch.points[0]).length(), (spot - patch.points[patch.size() - 1]).length())
-  })
-
+  (spots, tips) = (joins(shadow, patch, false), [patch.points[0], patch.points[patch.size() - 1]])
+  gaps = List.filled_by(spots.size, at => (spots[at] - tips[at]).length())
   expect gaps.all(gap => gap <= 18.0)
   (head, tail) = (shared_start(points, result), shared_start(points.reversed(), result.reversed()))
   expect result.size
