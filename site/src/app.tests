@@ -53,8 +53,7 @@ test "the help can be read while a wire waits for its shadow" {
 }
 
 test "a wire keeps its shape when the window changes, and the controls fit a phone" {
-  tab = hand.open_still()
-  hand.draw_wire(tab, hand.rod, hand.rod_shadow)
+  tab = hand.with_rod()
 
   // The picture is now three fifths of the size, about a middle at (180, 360).
   tab.resize(360, 720, pixel_ratio: 2.0)

@@ -1,8 +1,8 @@
 import test_tabs { BrowserTab, css }
 import vectors { vec2 }
 import ./hand {
-  Pixel, depth_at, depths, diamond, diamond_shadow, draw, draw_wire, kept, kept_wire, mark_at,
-  open_still, pick, with_ring,
+  Pixel, add_guess, depth_at, depths, diamond, diamond_shadow, draw, draw_guess, draw_wire,
+  has_dark_line_at, kept, kept_wire, mark_at, open_still, pick, with_ring, with_rod,
 }
 import ./rules/frame { Frame }
 import ./rules/wire { Wire }
@@ -24,9 +24,7 @@ fn has_ends_at(hung: Wire, start: F64, end: F64) -> Bool {
 
 // Whether the picture has a dark ring around this pixel.
 fn is_ringed(tab: BrowserTab, x: F64, y: F64) -> Bool {
-  [-12.0, 11.0].all(offset => {
-    tab.color_at(hand.stage(), x + offset, y) == test_tabs.TestColor { r: 35, g: 42, b: 85, a: 255 }
-  })
+  [-12.0, 11.0].all(offset => has_dark_line_at(tab, x + offset, y))
 }
 
 fn says_closed(tab: BrowserTab) -> Bool { tab.has_text(css(".prompt"), "closed into a ring") }
@@ -47,9 +45,7 @@ test "a line that ends by its start closes, and is the same ring after a reload 
   // Each page saves its own copy once there's a change.
   tab.reload()
   for page in [tab, open_still(hand.link_from(tab), browser: "friend")] {
-    page.click("Draw")
-    draw(page, [(200.0, 200.0), (300.0, 200.0)])
-    page.click("Just guess")
+    add_guess(page, 200.0)
     expect kept_wire(page, 1) == ring
   }
 }
@@ -66,8 +62,7 @@ test "a line that ends further off is an open wire" {
 
 test "a line that never got 30 from its start isn't a ring" {
   tab = open_still()
-  draw(tab, [(600.0, 300.0), (620.0, 300.0), (610.0, 305.0)])
-  tab.click("Just guess")
+  draw_guess(tab, [(600.0, 300.0), (620.0, 300.0), (610.0, 305.0)])
   drawn = kept_wire(tab, 1).sketch
   expect not drawn.is_ring and drawn.point_at(:end) == vec2(-30.0, -95.0)
 }
@@ -75,8 +70,7 @@ test "a line that never got 30 from its start isn't a ring" {
 test "a ring stays one with no shadow, a redrawn one or a touched-up one" {
   set_time_limit(120s)
   tab = open_still()
-  draw(tab, diamond)
-  tab.click("Just guess")
+  draw_guess(tab, diamond)
   expect kept_wire(tab, 1).sketch.is_ring and tab.has_text("Wire 1", "100% guess")
   pick(tab, "Wire 1", "Redraw its shadow")
   expect says_closed(tab)
@@ -92,8 +86,7 @@ test "a ring stays one with no shadow, a redrawn one or a touched-up one" {
 
 test "a ring that starts on a wire has its joint there, and is still a ring when it's unhooked" {
   set_time_limit(120s)
-  tab = open_still()
-  draw_wire(tab, hand.rod, hand.rod_shadow)
+  tab = with_rod()
   draw_wire(tab, hoop, hoop_shadow)
   ring = kept_wire(tab, 2)
   expect is_closed(ring) and ring.percent_guessed() == 0 and ring.sketch.hangs_on(1)
@@ -106,8 +99,7 @@ test "a ring that starts on a wire has its joint there, and is still a ring when
 }
 
 test "the pen is shown where it will close, in place of where it would hook on" {
-  tab = open_still()
-  draw_wire(tab, hand.rod, hand.rod_shadow)
+  tab = with_rod()
   hand.begin(tab, [(600.0, 283.0), (600.0, 200.0), (680.0, 200.0), (620.0, 290.0)])
   expect is_ringed(tab, 620.0, 300.0) and not is_ringed(tab, 600.0, 283.0)
   tab.point_at(hand.stage(), 600.0, 295.0)
@@ -121,9 +113,7 @@ test "the shelf keeps a ring closed, and an opened one open" {
   ring = kept_wire(tab, 1)
   pick(tab, "More", "Start over")
   pick(tab, "My sculptures", css(".shelf .entry"))
-  tab.click("Draw")
-  draw(tab, [(200.0, 200.0), (300.0, 200.0)])
-  tab.click("Just guess")
+  add_guess(tab, 200.0)
   expect kept_wire(tab, 1) == ring
 }
 
@@ -152,8 +142,7 @@ test "opening a ring is one step, and gives the same wire before its shadow as a
 
 test "opening a waiting ring by keyboard is a step of its own, and its end isn't hooked" {
   set_time_limit(120s)
-  tab = open_still()
-  draw_wire(tab, hand.rod, hand.rod_shadow)
+  tab = with_rod()
   draw(tab, hoop)
   tab.press_in(open, "enter")
   tab.press("ctrl+z")
@@ -169,8 +158,7 @@ test "opening a waiting ring by keyboard is a step of its own, and its end isn't
 test "opening a ring from its menu by keyboard takes along what hangs on it, in one step" {
   set_time_limit(120s)
   tab = with_ring()
-  draw(tab, [(646.0, 195.0), (760.0, 160.0)])
-  tab.click("Just guess")
+  draw_guess(tab, [(646.0, 195.0), (760.0, 160.0)])
   before = kept(tab)
   tab.press_in("Wire 1", "enter")
   for key in ["o", "enter"] { tab.press(key) }

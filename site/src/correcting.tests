@@ -2,8 +2,8 @@
 import json
 import test_tabs { BrowserTab, css }
 import ./hand {
-  depths, draw, draw_wire, far_shadow, kept, kept_wire, mark_at, near_shadow, open_still, pick,
-  post, post_shadow, rod, rod_shadow, wire_count, with_post,
+  depths, draw, draw_guess, draw_wire, far_shadow, kept, kept_wire, mark_at, near_shadow,
+  open_still, pick, post, post_shadow, wire_count, with_post, with_rod,
 }
 import ./rules/examples { Example }
 import ./rules/saved
@@ -41,11 +41,9 @@ test "a post slides with its rod, a flag with its post, and two Undos put all th
 
 test "a post that was drawn from above comes loose where it is, until Undo" {
   set_time_limit(120s)
-  tab = open_still()
-  draw_wire(tab, rod, rod_shadow)
+  tab = with_rod()
   for _ in 0..4 { tab.press("up") }
-  draw(tab, post)
-  tab.click("Just guess")
+  draw_guess(tab, post)
   hooked = kept_wire(tab, 2)
   expect hooked.sketch.hangs_on(1)
   reshadow(tab, "Wire 1", near_shadow)
@@ -131,8 +129,7 @@ test "a loose end follows a new shadow, but stays loose if that's called off" {
 
 test "removing a balloon's basket moves none of its hoops, and shelves my rod" {
   set_time_limit(120s)
-  tab = open_still()
-  draw_wire(tab, rod, rod_shadow)
+  tab = with_rod()
   mine = kept(tab)
   pick(tab, "Examples", "A balloon")
   pick(tab, "Wire 1", "Remove it")

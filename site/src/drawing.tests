@@ -1,6 +1,7 @@
 import test_tabs
 import ./hand {
-  draw, draw_wire, half_shadow, is_guess_near, mark_at, prompt, rod, rod_shadow, stage, wire_count,
+  draw, draw_guess, draw_wire, half_shadow, is_guess_near, mark_at, prompt, rod, rod_shadow, stage,
+  wire_count,
 }
 
 with test_tabs
@@ -48,8 +49,7 @@ test "a wire that has no shadow yet can be discarded, or left to a guess" {
   tab.click("Discard the wire")
   expect mark_at(tab, 600.0, 300.0) == :nothing and wire_count(tab) == 0
 
-  draw(tab, rod)
-  tab.click("Just guess")
+  draw_guess(tab, rod)
   expect is_guess_near(tab, 500.0, 300.0) and wire_count(tab) == 1
 }
 

@@ -1,6 +1,7 @@
 import test_tabs { css }
 import ./hand {
   draw, draw_wire, half_shadow, is_guess_near, mark_at, open_still, rod, rod_shadow, wire_count,
+  with_rod,
 }
 
 with test_tabs
@@ -40,8 +41,7 @@ test "a second try at a shadow replaces the first, and can be called off or undo
 }
 
 test "each wire keeps its own metal, and its own viewpoint" {
-  tab = open_still()
-  draw_wire(tab, rod, rod_shadow)
+  tab = with_rod()
   for key in ["left", "left", "left"] { tab.press(key) }
   draw(tab, [(300.0, 200.0), (400.0, 100.0)])
   tab.click("Metal")
@@ -55,8 +55,7 @@ test "each wire keeps its own metal, and its own viewpoint" {
 }
 
 test "a wire passes in front of another if its shadow was drawn lower, and behind if higher" {
-  tab = open_still()
-  draw_wire(tab, rod, rod_shadow)
+  tab = with_rod()
   tab.click("Metal")
   tab.click("Verdigris")
   draw_wire(tab, [(600.0, 240.0), (600.0, 360.0)], [(749.0, 660.0), (711.0, 660.0)])

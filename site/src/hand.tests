@@ -79,10 +79,15 @@ pub fn draw_wire(tab: BrowserTab, line: [Pixel], shadow: [Pixel]) {
   draw(tab, shadow)
 }
 
+pub fn draw_guess(tab: BrowserTab, line: [Pixel]) {
+  draw(tab, line)
+  tab.click("Just guess")
+}
+
+// Picks up the pencil, and draws a short level wire that's clear of the rod.
 pub fn add_guess(tab: BrowserTab, y: F64) {
   tab.click("Draw")
-  draw(tab, [(200.0, y), (300.0, y)])
-  tab.click("Just guess")
+  draw_guess(tab, [(200.0, y), (300.0, y)])
 }
 
 pub fn with_rod() -> BrowserTab {
@@ -98,8 +103,7 @@ pub fn with_ring() -> BrowserTab {
 }
 
 pub fn with_post(shadow: [Pixel]) -> BrowserTab {
-  tab = open_still()
-  draw_wire(tab, rod, rod_shadow)
+  tab = with_rod()
   draw_wire(tab, post, shadow)
   tab
 }
@@ -194,6 +198,22 @@ pub fn mark_at(tab: BrowserTab, x: F64, y: F64) -> Mark {
   if color.r > color.b and color.b > color.g + 40 { return :guess }
   if color.r > color.g + 25 and color.g > color.b { return :copper }
   if color.g > color.r + 25 { :green } else { :other }
+}
+
+// Whether the rod shows just where it was drawn.
+pub fn shows_rod(tab: BrowserTab) -> Bool {
+  [442.0, 758.0].all(x => mark_at(tab, x, 300.0) == :copper)
+    and [432.0, 768.0].all(x => mark_at(tab, x, 300.0) == :nothing)
+}
+
+// Whether it's also the only wire, and has no guess.
+pub fn shows_only_rod(tab: BrowserTab) -> Bool {
+  wire_count(tab) == 1 and tab.count(css(".tile small")) == 0 and shows_rod(tab)
+}
+
+// A shadow that's being touched up has this color, and so do the marks that guide the pen.
+pub fn has_dark_line_at(tab: BrowserTab, x: F64, y: F64) -> Bool {
+  tab.color_at(stage(), x, y) == test_tabs.TestColor { r: 35, g: 42, b: 85, a: 255 }
 }
 
 // Whether the picture has the ring of a loose end around this pixel.

@@ -1,5 +1,7 @@
 import test_tabs
-import ./hand { draw, draw_wire, mark_at, open_still, slant, slant_shadow, stage }
+import ./hand {
+  draw, draw_guess, draw_wire, mark_at, open_still, slant, slant_shadow, stage, with_rod,
+}
 
 with test_tabs
 
@@ -15,8 +17,7 @@ test "a ring shows where a line would hook on" {
 test "a hooked wire is still on its hook when it's seen from the side" {
   tab = open_still()
   draw_wire(tab, slant, slant_shadow)
-  draw(tab, [(452.0, 348.0), (462.0, 400.0)])
-  tab.click("Just guess")
+  draw_guess(tab, [(452.0, 348.0), (462.0, 400.0)])
 
   // The rod's near end is at (865, 338) from there. The middle of the picture is where a wire with
   // no hook would have hung.
@@ -26,8 +27,7 @@ test "a hooked wire is still on its hook when it's seen from the side" {
 }
 
 test "a click that slips by a pixel beside a wire isn't a line" {
-  tab = open_still()
-  draw_wire(tab, hand.rod, hand.rod_shadow)
+  tab = with_rod()
   draw(tab, [(600.0, 310.0), (601.0, 310.0)])
   expect hand.prompt(tab) == "Walk around it, or draw another"
 }
@@ -55,8 +55,7 @@ test "a line hooks onto a long wire that was drawn end on" {
   draw(tab, [(300.0, 450.0), (562.0, 450.0)])
   tab.click("Draw")
   expect mark_at(tab, 670.0, 312.0) == :copper
-  draw(tab, [(670.0, 312.0), (670.0, 200.0)])
-  tab.click("Just guess")
+  draw_guess(tab, [(670.0, 312.0), (670.0, 200.0)])
   tab.reload()
   expect hand.kept_wire(tab, 2).sketch.hangs_on(1)
 }
@@ -76,8 +75,7 @@ test "a shadow that explains a free wire explains it just as well when it's hook
 }
 
 test "an old wire that its hook held back is freed by a new shadow" {
-  tab = open_still()
-  draw_wire(tab, hand.rod, hand.rod_shadow)
+  tab = with_rod()
   draw_wire(tab, steep, steep_shadow)
   text = tab.stored(:local, "sculpture") else panic("it was saved")
   tab.store(:local, "sculpture", text.replace(`,"is_always_tethered":false`, ""))

@@ -1,6 +1,8 @@
 import json
 import test_tabs
-import ./hand { draw, draw_wire, mark_at, open_still, rod, rod_shadow, wire_count }
+import ./hand {
+  draw, draw_guess, draw_wire, mark_at, open_still, rod, rod_shadow, wire_count, with_rod,
+}
 import ./rules/saved { Saved, SavedStroke, SavedWire }
 
 with test_tabs
@@ -15,8 +17,7 @@ test "after a reload, the sculpture shows from where its newest wire was drawn" 
 }
 
 test "Undo and Redo are saved too" {
-  tab = open_still()
-  draw_wire(tab, rod, rod_shadow)
+  tab = with_rod()
   tab.click("Undo")
   expect wire_count(open_still()) == 0
   tab.click("Redo")
@@ -41,8 +42,7 @@ test "two tabs work on one sculpture, and neither can undo the other's wire" {
 
 // The first version let a pen that was dragged far below a low eye's window go on drawing.
 test "a sculpture isn't lost because the end of one old line is under the clouds" {
-  tab = open_still()
-  draw_wire(tab, rod, rod_shadow)
+  tab = with_rod()
   var kept = json.decode<Saved>(tab.stored(:local, "sculpture") else panic("it was saved"))
   line = SavedStroke { x: 0, y: 0, moves: List.filled_by(420, at => u8(128 + at % 2 * 24)) }
   kept.wires.push(SavedWire { ..kept.wires[0], eye: (0.0, 90.0, -860.0), tilt: 0.0, line })
@@ -66,8 +66,7 @@ test "a new shadow is called off if another tab hangs a wire on the old one" {
   draw_wire(first, rod, hand.half_shadow)
   first.click("Try the shadow again")
   hand.begin(first, rod_shadow)
-  draw(second, [(500.0, 300.0), (500.0, 200.0)])
-  second.click("Just guess")
+  draw_guess(second, [(500.0, 300.0), (500.0, 200.0)])
   first.pointer_up()
   expect wire_count(first) == 2 and mark_at(first, 460.0, 300.0) == :copper
   expect first.texts(test_tabs.css(".tile small")) == ["50% guess", "100% guess"]
@@ -79,8 +78,7 @@ test "a wire keeps its number through a new shadow, a removal and a reload" {
   draw_wire(tab, [(200.0, 200.0), (300.0, 200.0)], rod_shadow)
   draw_wire(tab, rod, rod_shadow)
   for key in ["right", "right"] { tab.press(key) }
-  draw(tab, [(900.0, 200.0), (1000.0, 200.0)])
-  tab.click("Just guess")
+  draw_guess(tab, [(900.0, 200.0), (1000.0, 200.0)])
   hand.pick(tab, "Wire 2", "Redraw its shadow")
   draw(tab, hand.half_shadow)
   hand.pick(tab, "Wire 1", "Remove it")

@@ -1,6 +1,6 @@
 import test_tabs { BrowserTab, css, wait }
 import vectors { vec2 }
-import ./hand { draw_wire, open_still, pick, rod, rod_shadow, stroke_by_finger }
+import ./hand { pick, stroke_by_finger, with_rod }
 import ./rules/frame { Frame }
 import ./rules/space { Point }
 
@@ -13,8 +13,7 @@ fn start_over_and_undo(tab: BrowserTab) {
 
 test "a notice that's repeated shows once, and for all of its time" {
   set_time_limit(120s)
-  tab = open_still()
-  draw_wire(tab, rod, rod_shadow)
+  tab = with_rod()
   start_over_and_undo(tab)
   wait(8s)
   start_over_and_undo(tab)
@@ -28,8 +27,7 @@ test "a notice that's repeated shows once, and for all of its time" {
 
 test "notices keep off the shelf, however long it is" {
   set_time_limit(120s)
-  tab = open_still()
-  draw_wire(tab, rod, rod_shadow)
+  tab = with_rod()
   pick(tab, "Share", "Copy a link")
   pick(tab, "More", "Start over")
   entry =

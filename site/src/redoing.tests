@@ -1,6 +1,7 @@
 import test_tabs { BrowserTab, role }
 import ./hand {
-  draw, draw_wire, mark_at, open_still, pick, post, prompt, rod, rod_shadow, wire_count,
+  draw, draw_guess, draw_wire, mark_at, open_still, pick, post, prompt, rod, rod_shadow, wire_count,
+  with_rod,
 }
 
 with test_tabs
@@ -19,8 +20,7 @@ test "Redo brings back a line that Undo dropped before its shadow" {
 }
 
 test "a hooked line comes back with its view and its sun, and is still hooked" {
-  tab = open_still()
-  draw_wire(tab, rod, rod_shadow)
+  tab = with_rod()
   draw(tab, post)
   for key in ["escape", "left", "shift+down"] { tab.press(key) }
   expect tab.is_visible("Sun 62° up") and mark_at(tab, 758.0, 300.0) == :nothing
@@ -84,8 +84,7 @@ test "however a line is dropped, Redo leads to the very wire that it would have 
   fickle.press("ctrl+shift+z")
   for tab in [steady, fickle] {
     draw(tab, rod_shadow)
-    draw(tab, [(200.0, 200.0), (300.0, 200.0)])
-    tab.click("Just guess")
+    draw_guess(tab, [(200.0, 200.0), (300.0, 200.0)])
   }
 
   kept = steady.stored(:local, "sculpture") else panic("it was saved")
@@ -111,8 +110,7 @@ test "Redo forgets a line once another is begun, or the sculpture on show change
   set_time_limit(120s)
   ending =
     each(Ending.another_line, :undo, :removal, :other_tab, :example, :link_to_itself, :reload)
-  tab = open_still()
-  draw_wire(tab, rod, rod_shadow)
+  tab = with_rod()
   draw(tab, post)
   tab.press("escape")
   expect tab.is_enabled("Redo")
@@ -143,7 +141,7 @@ test "a second try at a shadow isn't a new line, so calling it off leaves nothin
 
 test "a wire's menu closes when Redo brings back a line, which is seen from where it was drawn" {
   set_time_limit(120s)
-  tab = hand.with_rod()
+  tab = with_rod()
   for _ in 0..6 { tab.press("left") }
   draw(tab, post)
   tab.press("escape")
@@ -158,7 +156,7 @@ test "a wire's menu closes when Redo brings back a line, which is seen from wher
 
 test "every menu closes when a line comes back, and the keys go on working" {
   set_time_limit(120s)
-  tab = hand.with_rod()
+  tab = with_rod()
   draw(tab, post)
   menus = test_tabs.css("[aria-haspopup]")
   expect tab.count(menus) == 5

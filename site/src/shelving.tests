@@ -3,8 +3,8 @@ import math { tau }
 import test_tabs { BrowserTab, css }
 import vectors { vec2 }
 import ./hand {
-  add_guess, delete, draw, mark_at, open_still, pick, prompt, shelf_of, visit_shelved, wire_count,
-  with_rod,
+  add_guess, delete, draw, mark_at, open_still, pick, prompt, shelf_of, shows_only_rod,
+  visit_shelved, wire_count, with_rod,
 }
 import ./rules/golden
 import ./rules/sculpture { Sculpture }
@@ -13,13 +13,6 @@ import ./rules/sketch { Sketch }
 import ./rules/stroke { Stroke }
 
 with test_tabs
-
-fn shows_only_rod(tab: BrowserTab) -> Bool {
-  wire_count(tab) == 1
-    and tab.count(css(".tile small")) == 0
-    and [442.0, 758.0].all(x => mark_at(tab, x, 300.0) == :copper)
-    and [432.0, 768.0].all(x => mark_at(tab, x, 300.0) == :nothing)
-}
 
 test "after drawing on an example and reloading, my sculpture is on the shelf" {
   set_time_limit(120s)

@@ -1,8 +1,8 @@
 import test_tabs { BrowserTab, css }
 import vectors { vec2 }
 import ./hand {
-  depths, draw, draw_wire, is_guess_near, kept, kept_wire, mark_at, notices, open_still, pick,
-  prompt, rod, rod_shadow, with_post,
+  depths, draw, draw_wire, has_dark_line_at, is_guess_near, kept, kept_wire, mark_at, notices,
+  open_still, pick, prompt, rod, with_post, with_rod,
 }
 import ./rules/wire { Wire }
 
@@ -13,14 +13,9 @@ const bulge: List<hand.Pixel> = [(620.0, 560.0), (710.0, 600.0), (780.0, 560.0)]
 const swing: List<hand.Pixel> = [(780.0, 560.0), (852.0, 606.0)]
 
 fn touching_up_rod() -> BrowserTab {
-  tab = open_still()
-  draw_wire(tab, rod, rod_shadow)
+  tab = with_rod()
   pick(tab, "Wire 1", touch_up)
   tab
-}
-
-fn has_dark_line_at(tab: BrowserTab, x: F64, y: F64) -> Bool {
-  tab.color_at(hand.stage(), x, y) == test_tabs.TestColor { r: 35, g: 42, b: 85, a: 255 }
 }
 
 // Each point is matched to the nearest of the shadow's, so even the plain rod varies a little.
@@ -187,8 +182,7 @@ test "two tabs touch up one shadow, and a stroke that's overtaken is dropped" {
 }
 
 test "touching up begins and ends by keyboard" {
-  tab = open_still()
-  draw_wire(tab, rod, rod_shadow)
+  tab = with_rod()
   tab.press_in("Wire 1", "enter")
   for key in ["down", "enter"] { tab.press(key) }
   expect prompt(tab) == touch_up and tab.is_focused("Done")
@@ -197,8 +191,7 @@ test "touching up begins and ends by keyboard" {
 }
 
 test "a wire in front doesn't hide the shadow that's being touched up" {
-  tab = open_still()
-  draw_wire(tab, rod, rod_shadow)
+  tab = with_rod()
   draw_wire(tab, [(650.0, 520.0), (650.0, 600.0)], [(680.0, 690.0), (660.0, 690.0)])
   expect mark_at(tab, 650.0, 560.0) == :copper
   pick(tab, "Wire 1", touch_up)

@@ -1,7 +1,6 @@
 import test_tabs { BrowserTab, css }
 import ./hand {
-  depths, draw, draw_wire, far_shadow, kept, kept_wire, open_still, pick, post, rod, rod_shadow,
-  with_post,
+  depths, draw, draw_guess, far_shadow, kept, kept_wire, pick, post, with_post, with_rod,
 }
 
 with test_tabs
@@ -41,8 +40,7 @@ const arch: List<hand.Pixel> = [(700.0, 300.0), (600.0, 180.0), (500.0, 300.0)]
 
 test "only a held end is offered, and the page shows which it is" {
   set_time_limit(120s)
-  tab = open_still()
-  draw_wire(tab, rod, rod_shadow)
+  tab = with_rod()
   draw(tab, arch)
   expect offers(tab) == ["Unhook its start", "Unhook its end"]
   expect tags(tab) == [("its start", 700.0, 300.0), ("its end", 500.0, 300.0)]
@@ -60,8 +58,7 @@ test "only a held end is offered, and the page shows which it is" {
 
 test "unhooking a waiting line is a step of its own, which leaves the sun and the metal alone" {
   set_time_limit(120s)
-  tab = open_still()
-  draw_wire(tab, rod, rod_shadow)
+  tab = with_rod()
   draw(tab, arch)
   tab.press_in("Unhook its end", "enter")
   tab.press("shift+down")
@@ -85,8 +82,7 @@ test "unhooking a waiting line is a step of its own, which leaves the sun and th
 test "unhooking a post by keyboard takes its flag with it, in one step" {
   set_time_limit(120s)
   tab = with_post(hand.post_shadow)
-  draw(tab, [(600.0, 260.0), (700.0, 240.0)])
-  tab.click("Just guess")
+  draw_guess(tab, [(600.0, 260.0), (700.0, 240.0)])
   pick(tab, "Wire 2", "Redraw its shadow")
   draw(tab, far_shadow)
   before = kept(tab)

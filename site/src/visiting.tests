@@ -3,7 +3,8 @@ import json
 import test_tabs
 import vectors { vec2 }
 import ./hand {
-  draw, draw_wire, link_from, mark_at, open_still, pick, prompt, rod, rod_shadow, wire_count,
+  add_guess, draw, draw_wire, link_from, mark_at, open_still, pick, prompt, rod, rod_shadow,
+  wire_count, with_rod,
 }
 import ./rules/saved
 import ./rules/sculpture { Sculpture }
@@ -13,8 +14,7 @@ import ./rules/stroke { Stroke }
 with test_tabs
 
 test "looking at examples leaves one's own sculpture alone" {
-  tab = open_still()
-  draw_wire(tab, rod, rod_shadow)
+  tab = with_rod()
   pick(tab, "Examples", "A balloon")
   expect prompt(tab) == "A balloon" and wire_count(tab) == 4
   tab.click("Back to mine")
@@ -27,12 +27,9 @@ test "looking at examples leaves one's own sculpture alone" {
 }
 
 test "drawing on an example adopts it, and Undo brings one's own back" {
-  tab = open_still()
-  draw_wire(tab, rod, rod_shadow)
+  tab = with_rod()
   pick(tab, "Examples", "A balloon")
-  tab.click("Draw")
-  draw(tab, [(200.0, 200.0), (300.0, 200.0)])
-  tab.click("Just guess")
+  add_guess(tab, 200.0)
   expect wire_count(tab) == 5 and not tab.is_visible("Back to mine")
   tab.click("Undo")
   tab.click("As drawn")
@@ -40,8 +37,7 @@ test "drawing on an example adopts it, and Undo brings one's own back" {
 }
 
 test "starting over can be undone" {
-  tab = open_still()
-  draw_wire(tab, rod, rod_shadow)
+  tab = with_rod()
   pick(tab, "More", "Start over")
   expect wire_count(tab) == 0 and prompt(tab) == "Draw a wire in the air"
   tab.click("Undo")
@@ -75,8 +71,7 @@ test "a wire that's drawn at the side of a wide window shows on a friend's phone
 }
 
 test "a link that was cut short says so, and harms nothing" {
-  tab = open_still()
-  draw_wire(tab, rod, rod_shadow)
+  tab = with_rod()
   tab.visit(link_from(tab).first_bytes(200))
   expect tab.is_visible("That link is damaged, or was cut short.") and wire_count(tab) == 1
 }
@@ -106,8 +101,7 @@ test "a kept sculpture whose hook is off its wire opens with both wires free" {
 }
 
 test "a saved picture is a PNG of the window's size" {
-  tab = open_still()
-  draw_wire(tab, rod, rod_shadow)
+  tab = with_rod()
   pick(tab, "Share", "Save a picture")
   expect test_tabs.becomes_true(5s, () => tab.downloads().size == 1)
   file = tab.downloads()[0]
@@ -117,8 +111,7 @@ test "a saved picture is a PNG of the window's size" {
 }
 
 test "opening a link to one's own sculpture drops a line that was waiting for its shadow" {
-  tab = open_still()
-  draw_wire(tab, rod, rod_shadow)
+  tab = with_rod()
   link = link_from(tab)
   draw(tab, [(200.0, 200.0), (300.0, 200.0)])
   tab.visit(link)

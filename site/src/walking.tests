@@ -1,14 +1,12 @@
 import json
 import test_tabs { BrowserTab, css, open_tab, wait }
-import ./hand { draw, draw_wire, mark_at, open_still, rod, rod_shadow, stage, wire_count }
+import ./hand {
+  draw, draw_guess, draw_wire, mark_at, open_still, rod, rod_shadow, shows_rod, stage, wire_count,
+  with_rod,
+}
 import ./rules/saved { Saved }
 
 with test_tabs
-
-fn shows_rod(tab: BrowserTab) -> Bool {
-  [442.0, 758.0].all(x => mark_at(tab, x, 300.0) == :copper)
-    and [432.0, 768.0].all(x => mark_at(tab, x, 300.0) == :nothing)
-}
 
 test "from the side, the end whose shadow was drawn lower is the nearer one" {
   tab = open_still()
@@ -26,8 +24,7 @@ test "from the side, the end whose shadow was drawn lower is the nearer one" {
 }
 
 test "As drawn comes back from any walk" {
-  tab = open_still()
-  draw_wire(tab, rod, rod_shadow)
+  tab = with_rod()
   for key in ["left", "left", "left", "up", "-"] { tab.press(key) }
   expect not shows_rod(tab)
   tab.click("As drawn")
@@ -72,8 +69,7 @@ test "a glide ends exactly at the wire's viewpoint and sun, wherever it starts" 
   wait(600ms)
   for button in way_back.split(';') { tab.click(button) }
   wait(2s)
-  draw(tab, [(200.0, 200.0), (300.0, 200.0)])
-  tab.click("Just guess")
+  draw_guess(tab, [(200.0, 200.0), (300.0, 200.0)])
 
   kept = json.decode<Saved>(tab.stored(:local, "sculpture") else panic("it was saved"))
   stands = kept.wires.map(wire => (wire.eye, wire.heading, wire.tilt, wire.sun))
@@ -99,9 +95,8 @@ test "the view leans to show a new wire, and comes back" {
 }
 
 test "a stroll goes on until the pencil touches the picture" {
-  tab = open_still()
+  tab = with_rod()
   tab.set_frame_rate(5)
-  draw_wire(tab, rod, rod_shadow)
   tab.click("Stroll")
   wait(2s)
   expect not shows_rod(tab) and tab.attribute("Stroll", "aria-pressed") == "true"
@@ -121,8 +116,7 @@ test "the view stays put while a wire waits for its shadow" {
 }
 
 test "Escape in the middle of a stroke drops it, and the rest of the drag does nothing" {
-  tab = open_still()
-  draw_wire(tab, rod, rod_shadow)
+  tab = with_rod()
   hand.begin(tab, [(300.0, 200.0), (400.0, 200.0)])
   tab.press("escape")
   tab.point_at(stage(), 600.0, 200.0)
@@ -131,8 +125,7 @@ test "Escape in the middle of a stroke drops it, and the rest of the drag does n
 }
 
 test "a second finger turns a stroke into a walk" {
-  tab = open_still()
-  draw_wire(tab, rod, rod_shadow)
+  tab = with_rod()
   tab.finger_down(stage(), 300.0, 450.0)
   tab.finger_move(stage(), 340.0, 450.0)
   tab.finger_down(stage(), 340.0, 600.0, finger: 2)
@@ -143,8 +136,7 @@ test "a second finger turns a stroke into a walk" {
 }
 
 test "a drag with Shift held walks, and doesn't draw" {
-  tab = open_still()
-  draw_wire(tab, rod, rod_shadow)
+  tab = with_rod()
   tab.key_down("shift")
   draw(tab, [(300.0, 450.0), (500.0, 450.0)])
   expect not shows_rod(tab) and tab.is_enabled("Walk")
