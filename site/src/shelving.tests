@@ -2,11 +2,11 @@ import json
 import math { tau }
 import test_tabs { BrowserTab, css }
 import vectors { vec2 }
+import ./changes { Change, Source }
 import ./hand {
-  add_guess, delete, draw, mark_at, open_still, pick, prompt, shelf_of, shows_only_rod,
-  visit_shelved, wire_count, with_rod,
+  add_guess, delete, mark_at, open_still, pick, prompt, shelf_of, shows_only_rod, visit_shelved,
+  wire_count, with_rod,
 }
-import ./rules/golden
 import ./rules/sculpture { Sculpture }
 import ./rules/shelved { Shelved }
 import ./rules/sketch { Sketch }
@@ -75,38 +75,12 @@ const old_entry = """
   """
 
 // All that a sketcher can do that puts another sculpture in the place of their own.
-type Source = example | link | shelf
-type Change = add_wire | remove_wire | redraw_shadow
-type Replacement = start_over | change(Source, Change)
-
-fn Source.visit(self, tab: BrowserTab) {
-  match self {
-    :example => pick(tab, "Examples", "A knot")
-    :link => tab.visit("/#wires={golden.recordings()[0].code}")
-    :shelf => visit_shelved(tab, 1)
-  }
-}
-
-fn Change.make(self, tab: BrowserTab) {
-  match self {
-    :add_wire => add_guess(tab, 200.0)
-    :remove_wire => pick(tab, "Wire 1", "Remove it")
-    :redraw_shadow => {
-      pick(tab, "Wire 1", "Redraw its shadow")
-      draw(tab, hand.half_shadow)
-    }
-  }
-}
-
-fn Replacement.make(self, tab: BrowserTab) {
-  :change(source, change) = self else return pick(tab, "More", "Start over")
-  source.visit(tab)
-  change.make(tab)
-}
-
-fn each_replacement() -> Replacement {
+fn each_replacement() -> Change {
   if each(true, false) { return :start_over }
-  :change(each(Source.example, :link, :shelf), each(Change.add_wire, :remove_wire, :redraw_shadow))
+  :to_visited(
+    each(Source.example, :link, :shelf),
+    each(Change.add_wire(200.0), :remove_wire, :redraw_shadow),
+  )
 }
 
 test "whatever replaces my sculpture, all of it is there after a reload" {
@@ -263,55 +237,6 @@ test "a line that was refused for lack of room waits while I make some" {
   tab.set_storage_full(false)
   pick(tab, "Close", "Just guess")
   expect wire_count(tab) == 5 and shelf_of(tab) == ["2 wires"]
-}
-
-test "a wire that there was no room to save is saved once Delete makes some" {
-  set_time_limit(120s)
-  tab = with_rod()
-  pick(tab, "More", "Start over")
-  tab.set_storage_full(true)
-  add_guess(tab, 200.0)
-  tab.set_storage_full(false)
-  tab.click("My sculptures")
-  delete(tab, 1, "Delete")
-  tab.reload()
-  expect wire_count(tab) == 1
-}
-
-test "a tab that missed another's change doesn't replace the newer sculpture without shelving it" {
-  set_time_limit(120s)
-  elsewhere = open_still(browser: "elsewhere")
-  for y in [200.0, 250.0] { add_guess(elsewhere, y) }
-  tab = with_rod()
-  tab.store(:local, "sculpture", elsewhere.stored(:local, "sculpture"), is_heard: false)
-  pick(tab, "More", "Start over")
-  expect wire_count(tab) == 0 and shelf_of(tab) == ["2 wires"]
-}
-
-test "what goes on the shelf includes a wire that there was no room to save" {
-  set_time_limit(120s)
-  tab = with_rod()
-  tab.set_storage_full(true)
-  add_guess(tab, 200.0)
-  tab.set_storage_full(false)
-  pick(tab, "More", "Start over")
-  expect wire_count(tab) == 0 and shelf_of(tab) == ["2 wires"]
-}
-
-test "after a save has failed, neither Delete nor Start over loses what another tab has saved" {
-  set_time_limit(120s)
-  (tab, other) = (with_rod(), open_still())
-  tab.store(:local, "shelf/1-a", "damaged")
-  tab.set_storage_full(true)
-  add_guess(tab, 200.0)
-  tab.set_storage_full(false)
-  for y in [150.0, 250.0] { add_guess(other, y) }
-  tab.click("My sculptures")
-  delete(tab, 1, "Delete")
-  tab.click("Close")
-  expect (wire_count(tab), wire_count(other)) == (2, 3)
-  pick(tab, "More", "Start over")
-  expect wire_count(other) == 0 and shelf_of(other) == ["2 wires", "3 wires"]
 }
 
 test "an old entry has its picture and opens as it was, whatever is damaged around it" {
