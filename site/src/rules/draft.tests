@@ -17,9 +17,17 @@ fn rods(first_y: F64, second_y: F64) -> Sculpture {
   work
 }
 
-fn line_between(work: Sculpture, from: Viewpoint, start: Point, end: Point) -> Sketch {
+// The pen goes down at `start`, is dragged through any `drags`, and is lifted at `end`.
+fn line_between(
+  work: Sculpture,
+  from: Viewpoint,
+  start: Point,
+  end: Point,
+  drags: [Point] = [],
+) -> Sketch {
   var drawn = Sketch { from }
   begin_line(edit drawn, work, start)
+  for point in drags { drawn.line.draw_to(point) }
   end_line(edit drawn, work, end)
   drawn
 }
@@ -127,18 +135,11 @@ test "a new shadow frees a loose end, and leaves a hooked one hooked" {
   expect afresh.held_ends().size == 1 and afresh.hangs_on(work.pieces[0].number)
 }
 
-fn line_through(work: Sculpture, path: [Point]) -> Sketch {
-  var drawn = Sketch {}
-  begin_line(edit drawn, work, path[0])
-  for point in path[1..] { drawn.line.draw_to(point) }
-  end_line(edit drawn, work, path[path.size - 1])
-  drawn
-}
-
 test "a line closes if it ends within 14 of its start, having been 30 away" {
   (furthest, end, is_ring) =
     each((30.0, 14.0, true), (30.0, 0.0, true), (29.75, 5.0, false), (90.0, 14.25, false))
-  drawn = line_through(Sculpture(), [vec2(0.0, 0.0), vec2(furthest, 0.0), vec2(0.0, end)])
+  path: List<Point> = [vec2(0.0, 0.0), vec2(furthest, 0.0), vec2(0.0, end)]
+  drawn = line_between(Sculpture(), home, path[0], path[2], drags: path[1..])
   expect drawn.is_ring == is_ring
   expect drawn.line.points.last() == vec2(0.0, if is_ring { 0.0 } else { end })
 }
@@ -149,13 +150,14 @@ test "closing wins over a hook, and only an end that's too far to close is hooke
     (vec2(0.0, -9.0), vec2(12.0, 3.0), 1),
     (vec2(0.0, -9.0), vec2(12.0, -9.0), 2),
   )
-  drawn = line_through(rods(-200.0, 0.0), [start, vec2(0.0, -90.0), vec2(50.0, -90.0), end])
+  drags: List<Point> = [vec2(0.0, -90.0), vec2(50.0, -90.0), end]
+  drawn = line_between(rods(-200.0, 0.0), home, start, end, drags: drags)
   expect drawn.held_ends() == End.all[..hooks] and drawn.is_ring == (hooks < 2)
 }
 
 test "a line that runs out before it gets back to its start isn't a ring" {
   path = List.filled_by(21, n => vec2(F64(n % 2) * 600.0, -300.0))
-  drawn = line_through(Sculpture(), path)
+  drawn = line_between(Sculpture(), home, path[0], path[20], drags: path[1..])
   expect not drawn.is_ring and drawn.line == Stroke.through(path)
 }
 
@@ -167,7 +169,7 @@ fn is_joined_at(hung: Wire, depth: F64) -> Bool {
 test "a ring slides with its holder, comes loose and is freed, and is closed all along" {
   var work = rods(-200.0, 0.0)
   path: List<Point> = [vec2(0.0, 0.0), vec2(0.0, -90.0), vec2(50.0, -90.0), vec2(5.0, -5.0)]
-  work.add(3, line_through(work, path))
+  work.add(3, line_between(work, home, path[0], path[3], drags: path[1..]))
   expect is_joined_at(work.pieces[2].wire.value, 700.0)
   work.put(2, Sketch { ..work.pieces[1].wire.sketch, likely_depth: 500.0 })
   expect is_joined_at(work.pieces[2].wire.value, 500.0)

@@ -2,6 +2,7 @@
 import math { pi }
 import vectors { vec2, vec3 }
 import ./space { Angle, Point, mix }
+import ./stroke { Stroke }
 import ./sun { Sun }
 import ./viewpoint { Viewpoint }
 
@@ -24,3 +25,10 @@ pub fn Setting.light(self) -> Sun {
 pub data Spot { x: u8, y: u8 }
 
 pub fn Spot.point(self) -> Point { vec2(scatter(@x, -300.0, 300.0), scatter(@y, -300.0, 300.0)) }
+
+// The same points, drawn from the other end.
+pub fn turned_around(drawn: Stroke) -> Stroke {
+  var turned = Stroke()
+  for point in drawn.points.reversed() { turned.add(point) }
+  turned
+}

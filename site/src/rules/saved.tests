@@ -24,7 +24,7 @@ test "a sculpture comes back exactly as it was" (drawings: [Drawing; 3]) {
   expect from_code(to_code(work)) == work
 }
 
-fn Sculpture.is_load_bearing(self, number: Int) -> Bool {
+fn Sculpture.has_wire_hanging_on(self, number: Int) -> Bool {
   @pieces.any(piece => piece.wire.sketch.hangs_on(number))
 }
 
@@ -50,14 +50,14 @@ test "a hook still names its wire after an earlier one is removed" {
   work.remove(1)
   again = from_code(to_code(work)) else panic("it was just saved")
   expect again == work and again.pieces.map(piece => piece.number) == [2, 3]
-  expect again.is_load_bearing(2) and not again.is_load_bearing(3)
+  expect again.has_wire_hanging_on(2) and not again.has_wire_hanging_on(3)
 }
 
 test "no two wires share a number, whatever a link says" {
   var kept = Saved.of(chain())
   (kept.wires[0].number, kept.wires[1].number) = (7, each(u32(0), 7))
   work = kept.restore() else panic("it's kept")
-  expect work.pieces.map(piece => piece.number) == [7, 8, 9] and work.is_load_bearing(8)
+  expect work.pieces.map(piece => piece.number) == [7, 8, 9] and work.has_wire_hanging_on(8)
   expect Saved { ..kept, latest: 3 }.restore() is none
 }
 
@@ -91,7 +91,7 @@ fn hooked_on_rod(start: space.Point, depth: Depth) -> Saved {
 
 test "a saved hook at the wrong depth slides onto its wire" {
   work = hooked_on_rod(vec2(0.0, 0.0), each(702.0, 1200.0)).restore() else panic("it's kept")
-  expect work.is_load_bearing(1)
+  expect work.has_wire_hanging_on(1)
   expect (work.pieces[1].wire.places[0] - work.pieces[0].wire.places[10]).length() < 0.001
 }
 
@@ -122,7 +122,7 @@ test "a saved hook that's nowhere near its wire lets go" {
   (start, depth) =
     each((vec2(0.0, 2.0), 700.0), (vec2(300.0, 200.0), 700.0), (vec2(300.0, -200.0), 5000.0))
   work = hooked_on_rod(start, depth).restore() else panic("it's kept")
-  expect work.pieces.size == 2 and not work.is_load_bearing(1)
+  expect work.pieces.size == 2 and not work.has_wire_hanging_on(1)
   expect work.places().all(place => place.y > -0.001)
 }
 
@@ -193,7 +193,7 @@ test "a sculpture that an earlier version saved keeps its shape and its hook" {
   expect (first[12] - vec3(32.626, 301.125, 10.792)).length() < 0.001
   expect (second[0] - vec3(-49.803, 350.140, -38.452)).length() < 0.001
   expect (second[11] - vec3(-39.778, 288.254, -66.780)).length() < 0.001
-  expect work.is_load_bearing(1)
+  expect work.has_wire_hanging_on(1)
 }
 
 test "an old wire that its hook held back keeps its shape, even once it's saved again" {

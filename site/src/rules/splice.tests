@@ -1,14 +1,8 @@
 import math { tau }
 import vectors { vec2 }
-import ./samples
+import ./samples { turned_around }
 
 fn through(corners: [(F64, F64)]) -> Stroke { Stroke.through(corners.map(((x, y)) => vec2(x, y))) }
-
-fn turned_around(drawn: Stroke) -> Stroke {
-  var turned = Stroke()
-  for point in drawn.points.reversed() { turned.add(point) }
-  turned
-}
 
 // The stroke's ends, and each point where it turns sharply.
 fn corners(drawn: Stroke) -> List<(F64, F64)> {
@@ -23,32 +17,32 @@ fn corners(drawn: Stroke) -> List<(F64, F64)> {
     .map(at => (points[at].x, points[at].y))
 }
 
-const level = through([(0.0, 0.0), (200.0, 0.0)])
-
-// The corners of the level shadow once it's touched up, which mustn't depend on the stroke's way.
-fn after(path: [(F64, F64)]) -> List<(F64, F64)> {
-  result = touched_up(level, through(path))
-  expect touched_up(level, turned_around(through(path))) == result
+// The corners of this shadow once it's touched up, which mustn't depend on the stroke's way.
+fn mended(shadow: [(F64, F64)], path: [(F64, F64)], is_ring: Bool = false) -> List<(F64, F64)> {
+  result = touched_up(through(shadow), through(path), is_ring: is_ring)
+  expect touched_up(through(shadow), turned_around(through(path)), is_ring: is_ring) == result
   corners(result)
 }
 
+const level = [(0.0, 0.0), (200.0, 0.0)]
+
 test "a stroke with both ends on the shadow replaces what's between them" {
-  expect after([(50.0, 0.0), (90.0, 40.0), (130.0, 0.0)])
+  expect mended(level, [(50.0, 0.0), (90.0, 40.0), (130.0, 0.0)])
     == [(0.0, 0.0), (50.0, 0.0), (90.0, 40.0), (130.0, 0.0), (200.0, 0.0)]
-  expect after([(50.0, 18.0), (130.0, 18.0)])
+  expect mended(level, [(50.0, 18.0), (130.0, 18.0)])
     == [(0.0, 0.0), (50.0, 0.0), (50.0, 18.0), (130.0, 18.0), (130.0, 0.0), (200.0, 0.0)]
-  expect after([(0.0, 10.0), (200.0, 10.0)]) == [(0.0, 10.0), (200.0, 10.0)]
+  expect mended(level, [(0.0, 10.0), (200.0, 10.0)]) == [(0.0, 10.0), (200.0, 10.0)]
 }
 
 test "a stroke with one end on the shadow replaces the shorter side" {
-  expect after([(101.0, 0.0), (101.0, 60.0)]) == [(0.0, 0.0), (101.0, 0.0), (101.0, 60.0)]
-  expect after([(99.0, 0.0), (99.0, 60.0)]) == [(99.0, 60.0), (99.0, 0.0), (200.0, 0.0)]
+  expect mended(level, [(101.0, 0.0), (101.0, 60.0)]) == [(0.0, 0.0), (101.0, 0.0), (101.0, 60.0)]
+  expect mended(level, [(99.0, 0.0), (99.0, 60.0)]) == [(99.0, 60.0), (99.0, 0.0), (200.0, 0.0)]
 }
 
 test "a shadow can be lengthened at either tip, even by less than the range" {
   more = each(10.0, 90.0)
-  expect after([(202.0, 0.0), (200.0 + more, 0.0)]) == [(0.0, 0.0), (200.0 + more, 0.0)]
-  expect after([(-2.0, 0.0), (-more, 0.0)]) == [(-more, 0.0), (200.0, 0.0)]
+  expect mended(level, [(202.0, 0.0), (200.0 + more, 0.0)]) == [(0.0, 0.0), (200.0 + more, 0.0)]
+  expect mended(level, [(-2.0, 0.0), (-more, 0.0)]) == [(-more, 0.0), (200.0, 0.0)]
 }
 
 test "the shorter side is the one of less length, however many points it has" {
@@ -60,12 +54,18 @@ test "the shorter side is the one of less length, however many points it has" {
 }
 
 test "a stroke that's just out of range meets nothing, though its middle crosses the shadow" {
-  expect touched_up(level, through([(50.0, 18.25), (90.0, -18.25)])) fails Refusal.meets_nothing
-  expect touched_up(level, through([(218.25, 0.0), (300.0, 0.0)])) fails Refusal.meets_nothing
+  expect touched_up(
+    through(level),
+    through([(50.0, 18.25), (90.0, -18.25)]),
+  ) fails Refusal.meets_nothing
+  expect touched_up(
+    through(level),
+    through([(218.25, 0.0), (300.0, 0.0)]),
+  ) fails Refusal.meets_nothing
 }
 
 test "a tie goes to what was drawn first" {
-  expect after([(100.0, 0.0), (100.0, 60.0)]) == [(0.0, 0.0), (100.0, 0.0), (100.0, 60.0)]
+  expect mended(level, [(100.0, 0.0), (100.0, 60.0)]) == [(0.0, 0.0), (100.0, 0.0), (100.0, 60.0)]
 
   hairpin = through([(0.0, 0.0), (200.0, 0.0), (200.0, 20.0), (0.0, 20.0)])
   expect meetings(hairpin, vec2(33.0, 10.0))[0].along.round() == 33.0
@@ -73,14 +73,7 @@ test "a tie goes to what was drawn first" {
 
   side = each(-30.0, 30.0)
   round_trip = through([(50.0, 0.0), (50.0 + side, 60.0), (50.0 - side, 60.0), (50.0, 0.0)])
-  expect corners(touched_up(level, round_trip))[2] == (50.0 + side, 60.0)
-}
-
-// The corners of this shadow once it's touched up, which mustn't depend on the stroke's way.
-fn mended(shadow: [(F64, F64)], path: [(F64, F64)], is_ring: Bool = false) -> List<(F64, F64)> {
-  result = touched_up(through(shadow), through(path), is_ring: is_ring)
-  expect touched_up(through(shadow), turned_around(through(path)), is_ring: is_ring) == result
-  corners(result)
+  expect corners(touched_up(through(level), round_trip))[2] == (50.0 + side, 60.0)
 }
 
 fn hairpin_to(tip: F64) -> List<(F64, F64)> {
@@ -160,7 +153,7 @@ test "a shadow may fill up, but is never cut short" {
     steps(0, 800),
     through([(500.0, 0.0), (550.0, 90.0), (600.0, 0.0)]),
   ) fails Refusal.too_long
-  expect touched_up(level, steps(-900, 900)) fails Refusal.too_long
+  expect touched_up(through(level), steps(-900, 900)) fails Refusal.too_long
 }
 
 test "a link's shadow of just one point can be touched up" {

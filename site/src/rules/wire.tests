@@ -40,10 +40,8 @@ test "the shadow may be drawn from the other end" {
   expect wire.error_from(spring) < half_a_step
 }
 
-fn turned_around(drawn: Sketch) -> Sketch {
-  var shadow = Stroke()
-  for point in drawn.shadow.points.reversed() { shadow.add(point) }
-  Sketch { ..drawn, shadow }
+fn with_shadow_reversed(drawn: Sketch) -> Sketch {
+  Sketch { ..drawn, shadow: samples.turned_around(drawn.shadow) }
 }
 
 test "a hairpin is the same from either end, though the wrong way explains nearly all of it" {
@@ -52,8 +50,8 @@ test "a hairpin is the same from either end, though the wrong way explains nearl
     shadow: Stroke.through([vec2(36.0, 239.0), vec2(223.0, 195.0), vec2(-40.0, 131.0)]),
   }
 
-  expect Wire(turned_around(drawn)).percent_guessed() == 0
-  expect Wire(turned_around(drawn)).places == Wire(drawn).places
+  expect Wire(with_shadow_reversed(drawn)).percent_guessed() == 0
+  expect Wire(with_shadow_reversed(drawn)).places == Wire(drawn).places
 
   // This shadow turns too soon, so there's a guess whichever way it's read.
   short = Sketch {
@@ -62,7 +60,7 @@ test "a hairpin is the same from either end, though the wrong way explains nearl
   }
 
   expect Wire(short).percent_guessed() > 0
-  expect Wire(turned_around(short)).places == Wire(short).places
+  expect Wire(with_shadow_reversed(short)).places == Wire(short).places
 }
 
 test "300 bent rods have no guess from either end, and one shape unless both ends are on one ray" {
@@ -75,7 +73,7 @@ test "300 bent rods have no guess from either end, and one shape unless both end
     }
 
     drawn = Sketch { line: seen(rod), shadow: cast(rod) }
-    (forward, backward) = (Wire(drawn), Wire(turned_around(drawn)))
+    (forward, backward) = (Wire(drawn), Wire(with_shadow_reversed(drawn)))
     expect forward.percent_guessed() == 0 and backward.percent_guessed() == 0
     if miss_of(drawn.lanes()[0], cast(rod[2..]).points[0]) > 0.5 {
       expect backward.places == forward.places
@@ -112,7 +110,7 @@ test "a true shadow leaves no guess, from any side and whichever ends are hooked
       free,
       Sketch { ..free, start_hook: hooks.first() },
       Sketch { ..free, end_hook: hooks.last() },
-      Sketch { ..turned_around(free), start_hook: hooks.first(), end_hook: hooks.last() },
+      Sketch { ..with_shadow_reversed(free), start_hook: hooks.first(), end_hook: hooks.last() },
     ] {
       expect Wire(drawn).percent_guessed() == 0
     }
@@ -130,7 +128,7 @@ test "a ring that fits either way is read as its shadow was drawn" {
 
   wire = Wire(Sketch { line: seen(ring), shadow: cast(ring) })
   expect wire.error_from(ring) < half_a_step
-  expect Wire(turned_around(wire.sketch)).error_from(ring) > 50.0
+  expect Wire(with_shadow_reversed(wire.sketch)).error_from(ring) > 50.0
 }
 
 test "a ring that only fits one way is the same from either end" {
@@ -140,7 +138,8 @@ test "a ring that only fits one way is the same from either end" {
   })
 
   wire = Wire(Sketch { line: seen(ring), shadow: cast(ring) })
-  expect wire.percent_guessed() == 0 and Wire(turned_around(wire.sketch)).places == wire.places
+  expect wire.percent_guessed() == 0
+    and Wire(with_shadow_reversed(wire.sketch)).places == wire.places
 }
 
 test "a shaky shadow that's a little off still gives a spring" {
@@ -253,7 +252,7 @@ test "a ring's true shadow leaves no guess, from any side and whether or not it'
 
     free = Sketch { ..(sketch_of(corners + corners[..1], edit rng) else continue), is_ring: true }
     hook = sketch.Hook { number: 1, depth: free.from.to_local(corners[0]).z }
-    for drawn in [free, Sketch { ..turned_around(free), start_hook: hook }] {
+    for drawn in [free, Sketch { ..with_shadow_reversed(free), start_hook: hook }] {
       expect Wire(drawn).percent_guessed() == 0
     }
 
