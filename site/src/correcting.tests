@@ -139,3 +139,25 @@ test "removing a balloon's basket moves none of its hoops, and shelves my rod" {
   pick(tab, "My sculptures", "1 wire")
   expect hand.link_from(tab) == "/#wires={saved.to_code(mine)}"
 }
+
+test "both ends of an arch slide and come loose, and it keeps its depth until both are unhooked" {
+  set_time_limit(120s)
+  tab = with_rod()
+  draw_guess(tab, hand.arch)
+  reshadow(tab, "Wire 1", near_shadow)
+  expect hand.notices(tab) == ["Wire 2 slid to stay hooked."]
+  for end in [(700.0, 300.0), (500.0, 300.0)] {
+    expect hand.depth_at(kept_wire(tab, 2), end).is_near(801.0, 2.0)
+  }
+
+  pick(tab, "Wire 1", "Remove it")
+  expect [500.0, 700.0].all(x => hand.is_loose_at(tab, x, 300.0))
+  tab.reload()
+  expect [500.0, 700.0].all(x => hand.is_loose_at(tab, x, 300.0))
+
+  pick(tab, "Wire 2", "Unhook its end")
+  expect kept_wire(tab, 2).sketch.loose_ends() == [:start]
+  expect depths(kept_wire(tab, 2)).all(depth => depth.is_near(801.0, 2.0))
+  pick(tab, "Wire 2", "Unhook its start")
+  expect depths(kept_wire(tab, 2)).all(depth => depth.is_near(880.0, 0.001))
+}

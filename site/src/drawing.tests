@@ -101,3 +101,20 @@ test "a hairpin has no guess when its shadow is drawn from the far end" {
   draw(tab, [(600.0, 531.0), (863.0, 595.0), (676.0, 639.0)])
   expect wire_count(tab) == 1 and prompt(tab) == "Walk around it, or draw another"
 }
+
+// This goes eight times across, and ends each sweep 5 lower.
+fn sweeps_from(y: F64) -> List<hand.Pixel> {
+  List.filled_by(9, at => (F64(200 + at % 2 * 800), y + F64(at * 5)))
+}
+
+test "a line and a shadow that each run out say so, and still make a wire" {
+  set_time_limit(120s)
+  tab = hand.open_still()
+  draw(tab, sweeps_from(260.0))
+  expect hand.notices(tab) == ["That's as long as one wire gets."]
+  expect prompt(tab) == "Now draw its shadow on the clouds"
+  draw(tab, sweeps_from(560.0))
+  expect hand.notices(tab).first() == "That's as long as one shadow gets."
+  drawn = hand.kept_wire(tab, 1).sketch
+  expect wire_count(tab) == 1 and drawn.line.size() == 800 and drawn.shadow.size() == 800
+}

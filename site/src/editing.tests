@@ -63,3 +63,15 @@ test "a wire passes in front of another if its shadow was drawn lower, and behin
   expect mark_at(tab, 600.0, 300.0) == :green
   expect mark_at(tab, 500.0, 300.0) == :copper and mark_at(tab, 500.0, 290.0) == :green
 }
+
+test "a metal has its color in the toolbar, and a darker one in a thumbnail and on the shelf" {
+  set_time_limit(120s)
+  tab = open_still()
+  for button in ["Walk", "Pick up the pencil", "Metal", "Iron"] { tab.click(button) }
+  draw_wire(tab, rod, rod_shadow)
+  expect tab.attribute(css(".toolbar > button .swatch"), "style")
+    == "background-color: rgb(65, 71, 93);"
+  expect tab.attribute(css(".tile polyline"), "stroke") == "hsl(228 18% 25%)"
+  for button in ["More", "Start over", "My sculptures"] { tab.click(button) }
+  expect tab.attribute(css(".shelf polyline"), "stroke") == "hsl(228 18% 25%)"
+}

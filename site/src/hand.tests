@@ -24,6 +24,9 @@ pub const post: List<Pixel> = [(600.0, 300.0), (600.0, 180.0)]
 pub const post_shadow: List<Pixel> = [(694.0, 560.0), (727.0, 547.0)]
 pub const far_shadow: List<Pixel> = [(656.0, 454.0), (692.0, 446.0)]
 
+// Both ends of this hook onto the rod.
+pub const arch: List<Pixel> = [(700.0, 300.0), (600.0, 180.0), (500.0, 300.0)]
+
 // These were worked out apart from the page, for a rod from (-150, 300, -200) to (150, 300, 200).
 // So were the pixels where the tests expect to find that rod from other sides, and its shadow.
 pub const slant: List<Pixel> = [(459.0, 344.0), (754.0, 308.0)]
@@ -122,6 +125,10 @@ pub fn link_from(tab: BrowserTab) -> Text {
 pub fn prompt(tab: BrowserTab) -> Text { tab.texts(css(".prompt h2")).join("") }
 
 pub fn notices(tab: BrowserTab) -> List<Text> { tab.texts(css(".toast span")) }
+
+pub fn dismiss_notices(tab: BrowserTab) {
+  while tab.count(css(".toast")) > 0 { tab.click(css(".toast:first-of-type button")) }
+}
 
 pub fn wire_count(tab: BrowserTab) -> Int? { tab.name_of(stage()).cut(' ').0.to_int() }
 

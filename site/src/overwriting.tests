@@ -5,8 +5,8 @@ import test_tabs { BrowserTab, css }
 import vectors { vec2 }
 import ./changes { Change }
 import ./hand {
-  add_guess, delete, kept, notices, on_shelf, open_still, pick, rows, shelf_of, wire_count,
-  with_rod,
+  add_guess, delete, dismiss_notices, kept, notices, on_shelf, open_still, pick, rows, shelf_of,
+  shows_only_rod, wire_count, with_rod,
 }
 import ./rules/saved { Saved }
 import ./rules/sculpture { Sculpture }
@@ -168,4 +168,36 @@ test "after a save has failed, neither Delete nor Start over loses what another 
   expect (wire_count(tab), wire_count(other)) == (2, 3)
   pick(tab, "More", "Start over")
   expect wire_count(other) == 0 and shelf_of(other) == ["2 wires", "3 wires"]
+}
+
+test "changing an example shelves both the sculpture that a tab missed and its own, once each" {
+  set_time_limit(120s)
+  (tab, other) = (with_rod(), open_still())
+  add_unsaved_guess(tab)
+  for y in [150.0, 250.0] { add_guess(other, y) }
+  pick(tab, "Examples", "A knot")
+  pick(tab, "Wire 1", "Open the ring")
+  expect notices(tab)
+    == [shelved_notice, "This is your sculpture now. The one that you had is in My sculptures."]
+  expect shelf_of(tab) == ["2 wires", "3 wires"]
+  tab.click("Undo")
+  expect wire_count(tab) == 2 and rows(kept(tab)) == [300.0, 200.0]
+  expect shelf_of(tab) == ["1 wire", "2 wires", "3 wires"]
+}
+
+test "a tab that has fallen behind keeps its Undo steps, even back across Start over" {
+  set_time_limit(120s)
+  tab = with_rod()
+  pick(tab, "More", "Start over")
+  other = open_still()
+  add_unsaved_guess(tab)
+  for y in [150.0, 250.0] { add_guess(other, y) }
+  tab.press("ctrl+z")
+  expect wire_count(tab) == 0 and notices(tab).first() == shelved_notice
+  expect shelf_of(tab) == ["2 wires", "1 wire"]
+
+  dismiss_notices(tab)
+  tab.press("ctrl+z")
+  expect shows_only_rod(tab) and shows_only_rod(other)
+  expect notices(tab) == [] and shelf_of(tab) == ["2 wires", "1 wire"]
 }

@@ -4,8 +4,8 @@ import test_tabs { BrowserTab, css }
 import vectors { vec2 }
 import ./changes { Change, Source }
 import ./hand {
-  add_guess, delete, mark_at, open_still, pick, prompt, shelf_of, shows_only_rod, visit_shelved,
-  wire_count, with_rod,
+  add_guess, delete, dismiss_notices, kept, kept_wire, mark_at, notices, on_shelf, open_still, pick,
+  prompt, rows, shelf_of, shows_only_rod, visit_shelved, wire_count, with_rod,
 }
 import ./rules/sculpture { Sculpture }
 import ./rules/shelved { Shelved }
@@ -60,7 +60,7 @@ test "changing a shelved sculpture makes it mine, and leaves its copy as it was"
 
   // The third Undo shelved the rod with its first guess.
   expect wire_count(tab) == 3
-  expect hand.on_shelf(tab).map(hand.rows) == [[300.0, 200.0], [200.0, 250.0], [300.0]]
+  expect on_shelf(tab).map(rows) == [[300.0, 200.0], [200.0, 250.0], [300.0]]
   visit_shelved(tab, 3)
   expect shows_only_rod(tab)
 }
@@ -112,6 +112,22 @@ test "if there's no room to keep my sculpture, nothing replaces it, and the page
   expect shows_only_rod(tab) and shelf_of(tab) == ["1 wire"]
 }
 
+test "a visited ring stays closed, and stays a visitor, until there's room to shelve my own" {
+  set_time_limit(120s)
+  tab = with_rod()
+  pick(tab, "Examples", "A knot")
+  tab.set_storage_full(true)
+  pick(tab, "Wire 1", "Open the ring")
+  expect notices(tab).size == 1 and notices(tab)[0].starts_with("There's no room")
+  expect prompt(tab) == "A knot" and rows(kept(tab)) == [300.0]
+
+  // Only a ring has this choice.
+  tab.set_storage_full(false)
+  pick(tab, "Wire 1", "Open the ring")
+  expect prompt(tab) != "A knot" and kept_wire(tab, 1).sketch.metal == :brass
+  expect not kept_wire(tab, 1).sketch.is_ring and on_shelf(tab).map(rows) == [[300.0]]
+}
+
 test "redoing Start over shelves my sculpture once, even if I've deleted its spare copy" {
   set_time_limit(120s)
   tab = with_rod()
@@ -125,7 +141,7 @@ test "redoing Start over shelves my sculpture once, even if I've deleted its spa
 
   tab.click("Redo")
   tab.reload()
-  expect wire_count(tab) == 0 and hand.on_shelf(tab).map(hand.rows) == [[300.0]]
+  expect wire_count(tab) == 0 and on_shelf(tab).map(rows) == [[300.0]]
 }
 
 test "undoing my first change to a link shelves it, and undoing a later one doesn't" {
@@ -143,7 +159,7 @@ test "undoing my first change to a link shelves it, and undoing a later one does
 // Deletes every spare copy, and dismisses the notices.
 fn tidy_up(tab: BrowserTab) {
   for key in shelved.newest_first(tab.stored_keys(:local)) { tab.store(:local, key, none) }
-  while tab.count(css(".toast")) > 0 { tab.click(css(".toast:first-of-type button")) }
+  dismiss_notices(tab)
 }
 
 test "whatever replaced my sculpture, crossing that either way shelves what goes, or is refused" {
@@ -151,23 +167,23 @@ test "whatever replaced my sculpture, crossing that either way shelves what goes
   replacement = each_replacement()
   tab = with_rod()
   tab.store(:local, "shelf/1-a", old_entry)
-  before = hand.kept(tab)
+  before = kept(tab)
   replacement.make(tab)
-  after = hand.kept(tab)
+  after = kept(tab)
   for (key, going, coming) in [("ctrl+z", after, before), ("ctrl+shift+z", before, after)] {
     tidy_up(tab)
     if not going.is_empty() {
       tab.set_storage_full(true)
       tab.press(key)
-      expect hand.notices(tab).any(text => text.contains("There's no room"))
-      expect wire_count(tab) == going.pieces.size and hand.kept(tab) == going
+      expect notices(tab).any(text => text.contains("There's no room"))
+      expect wire_count(tab) == going.pieces.size and kept(tab) == going
       tab.set_storage_full(false)
     }
 
     tab.press(key)
     spared = [going].filter(work => not work.is_empty())
-    expect hand.kept(tab) == coming and hand.on_shelf(tab) == spared
-    expect hand.notices(tab).has("The sculpture that you had is in My sculptures.")
+    expect kept(tab) == coming and on_shelf(tab) == spared
+    expect notices(tab).has("The sculpture that you had is in My sculptures.")
       == not spared.is_empty()
   }
 }
@@ -180,14 +196,14 @@ test "no other Undo or Redo adds to the shelf, or says that it has" {
   pick(tab, "Wire 1", "Remove it")
   tidy_up(tab)
   for button in ["Undo", "Undo", "Redo", "Redo"] { tab.click(button) }
-  expect shelf_of(tab) == [] and hand.notices(tab) == []
+  expect shelf_of(tab) == [] and notices(tab) == []
 
   // The rod that this Redo takes away is on the shelf already, so that needs no room.
   for button in ["Undo", "Undo", "Undo", "Redo", "Undo"] { tab.click(button) }
-  while tab.count(css(".toast")) > 0 { tab.click("Dismiss") }
+  dismiss_notices(tab)
   hand.fill_storage(tab)
   tab.click("Redo")
-  expect wire_count(tab) == 0 and shelf_of(tab) == ["1 wire"] and hand.notices(tab) == []
+  expect wire_count(tab) == 0 and shelf_of(tab) == ["1 wire"] and notices(tab) == []
 }
 
 test "a sculpture is shelved once, for every tab, until I agree to delete it" {

@@ -63,3 +63,16 @@ test "a halo appears on both sides of the shadow, and follows it" {
   put_sun_on_the_right(tab)
   expect has_gold_between(tab, 560, 760, 584.0) and not has_gold_between(tab, 900, 1100, 572.0)
 }
+
+test "the sun stops low and high, and neither moves the wire" {
+  set_time_limit(120s)
+  tab = hand.with_rod()
+  for (key, words) in [("shift+down", "Sun 11° up"), ("shift+up", "Sun 88° up")] {
+    for _ in 0..20 { tab.press(key) }
+    expect tab.is_visible(words)
+  }
+
+  tab.click("As drawn")
+  expect tab.is_visible("Sun 70° up") and hand.shows_only_rod(tab)
+  expect hand.depths(hand.kept_wire(tab, 1)).all(depth => depth.is_near(887.0, 4.0))
+}

@@ -1,6 +1,6 @@
 import test_tabs { BrowserTab, css }
 import ./hand {
-  depths, draw, draw_guess, far_shadow, kept, kept_wire, pick, post, with_post, with_rod,
+  arch, depths, draw, draw_guess, far_shadow, kept, kept_wire, pick, post, with_post, with_rod,
 }
 
 with test_tabs
@@ -35,8 +35,6 @@ fn tags(tab: BrowserTab) -> List<(Text, F64, F64)> {
     (words[at], (box.x + box.width / 2.0).round(), (box.y + box.height / 2.0).round())
   })
 }
-
-const arch: List<hand.Pixel> = [(700.0, 300.0), (600.0, 180.0), (500.0, 300.0)]
 
 test "only a held end is offered, and the page shows which it is" {
   set_time_limit(120s)

@@ -167,3 +167,12 @@ test "however far I step back from an empty sky, the rod's shadow still works" {
   expect tab.texts(css(".tile small")) == []
   expect hand.depths(hand.kept_wire(tab, 1)).all(depth => 2000.0 < depth < 5000.0)
 }
+
+test "stepping in on an empty sky stops too, where the rod's shadow still works" {
+  set_time_limit(120s)
+  tab = open_still()
+  for _ in 0..90 { tab.scroll_by(stage(), 0.0, -100.0) }
+  draw_wire(tab, rod, rod_shadow)
+  expect tab.texts(css(".tile small")) == []
+  expect hand.depths(hand.kept_wire(tab, 1)).all(depth => depth.is_near(631.0, 4.0))
+}
