@@ -201,3 +201,21 @@ test "a tab that has fallen behind keeps its Undo steps, even back across Start 
   expect shows_only_rod(tab) and shows_only_rod(other)
   expect notices(tab) == [] and shelf_of(tab) == ["2 wires", "1 wire"]
 }
+
+test "if another tab saved the very sculpture that Undo takes away, it gets one entry and both notices" {
+  set_time_limit(120s)
+  (tab, other) = (with_rod(), open_still())
+  pick(tab, "More", "Start over")
+  tab.press("ctrl+z")
+  tab.set_storage_full(true)
+  for it in [tab, other] {
+    pick(it, "Examples", "A knot")
+    pick(it, "Wire 1", "Open the ring")
+    tab.set_storage_full(false)
+  }
+
+  dismiss_notices(tab)
+  tab.press("ctrl+z")
+  expect notices(tab) == [shelved_notice, "The sculpture that you had is in My sculptures."]
+  expect shelf_of(tab) == ["1 wire", "1 wire"] and rows(kept(tab)) == [300.0]
+}
