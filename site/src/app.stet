@@ -9,6 +9,7 @@ import ./state/camera
 import ./state/commands
 import ./state/pencil
 import ./state/pointers
+import ./state/saving
 import ./state/screen
 import ./state/shelf
 import ./state/studio
@@ -27,7 +28,7 @@ const config = site.Config { base: "./" }
 
 // Nothing leaves the shelf unless the sketcher has said yes, and nothing else can write to it.
 claim before shelf.erase(_) { dialog.confirm returned true }
-claim never uses Storage.set except [shelf.keep, shelf.erase, studio.save]
+claim never uses Storage.set except [shelf.keep, shelf.erase, saving.save, saving.swap]
 
 live sketchers_scene = Scene {
   from: camera.from,

@@ -12,21 +12,35 @@ pub fn keys() -> List<Text> { shelved.newest_first(Storage.keys(:local)) }
 // Returns none if the entry is damaged.
 pub fn read(key: Str) -> Shelved? { Shelved.read(try Storage.get(:local, key)) }
 
-// Puts a sculpture on the shelf, unless it's empty or is there already. Returns false if the
-// browser won't store it.
-pub fn keep(work: Sculpture) -> Bool {
-  claim if result {
-    work.is_empty() or has returned true or Storage.set returned true
+// What came of putting a sculpture on the shelf. An empty one is nothing to keep.
+pub type Outcome = added(Saved) | already_there | nothing_to_keep | no_room
+
+pub fn keep(work: Sculpture) -> Outcome {
+  claim match result {
+    :added(_) => Storage.set returned true
+    :already_there => has returned true
+    :nothing_to_keep => work.is_empty()
+    :no_room => Storage.set returned false
   }
 
   claim before Storage.set(_, _, text) {
     text is not none and not work.is_empty() and has returned false
   }
 
-  if work.is_empty() { return true }
+  if work.is_empty() { return :nothing_to_keep }
   entry = Shelved.of(work)
-  if has(entry.sculpture) { return true }
-  Storage.set(:local, shelved.new_key(keys(), page.uuid()), json.encode(entry))
+  if has(entry.sculpture) { return :already_there }
+  is_stored = Storage.set(:local, shelved.new_key(keys(), page.uuid()), json.encode(entry))
+  if is_stored { :added(entry.sculpture) } else { :no_room }
+}
+
+// An entry's picture needs the wires matched, which can take seconds, so this looks for a copy
+// first.
+pub fn keep_saved(other: Saved) -> Outcome {
+  claim has returned true or keep returned result
+
+  if has(other) { return :already_there }
+  keep(other.restore() else panic("it was checked when it was read"))
 }
 
 // Asks first, and returns true if the entry has gone.
@@ -44,6 +58,6 @@ pub fn delete(key: Str, name: Str) -> Bool {
 
 fn erase(key: Str) -> Bool { Storage.set(:local, key, none) }
 
-pub fn has(wanted: Saved) -> Bool {
+fn has(wanted: Saved) -> Bool {
   keys().any(key => Storage.get(:local, key) is some(text) and shelved.holds(text, wanted))
 }

@@ -6,6 +6,7 @@ import ../rules/miniature { Strand, side }
 import ../rules/shelved { Shelved }
 import ../state/gallery
 import ../state/pencil
+import ../state/saving
 import ../state/shelf
 import ../state/studio
 
@@ -19,7 +20,7 @@ pub view ShelfList(on.close) {
     skip if running
 
     if not await shelf.delete(key, name) { return }
-    studio.retry_failed_save()
+    saving.retry(studio.own)
     read_again()
     Window.focus("close-shelf")
   }
