@@ -3,6 +3,7 @@
 import widgets/shortcuts
 import ../rules/orbit { Stride }
 import ./camera
+import ./own
 import ./pencil
 import ./pointers
 import ./studio
@@ -60,8 +61,8 @@ pub fn run(command: Command) {
     :walk => pointers.choose(:walk)
     :stroll => camera.toggle_stroll()
     :as_drawn => camera.return_to(studio.work.latest_sketch())
-    :undo => if is_at_rest() { studio.undo_change() } else { pencil.undo_step() }
-    :redo => if pencil.can_redo { pencil.redo_step() } else { studio.redo_change() }
+    :undo => if is_at_rest() { own.undo_change() } else { pencil.undo_step() }
+    :redo => if pencil.can_redo { pencil.redo_step() } else { own.redo_change() }
     :walk_left => camera.walk(Stride { left: step })
     :walk_right => camera.walk(Stride { left: -step })
     :rise => camera.walk(Stride { up: step })

@@ -18,11 +18,11 @@ pub fn go_home() {
 }
 
 pub fn start_over() {
-  if studio.clear() { arrive(:draw) }
+  if studio.start_over() { arrive(:draw) }
 }
 
 fn arrive(tool: pointers.Tool) {
-  pencil.clear()
+  pencil.forget_draft()
   camera.return_to(studio.work.latest_sketch(), at_once: true)
   pointers.choose(tool)
 }

@@ -104,7 +104,7 @@ fn await_shadow(take it: Draft) {
 
 fn finish(take it: Draft) {
   if not studio.put(it.number, it.sketch) { return await_shadow(it) }
-  clear()
+  forget_draft()
   camera.show_depth(studio.work.pieces.size == 1)
 }
 
@@ -224,7 +224,7 @@ fn redo_line() {
 }
 
 // Drops the draft, and leaves nothing to redo.
-pub fn clear() {
+pub fn forget_draft() {
   @current = none
   @dropped = none
 }

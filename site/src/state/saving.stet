@@ -3,9 +3,9 @@
 import storage
 import ../rules/saved { Saved }
 import ../rules/sculpture { Sculpture }
+import ./own
 import ./reports { Cause }
 import ./shelf { Outcome }
-import ./studio
 
 const own_key = "sculpture"
 
@@ -25,7 +25,7 @@ pub fn restored() -> Sculpture {
   @kept.value.restore() else panic("it was checked when it was read")
 }
 
-// Saves a change to the sketcher's sculpture. The change has been made and stays on show, so with
+// Saves a change to the sketcher's sculpture. The change stays on show whatever happens, so with
 // no room on the shelf, only the save is held back.
 pub fn save(mine: Sculpture) {
   claim before write(_) { has_spared_unseen() }
@@ -40,8 +40,8 @@ pub fn save(mine: Sculpture) {
   write(mine)
 }
 
-// Saves another sculpture in place of the sketcher's, once that's on the shelf. The caller hasn't
-// made the swap yet, so with no room this returns false, and all of it is refused.
+// Saves another sculpture in place of the sketcher's, once that's on the shelf. Showing the other
+// would lose this one, so with no room the whole swap is refused, and this returns false.
 pub fn swap(going: Sculpture, coming: Sculpture, cause: Cause) -> Bool {
   claim before write(_) { has_spared_unseen() and has_shelved(going) }
   claim if result { has_spared_unseen() and has_shelved(going) }
@@ -106,7 +106,7 @@ pub fn catch_up() { @kept.read_again() }
 
 fn follow_other_tab() {
   if @status != :saved { return }
-  studio.follow(restored())
+  own.follow(restored())
   @seen = @kept.value
 }
 

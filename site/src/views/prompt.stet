@@ -2,6 +2,7 @@
 import ../rules/lesson { Part }
 import ../state/commands
 import ../state/gallery
+import ../state/own
 import ../state/pencil
 import ../state/pointers
 import ../state/studio
@@ -77,13 +78,13 @@ view Introduce(title: Str) {
   <h2>{title}</h2>
   <p>
     "Drag to walk around it. "
-    if studio.own.is_empty() {
+    if own.work.is_empty() {
       "You can draw on it too."
     } else {
       "If you change it, yours goes to My sculptures."
     }
   </p>
   <button class="on-sky" on.click={gallery.go_home()}>
-    if studio.own.is_empty() { "Draw my own" } else { "Back to mine" }
+    if own.work.is_empty() { "Draw my own" } else { "Back to mine" }
   </button>
 }

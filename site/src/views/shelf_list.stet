@@ -5,10 +5,10 @@ import widgets/dialog
 import ../rules/miniature { Strand, side }
 import ../rules/shelved { Shelved }
 import ../state/gallery
+import ../state/own
 import ../state/pencil
 import ../state/saving
 import ../state/shelf
-import ../state/studio
 
 pub view ShelfList(on.close) {
   var keys = shelf.keys()
@@ -20,7 +20,7 @@ pub view ShelfList(on.close) {
     skip if running
 
     if not await shelf.delete(key, name) { return }
-    saving.retry(studio.own)
+    saving.retry(own.work)
     read_again()
     Window.focus("close-shelf")
   }
