@@ -42,7 +42,7 @@ live sketchers_scene = Scene {
 live shown = welcome.shown else @sketchers_scene
 live behind = Backdrop.of(@shown, screen.size)
 
-live notice_strip = if pencil.current is some(it) and it.is_touch_up() {
+live notice_strip = if pencil.current is some(it) and it.kind == :touch_up {
   clearing.strip_beside(it.sketch.shadow.points, screen.size)
 } else {
   none
@@ -51,7 +51,7 @@ live notice_strip = if pencil.current is some(it) and it.is_touch_up() {
 view Page() {
   <main
     class="light"
-    class.drafting={pencil.step is not none}
+    class.drafting={pencil.has_draft}
     class.touching-up={pencil.is_touching_up}
     style.--notices-top="{@notice_strip?.top else 0.0}px"
     style.--notices-height="{@notice_strip?.height() else 0.0}px"

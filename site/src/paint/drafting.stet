@@ -1,15 +1,16 @@
-// Paints the wire that's being drawn, which is still flat, and the rays that guide its shadow.
+// Paints a draft, and the rays that guide its shadow. A new line is still flat, and so is a wire
+// whose shadow is being redrawn. In a touch-up the wire stays on show, with its drawn shadow.
 import browser
 import vectors { vec2 }
 import ../rules/draft { Draft }
 import ../rules/frame { Frame }
 import ../rules/guide { Guide, Stop }
 import ../rules/lane { Lane, reach }
+import ../rules/sculpture { Sculpture }
 import ../rules/sketch { Sketch }
 import ../rules/space { Point }
 import ../rules/splice
 import ../rules/stroke { Stroke }
-import ../rules/wire { Wire }
 import ./ink { Pen }
 import ./shadows
 
@@ -18,10 +19,9 @@ const width = 6.5
 // Tags that are fewer pixels apart than this would overlap.
 const tag_spacing = 130.0
 
-pub fn paint(pen: Pen, current: Draft, size: Frame) {
+pub fn paint_flat_wire(pen: Pen, current: Draft, size: Frame) {
   drawn = current.sketch
-  if current.step == :drawing_line { return paint_line(pen, drawn, []) }
-  if current.is_touch_up() { return paint_touch_up(pen, drawn, current.patch) }
+  if current.step is :drawing_line(_) { return paint_line(pen, drawn, []) }
 
   help = Guide(drawn)
   paint_rays(pen, drawn.line.points, help.lanes, help.stops, [help.next])
@@ -37,14 +37,18 @@ pub fn paint(pen: Pen, current: Draft, size: Frame) {
 }
 
 // In a touch-up, a ray is bright if the shadow should reach it and doesn't.
-pub fn paint_touch_up_rays(pen: Pen, drawn: Sketch, hung: Wire) {
+pub fn paint_touch_up_rays(pen: Pen, current: Draft, work: Sculpture) {
+  drawn = current.sketch
+  hung = work.piece(current.number)?.wire else return
   stops = guide.stops_of(drawn)
   missed = stops.filter(stop => hung.guesses[min(stop.at, hung.guesses.size - 1)])
   paint_rays(pen, drawn.line.points, drawn.lanes(), stops, missed)
 }
 
 // These strokes are crisp, to tell them from the shadow that the wire really casts.
-fn paint_touch_up(pen: Pen, drawn: Sketch, patch: Stroke) {
+pub fn paint_touch_up_strokes(pen: Pen, current: Draft) {
+  drawn = current.sketch
+  patch = if current.step is :drawing_patch(under_way) { under_way } else { Stroke() }
   for (points, color) in [
     (drawn.shadow.points[..], ink.night),
     (patch.points[..], ink.patch_color),

@@ -4,6 +4,7 @@ import ../rules/frame { Frame }
 import ../rules/scene { Scene }
 import ./drafting
 import ./ends
+import ./ink { Pen }
 import ./shadows
 import ./wires
 
@@ -23,16 +24,28 @@ pub fn paint(canvas: HTMLCanvasElement, size: Frame, shown: Scene) {
   pen.line_join = :round
 
   shadows.paint(pen, shown)
-  if shown.draft is some(current)
-      and current.is_touch_up()
-      and shown.work.piece(current.number) is some(piece) {
-    drafting.paint_touch_up_rays(pen, current.sketch, piece.wire.value)
+  match shown.draft {
+    none => {
+      paint_sculpture(pen, shown)
+      wires.tag_guess(pen, shown)
+    }
+    some(current) if current.kind == :touch_up => {
+      drafting.paint_touch_up_rays(pen, current, shown.work)
+      paint_sculpture(pen, shown)
+      drafting.paint_touch_up_strokes(pen, current)
+      wires.tag_guess(pen, shown)
+    }
+    some(current) => {
+      paint_sculpture(pen, shown)
+      drafting.paint_flat_wire(pen, current, size)
+    }
   }
+}
 
+// The wires, their loose ends, and any spot where the pen would hook on or close a ring.
+fn paint_sculpture(pen: Pen, shown: Scene) {
   wires.paint(pen, shown)
   if shown.marks_loose_ends { ends.mark_loose(pen, shown) }
   if shown.perch is some(point) { drafting.paint_target(pen, point, "hook on") }
   if shown.joint is some(point) { drafting.paint_target(pen, point, "close the ring") }
-  if shown.draft is some(current) { drafting.paint(pen, current, size) }
-  if shown.draft?.is_touch_up() else true { wires.tag_guess(pen, shown) }
 }

@@ -1,4 +1,4 @@
-// A wire that's being drawn.
+// What the pencil is working on: a new line, a shadow that's being redrawn, or a touch-up.
 import ./ring
 import ./sculpture { Piece, Sculpture }
 import ./sketch { End, Sketch }
@@ -11,32 +11,43 @@ import ./viewpoint { Depth, Viewpoint }
 pub const shortest_line = 14.0
 pub const shortest_shadow = 5.0
 
-pub type Step = drawing_line | awaiting_shadow | drawing_shadow | awaiting_patch | drawing_patch
+pub type Kind = new_line | redrawn_shadow | touch_up
 
-// If the sculpture has a wire with this number, the draft gives that one a new shadow, or touches
-// up the one that it has. A patch is a stroke that does that.
-pub data Draft {
-  number: Int,
-  sketch: Sketch,
-  step: Step = :drawing_line,
+// A trail is where the pen itself has gone, since a line also runs on to its hooks. A patch is a
+// stroke that touches up a shadow.
+pub type Step =
+  | drawing_line(trail: Stroke)
+  | awaiting_shadow
+  | drawing_shadow
+  | awaiting_patch
+  | drawing_patch(patch: Stroke)
 
-  // Where the pen itself went as it drew the line, which also runs on to its hooks.
-  trail: Stroke = Stroke(),
-  patch: Stroke = Stroke(),
+table has_step(kind: Kind, step: Step) -> Bool {
+  :new_line                    | :drawing_line(_)                     => true
+  :new_line or :redrawn_shadow | :awaiting_shadow or :drawing_shadow  => true
+  :touch_up                    | :awaiting_patch or :drawing_patch(_) => true
+  _                            | _                                    => false
 }
 
-pub fn Draft.is_touch_up(self) -> Bool { @step is :awaiting_patch | :drawing_patch }
+// `number` names the wire that the draft changes, or that a new line will become.
+pub data Draft { kind: Kind, number: Int, sketch: Sketch, step: Step } where has_step(kind, step)
+
+pub fn redrawn_shadow_of(piece: Piece, work: Sculpture) -> Draft {
+  drawn = Sketch { ..for_new_shadow(piece, work), shadow: Stroke() }
+  Draft { kind: :redrawn_shadow, number: piece.number, sketch: drawn, step: :awaiting_shadow }
+}
 
 // This is none if the wire has no shadow.
 pub fn touch_up_of(piece: Piece, work: Sculpture) -> Draft? {
   if piece.wire.sketch.shadow.size() == 0 { return none }
-  Draft { number: piece.number, sketch: for_new_shadow(piece, work), step: :awaiting_patch }
+  drawn = for_new_shadow(piece, work)
+  Draft { kind: :touch_up, number: piece.number, sketch: drawn, step: :awaiting_patch }
 }
 
 // What's left of a draft once the sculpture has changed. Only a touch-up goes on, and only if its
 // wire is still there to be seen from the same spot, under the same sun.
 pub fn Draft.carried_to(self, work: Sculpture) -> Draft? {
-  if not @is_touch_up() { return none }
+  if @kind != :touch_up { return none }
   fresh = try touch_up_of(try work.piece(@number), work)
   (was, now) = (@sketch, fresh.sketch)
   if now.line == was.line and now.from == was.from and now.light == was.light {
@@ -46,8 +57,8 @@ pub fn Draft.carried_to(self, work: Sculpture) -> Draft? {
   }
 }
 
-pub fn Draft.is_stray_tap(self) -> Bool {
-  min(@trail.length(), @sketch.line.length()) < shortest_line
+pub fn is_stray_tap(line: Stroke, trail: Stroke) -> Bool {
+  min(trail.length(), line.length()) < shortest_line
 }
 
 // Starts the line of a blank sketch at this point, or on a wire that's near it.
@@ -117,13 +128,13 @@ pub fn for_new_shadow(piece: Piece, work: Sculpture) -> Sketch {
 }
 
 pub fn Draft.draw_to(edit self, point: Point) {
-  match @step {
-    :drawing_line => {
-      @trail.draw_to(point)
+  match edit @step {
+    :drawing_line(trail) => {
+      trail.draw_to(point)
       if has_room(@sketch.from, point) { @sketch.line.draw_to(point) }
     }
     :awaiting_shadow | :awaiting_patch => {}
-    :drawing_patch => @patch.draw_to(point)
+    :drawing_patch(patch) => patch.draw_to(point)
     :drawing_shadow => @sketch.shadow.draw_to(point)
   }
 }

@@ -93,7 +93,14 @@ test "a wire bends from its hook toward a shadow that disagrees, and the bend is
 // From an eye that's 90 up, the clouds are at the least depth 1200 below the picture's middle.
 test "a pen that's dragged far below a low eye's window doesn't draw under the clouds" {
   from = Viewpoint { ..home, eye: vec3(0.0, 90.0, -860.0), tilt: space.Angle(0.0) }
-  var work = Sculpture(), current = Draft { number: 1, sketch: Sketch { from } }
+  var work = Sculpture()
+  var current = Draft {
+    kind: :new_line,
+    number: 1,
+    sketch: Sketch { from },
+    step: :drawing_line(Stroke()),
+  }
+
   begin_line(edit current.sketch, work, vec2(0.0, each(300.0, 1500.0)))
   for y in [1100.0, 1199.0, 1500.0] { current.draw_to(vec2(0.0, y)) }
   end_line(edit current.sketch, work, vec2(0.0, 1600.0))

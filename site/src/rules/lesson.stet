@@ -55,7 +55,7 @@ pub fn Lesson.scene_at(self, seconds: F64) -> Scene {
   drawn = @finished.latest_sketch()
   (part, share) = part_at(seconds)
   match part {
-    :line => drafting(:drawing_line, Sketch {
+    :line => drafting(:drawing_line(Stroke()), Sketch {
       ..drawn,
       line: start_of(drawn.line, share),
       shadow: Stroke(),
@@ -72,7 +72,7 @@ pub fn Lesson.scene_at(self, seconds: F64) -> Scene {
 }
 
 fn drafting(step: Step, drawn: Sketch) -> Scene {
-  Scene { draft: Draft { number: 1, sketch: drawn, step } }
+  Scene { draft: Draft { kind: :new_line, number: 1, sketch: drawn, step } }
 }
 
 fn start_of(whole: Stroke, share: F64) -> Stroke {

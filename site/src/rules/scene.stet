@@ -19,8 +19,8 @@ pub data Scene {
   marks_loose_ends: Bool = true,
 }
 
-// A wire that's getting a new shadow is shown only as its draft.
+// A wire whose shadow is being redrawn is shown only as its draft.
 pub fn Scene.pieces(self) -> List<Piece> {
-  hidden = if @draft is some(current) and not current.is_touch_up() { current.number } else { none }
+  hidden = if @draft is some(it) and it.kind == :redrawn_shadow { it.number } else { none }
   @work.pieces.filter(piece => piece.number != hidden)
 }

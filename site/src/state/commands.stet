@@ -36,21 +36,17 @@ pub fn Command.shortcut(self) -> shortcuts.Command<Command> {
   shortcuts.Command { id: self, label: @label, keys: @keys }
 }
 
-// Whether all that's been drawn is in the sculpture, as it is between the strokes of a touch-up.
-fn is_at_rest() -> Bool { pencil.step is none | some(:awaiting_patch) }
-
 pub fn is_allowed(command: Command) -> Bool {
-  is_drafting = pencil.step is not none
   match command {
     :draw | :sun_left | :sun_right | :sun_up | :sun_down => true
-    :discard => is_drafting and not pencil.is_touching_up
+    :discard => pencil.has_draft and not pencil.is_touching_up
     :done => pencil.is_touching_up
-    :undo => not is_at_rest() or studio.can_undo
-    :redo => pencil.can_redo or (is_at_rest() and studio.can_redo)
+    :undo => not pencil.is_at_rest or studio.can_undo
+    :redo => pencil.can_redo or (pencil.is_at_rest and studio.can_redo)
 
     // A line has no depth until it has a shadow, so it can't be seen from anywhere else.
-    :walk | :stroll | :as_drawn => not is_drafting
-    :walk_left | :walk_right | :rise | :sink | :step_in | :step_back => not is_drafting
+    :walk | :stroll | :as_drawn => not pencil.has_draft
+    :walk_left | :walk_right | :rise | :sink | :step_in | :step_back => not pencil.has_draft
   }
 }
 
@@ -61,7 +57,7 @@ pub fn run(command: Command) {
     :walk => pointers.choose(:walk)
     :stroll => camera.toggle_stroll()
     :as_drawn => camera.return_to(studio.work.latest_sketch())
-    :undo => if is_at_rest() { own.undo_change() } else { pencil.undo_step() }
+    :undo => if pencil.is_at_rest { own.undo_change() } else { pencil.undo_step() }
     :redo => if pencil.can_redo { pencil.redo_step() } else { own.redo_change() }
     :walk_left => camera.walk(Stride { left: step })
     :walk_right => camera.walk(Stride { left: -step })
@@ -73,7 +69,8 @@ pub fn run(command: Command) {
     :sun_right => pencil.move_sun(weather.light.moved(step, 0.0))
     :sun_up => pencil.move_sun(weather.light.moved(0.0, step))
     :sun_down => pencil.move_sun(weather.light.moved(0.0, -step))
-    :discard | :done => pencil.discard()
+    :discard => pencil.discard()
+    :done => pencil.finish_touch_up()
   }
 }
 

@@ -22,25 +22,33 @@ var releases = History<Sketch>.new()
 // A finished new line that was discarded, and that Redo can bring back with its releases.
 var dropped: (Draft, History<Sketch>)? = none
 
-pub live step = @current?.step
-pub live is_redrawing = @current is some(it) and it.number != studio.work.next_number()
+live kind = @current?.kind
+live step = @current?.step
 
-pub live is_touching_up = @current?.is_touch_up() == true
+pub live has_draft = @current is not none
+pub live is_redrawing = @kind == :redrawn_shadow
+pub live is_touching_up = @kind == :touch_up
 pub live is_ring = @current?.sketch.is_ring == true
 
-pub live can_redo = if @current is none {
-  @dropped is not none
+pub live is_drawing_line = @step is some(:drawing_line(_))
+pub live is_awaiting_shadow = @step == :awaiting_shadow
+pub live needs_shadow = @is_awaiting_shadow or @step == :drawing_shadow
+
+// Whether all that's been drawn is in the sculpture, as it is between the strokes of a touch-up.
+pub live is_at_rest = not @has_draft or @step == :awaiting_patch
+
+pub live can_redo = if @has_draft {
+  @is_awaiting_shadow and @releases.can_redo()
 } else {
-  @step == :awaiting_shadow and @releases.can_redo()
+  @dropped is not none
 }
 
-pub live can_unhook = @step == :awaiting_shadow and not @is_redrawing
-pub live can_open = @step == :awaiting_shadow and @is_ring
+pub live can_unhook = @is_awaiting_shadow and @kind == :new_line
+pub live can_open = @is_awaiting_shadow and @is_ring
 
 pub fn press(point: Point) {
-  if edit @current is some(it) and it.is_touch_up() {
-    it.patch = Stroke.through([point])
-    it.step = :drawing_patch
+  if edit @current is some(it) and it.kind == :touch_up {
+    it.step = :drawing_patch(Stroke.through([point]))
   } else if edit @current is some(it) {
     it.sketch.shadow = Stroke.through([point])
     it.step = :drawing_shadow
@@ -50,9 +58,10 @@ pub fn press(point: Point) {
     var drawn = Sketch { from: camera.from, light: weather.light, metal: @metal }
     draft.begin_line(edit drawn, studio.work, point)
     @current = Draft {
+      kind: :new_line,
       number: studio.work.next_number(),
       sketch: drawn,
-      trail: Stroke.through([point]),
+      step: :drawing_line(Stroke.through([point])),
     }
   }
 }
@@ -63,8 +72,8 @@ pub fn drag(point: Point) {
   // A press isn't another line until the pen has moved, since it may be a tap or start a walk.
   if @dropped is not none
       and @current is some(it)
-      and it.step == :drawing_line
-      and not it.is_stray_tap() {
+      and it.step is :drawing_line(trail)
+      and not draft.is_stray_tap(it.sketch.line, trail) {
     @dropped = none
   }
 }
@@ -72,18 +81,18 @@ pub fn drag(point: Point) {
 pub fn lift(point: Point) {
   it = @current else return
   match it.step {
-    :drawing_line => end_line(it, point)
+    :drawing_line(trail) => end_line(it, trail, point)
     :awaiting_shadow | :awaiting_patch => {}
     :drawing_shadow => end_shadow(it, point)
-    :drawing_patch => end_patch(it, point)
+    :drawing_patch(patch) => end_patch(it, patch, point)
   }
 }
 
-fn end_line(take it: Draft, point: Point) {
-  it.trail.end_at(point)
+fn end_line(take it: Draft, take trail: Stroke, point: Point) {
+  trail.end_at(point)
   draft.end_line(edit it.sketch, studio.work, point)
   if it.sketch.line.is_full() { notices.show("That's as long as one wire gets.") }
-  if it.is_stray_tap() { return discard() }
+  if draft.is_stray_tap(it.sketch.line, trail) { return discard() }
   @dropped = none
   @releases.clear()
   await_shadow(it)
@@ -109,11 +118,11 @@ fn finish(take it: Draft) {
 }
 
 // The wire changes at once, and the draft then catches up with it.
-fn end_patch(take it: Draft, point: Point) {
+fn end_patch(it: Draft, take patch: Stroke, point: Point) {
   await_patch(it)
-  it.patch.end_at(point)
-  if it.patch.length() < shortest_shadow { return }
-  shadow = splice.touched_up(it.sketch.shadow, it.patch, is_ring: it.sketch.is_ring) catch refusal {
+  patch.end_at(point)
+  if patch.length() < shortest_shadow { return }
+  shadow = splice.touched_up(it.sketch.shadow, patch, is_ring: it.sketch.is_ring) catch refusal {
     return notices.show(why_not(refusal), duration: 8s)
   }
 
@@ -125,30 +134,28 @@ table why_not(refusal: Refusal) -> Str {
   :too_long      => "Nothing changed, since that would make the shadow too long."
 }
 
-fn await_patch(it: Draft) {
-  @current = Draft { ..it, patch: Stroke(), step: :awaiting_patch }
-}
+fn await_patch(it: Draft) { @current = Draft { ..it, step: :awaiting_patch } }
 
 // Drops the stroke that's under way. A finished line is kept.
 pub fn interrupt() {
   it = @current else return
   match it.step {
-    :drawing_line => discard()
+    :drawing_line(_) => discard()
     :awaiting_shadow | :drawing_shadow => await_shadow(it)
-    :awaiting_patch | :drawing_patch => await_patch(it)
+    :awaiting_patch | :drawing_patch(_) => await_patch(it)
   }
 }
 
 // The wire stays as it is until the new shadow is finished.
 pub fn redraw_shadow(piece: Piece) {
-  if @current is not none { return }
+  if @has_draft { return }
   camera.return_to(piece.wire.sketch, at_once: true)
   @releases.clear()
-  await_shadow(Draft { number: piece.number, sketch: draft.for_new_shadow(piece, studio.work) })
+  await_shadow(draft.redrawn_shadow_of(piece, studio.work))
 }
 
 pub fn touch_up(piece: Piece) {
-  if @current is not none { return }
+  if @has_draft { return }
   camera.return_to(piece.wire.sketch, at_once: true)
   @current = draft.touch_up_of(piece, studio.work)
 }
@@ -176,7 +183,7 @@ fn take_ends_of(other: Sketch) {
 
 pub fn choose_metal(chosen: Metal) {
   @metal = chosen
-  if edit @current is some(it) and not it.is_touch_up() { it.sketch.metal = chosen }
+  if edit @current is some(it) and it.kind != :touch_up { it.sketch.metal = chosen }
 }
 
 // A wire that's waiting for its shadow takes the new sun, but a shadow is drawn under just one.
@@ -191,23 +198,21 @@ pub fn skip_shadow() {
   if @current is some(it) and it.step == :awaiting_shadow { finish(it) }
 }
 
+// Calls off a new line or a redrawn shadow.
 pub fn discard() {
-  if @current is some(it) and it.step is :awaiting_shadow | :drawing_shadow and not @is_redrawing {
-    @dropped = (it, @releases)
-  }
+  if @current is some(it) and it.kind == :new_line and @needs_shadow { @dropped = (it, @releases) }
 
   @current = none
 }
+
+// Each finished stroke has changed the wire already, so there's nothing left to save.
+pub fn finish_touch_up() { @current = none }
 
 // Takes back a patch that's under way, or the latest release, or else the line.
 pub fn undo_step() {
   if @is_touching_up { return interrupt() }
   var drawn = copy @current?.sketch else return
-  if @step == :awaiting_shadow and @releases.undo(edit drawn) {
-    take_ends_of(drawn)
-  } else {
-    discard()
-  }
+  if @is_awaiting_shadow and @releases.undo(edit drawn) { take_ends_of(drawn) } else { discard() }
 }
 
 pub fn redo_step() {

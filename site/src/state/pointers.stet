@@ -15,7 +15,7 @@ pub type Tool = draw | walk
 var chosen = Tool.draw
 
 // A wire that's waiting for its shadow always gets the pencil.
-pub live tool: Tool = if pencil.step is none { @chosen } else { :draw }
+pub live tool: Tool = if pencil.has_draft { :draw } else { @chosen }
 
 // The press that took up the pencil. No other pointer can add to its stroke, or end it.
 var drawing: PointerEvent? = none
@@ -24,8 +24,8 @@ var held = gestures.Pointers.new()
 // Where the pointer is, if it's over the picture.
 var hovering: Point? = none
 
-pub live joint: Point? = if pencil.current is some(it)
-    and it.step == :drawing_line
+pub live joint: Point? = if pencil.is_drawing_line
+    and pencil.current is some(it)
     and @hovering is some(point) {
   ring.closed_line(it.sketch.line, point)?.points[0]
 } else {
@@ -34,7 +34,7 @@ pub live joint: Point? = if pencil.current is some(it)
 
 pub live perch: Point? = if @tool == :draw
     and @joint is none
-    and pencil.step is none | some(:drawing_line)
+    and (not pencil.has_draft or pencil.is_drawing_line)
     and @hovering is some(point) {
   studio.work.perch_near(camera.from, point)?.point
 } else {
@@ -90,7 +90,7 @@ pub fn turn_wheel(event: PointerEvent) {
 }
 
 fn walk(step: Stride) {
-  if pencil.current is none { camera.walk(step) } else { pencil.remind() }
+  if pencil.has_draft { pencil.remind() } else { camera.walk(step) }
 }
 
 fn drop_pencil() {

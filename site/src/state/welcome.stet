@@ -15,7 +15,7 @@ var seconds: F64? = if studio.work.is_empty() { lesson.opening_seconds } else { 
 pub live shown = @seconds.map(now => @demonstration.scene_at(now))
 pub live part = @seconds.map(now => lesson.part_at(now).0)
 
-live has_begun = pencil.step is not none
+live has_begun = pencil.has_draft
   or pointers.tool == :walk
   or not studio.work.is_empty()
   or camera.from != viewpoint.home

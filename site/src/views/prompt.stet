@@ -13,13 +13,13 @@ pub view Prompt() {
   <div class="prompt" role="status">
     if welcome.part is some(part) {
       <Demonstrate playing={part}/>
-    } else if pencil.step is some(:awaiting_shadow | :drawing_shadow) {
+    } else if pencil.needs_shadow {
       <AskForShadow/>
     } else if pencil.is_touching_up {
       <h2>"Touch up its shadow"</h2>
       <p>"Draw over a part of the dark line, or on from it. Begin or end on the line."</p>
       <button class="on-sky" autofocus on.click={commands.run(:done)}>"Done"</button>
-    } else if pencil.step == :drawing_line or studio.work.is_empty() {
+    } else if pencil.is_drawing_line or studio.work.is_empty() {
       <h2>"Draw a wire in the air"</h2>
       <p>"Any line will do. Its shadow comes next."</p>
       if pointers.tool == :walk {
@@ -55,7 +55,7 @@ view AskForShadow() {
     if pencil.is_ring { "It has closed into a ring. " }
     "Go from one bright ray to the next. Dip down to bring the wire nearer."
   </p>
-  if pencil.step == :awaiting_shadow {
+  if pencil.is_awaiting_shadow {
     <button class="on-sky" on.click={pencil.discard()}>
       if pencil.is_redrawing { "Keep the old shadow" } else { "Discard the wire" }
     </button>

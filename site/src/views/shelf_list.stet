@@ -35,7 +35,7 @@ pub view ShelfList(on.close) {
       "When you start over, or change a sculpture that you're visiting, the one that you had is "
       "kept here, in this browser."
     </p>
-    if pencil.step is not none and not @keys.is_empty() {
+    if pencil.has_draft and not @keys.is_empty() {
       <p>
         "To visit one, first finish "
         if pencil.is_touching_up {
@@ -67,12 +67,7 @@ view Entry(stored_at: Str, on.visit, on.delete: Text) {
 
   <li>
     if @found is some(entry) {
-      <button
-        type="button"
-        class="entry"
-        disabled={pencil.step is not none}
-        on.click={visit(entry)}
-      >
+      <button type="button" class="entry" disabled={pencil.has_draft} on.click={visit(entry)}>
         <Picture strands={entry.picture}/>
         {@size else ""}
       </button>

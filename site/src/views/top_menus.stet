@@ -12,13 +12,12 @@ import ./shelf_list { ShelfList }
 pub view TopMenus() {
   var shows_help = false
   var shows_shelf = false
-  live is_drafting = pencil.step is not none
 
   <nav aria-label="Sculptures">
     <button class="on-sky to-shelf" aria-label="My sculptures" on.click={@shows_shelf = true}>
       <Icon name={icons.library}/><span>"My sculptures"</span>
     </button>
-    <Menu class="on-sky" aria-label="Examples" disabled={@is_drafting}>
+    <Menu class="on-sky" aria-label="Examples" disabled={pencil.has_draft}>
       view label() { <Icon name={icons.shapes}/><span>"Examples"</span> }
       for example in Example.all {
         <MenuItem on.click={gallery.visit(example.title, example.build())}>
@@ -26,7 +25,7 @@ pub view TopMenus() {
         </MenuItem>
       }
     </Menu>
-    <Menu class="on-sky" aria-label="Share" disabled={@is_drafting or studio.work.is_empty()}>
+    <Menu class="on-sky" aria-label="Share" disabled={pencil.has_draft or studio.work.is_empty()}>
       view label() { <Icon name={icons.share_2}/><span>"Share"</span> }
       <MenuItem on.click={sharing.copy_link()}><Icon name={icons.link}/>"Copy a link"</MenuItem>
       <MenuItem on.click={sharing.save_picture()}>
@@ -37,7 +36,7 @@ pub view TopMenus() {
       view label() { <Icon name={icons.ellipsis}/> }
       <MenuItem on.click={@shows_help = true}><Icon name={icons.info}/>"How it works"</MenuItem>
       <MenuItem
-        disabled={@is_drafting or studio.work.is_empty() or studio.guest is not none}
+        disabled={pencil.has_draft or studio.work.is_empty() or studio.guest is not none}
         on.click={gallery.start_over()}
       >
         <Icon name={icons.trash_2}/>"Start over"

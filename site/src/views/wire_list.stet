@@ -25,7 +25,7 @@ view WireMenu(piece: Piece) {
     class="glass tile"
     aria-label="Wire {piece.number}"
     aria-description={if @loose.is_empty() { none } else { "It has a loose end." }}
-    disabled={pencil.step is not none}
+    disabled={pencil.has_draft}
   >
     view label() {
       <span class="number">{piece.number}</span>
