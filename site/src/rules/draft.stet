@@ -1,4 +1,5 @@
 // What the pencil is working on: a new line, a shadow that's being redrawn, or a touch-up.
+import ./perches
 import ./ring
 import ./sculpture { Piece, Sculpture }
 import ./sketch { End, Sketch }
@@ -63,7 +64,7 @@ pub fn is_stray_tap(line: Stroke, trail: Stroke) -> Bool {
 
 // Starts the line of a blank sketch at this point, or on a wire that's near it.
 pub fn begin_line(edit drawn: Sketch, work: Sculpture, point: Point) {
-  perch = work.perch_near(drawn.from, point)
+  perch = perches.best_near(work, drawn.from, point)
   start = perch?.point else point
   drawn.line = if has_room(drawn.from, start) { Stroke.through([start]) } else { Stroke() }
   drawn.start_hook = perch?.hook
@@ -96,7 +97,7 @@ pub fn end_line(edit drawn: Sketch, work: Sculpture, point: Point) {
 
 // A line that runs out before it gets to a wire isn't hooked onto that.
 fn end_open_line(edit drawn: Sketch, work: Sculpture, point: Point) {
-  perch = work.perch_near(drawn.from, point)
+  perch = perches.best_near(work, drawn.from, point)
   end = perch?.point else point
   if has_room(drawn.from, end) { drawn.line.end_at(end) }
   if not drawn.line.is_full() { drawn.end_hook = perch?.hook }

@@ -71,7 +71,7 @@ test "a wire isn't hooked where it shows outside the picture, since no line can 
   aside = Viewpoint { ..home, eye: home.eye - vec3(7100.0, 0.0, 0.0) }
   work = rods(0.0, 0.0)
   point = aside.see(work.pieces[1].wire.places[0]) else panic("it's ahead")
-  expect point.x > 8014.0 and work.perch_near(aside, point) is none
+  expect point.x > 8014.0 and perches.best_near(work, aside, point) is none
 }
 
 test "a line that runs out before it gets to a wire isn't hooked onto it" {

@@ -1,10 +1,10 @@
 // A sculpture is its wires, in the order that they were drawn.
 import vectors { vec2 }
+import ./perches
 import ./sketch { End, Hook, Sketch }
 import ./space { Place, Point }
-import ./span { has_room, is_afloat }
-import ./stroke
-import ./viewpoint { Viewpoint, is_in_picture, project }
+import ./span { is_afloat }
+import ./viewpoint { Viewpoint }
 import ./wire { Wire }
 
 // A wire keeps its number when others are removed. It's frozen so that copies of a sculpture, such
@@ -75,7 +75,7 @@ fn is_on(places: [Place], end: Place) -> Bool {
 }
 
 // Whether an end that's drawn at this point would be on its hook's wire, if it has one.
-fn holds(pieces: [Piece], from: Viewpoint, point: Point, wanted: Hook?) -> Bool {
+pub fn holds(pieces: [Piece], from: Viewpoint, point: Point, wanted: Hook?) -> Bool {
   some(Hook { number: some(number), depth }) = wanted else return true
   end = from.place(point, depth)
   pieces.any(piece => piece.number == number and is_on(piece.wire.places, end))
@@ -358,51 +358,6 @@ pub fn Sculpture.middle(self, from: Viewpoint) -> Place {
   low.mix(high, 0.5)
 }
 
-// An end that's drawn this close to an earlier wire hooks onto it.
-const hook_range = 14.0
-
-// A spot on a wire that another could hook onto, and where that shows in the picture.
-pub data Perch { point: Point, hook: Hook }
-
-pub fn Sculpture.perch_near(self, from: Viewpoint, point: Point) -> Perch? {
-  claim if result is some(perch) { holds(@pieces, from, perch.point, perch.hook) }
-
-  // Depth counts for a little, so that where two wires cross, the one in front is chosen.
-  found = @pieces.flat_map(piece => piece.perches_near(from, point))
-  found
-    .sorted_by(perch => (perch.point - point).length() + perch.hook.depth / 100.0)
-    .map(perch => Perch { ..perch, point: stroke.on_grid(perch.point) })
-    .first_where(perch => {
-      is_in_picture(perch.point)
-        and has_room(from, perch.point)
-        and @can_take(from, perch.point, perch.hook)
-    })
-}
-
-// Each link that passes within range of the point gives one, where it's closest.
-fn Piece.perches_near(self, from: Viewpoint, point: Point) -> List<Perch> {
-  claim every perch in result { perch.hook.number == @number }
-
-  places = @wire.places
-  var found = List<Perch>()
-  for at in 1..places.size {
-    place = from.pick_between(places[at - 1], places[at], point) else continue
-    local = from.to_local(place)
-    (seen, depth) = (project(local), span.any_depth.closest(local.z))
-
-    // A wire that's at the least or the greatest depth may be rounded to just beyond it.
-    if (seen - point).length() <= hook_range and depth.is_near(local.z, 1e-6) {
-      found.push(Perch { point: seen, hook: Hook { number: @number, depth } })
-    }
-  }
-
-  found
-}
-
-fn Sculpture.can_take(self, from: Viewpoint, point: Point, hook: Hook) -> Bool {
-  is_afloat(from.place(point, hook.depth)) and holds(@pieces, from, point, hook)
-}
-
 // A saved hook may be off its wire, if it was written by hand or if that wire used to be matched
 // another way. It then slides along its line of sight to the wire, or else it lets go.
 pub fn Sculpture.rehung(self, drawn: Sketch) -> Sketch {
@@ -444,8 +399,8 @@ fn Sculpture.rehook(self, from: Viewpoint, point: Point, wanted: Hook?) -> Hook?
   if holds(@pieces, from, point, wanted) { return wanted }
   hook = try wanted
   holder = try @piece(try hook.number)
-  holder.perches_near(from, point)
+  perches.on_wire(holder, from, point)
     .map(perch => perch.hook)
     .sorted_by(other => (other.depth - hook.depth).abs())
-    .first_where(other => @can_take(from, point, other))
+    .first_where(other => perches.can_take(self, from, point, other))
 }

@@ -1,6 +1,7 @@
 // Decides what each press, drag and lift on the picture is for.
 import extra/gestures
 import ../rules/orbit { Stride }
+import ../rules/perches
 import ../rules/ring
 import ../rules/space { Point }
 import ./camera
@@ -36,7 +37,7 @@ pub live perch: Point? = if @tool == :draw
     and @joint is none
     and (not pencil.has_draft or pencil.is_drawing_line)
     and @hovering is some(point) {
-  studio.work.perch_near(camera.from, point)?.point
+  perches.best_near(studio.work, camera.from, point)?.point
 } else {
   none
 }
