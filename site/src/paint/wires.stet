@@ -2,7 +2,7 @@
 import browser
 import vectors { vec2 }
 import ../rules/scene { Scene }
-import ../rules/sketch { Metal }
+import ../rules/sketch { End, Metal }
 import ../rules/sun { Sun }
 import ../rules/space { Point }
 import ../rules/viewpoint { Viewpoint }
@@ -62,8 +62,8 @@ fn bits_of(dots: [Dot], metal: Metal) -> List<Part> {
 // A hook counts as a little nearer than it is, so that it wraps over the wires that it joins.
 fn hooks_of(hung: Wire, from: Viewpoint) -> List<Part> {
   var parts = List<Part>()
-  for (hook, at) in [(hung.sketch.start_hook, 0), (hung.sketch.end_hook, hung.places.size - 1)] {
-    if hook?.number is not none and Dot.of(from, hung.places[at]) is some(dot) {
+  for end in End.all {
+    if hung.sketch.hook_at(end)?.number is not none and Dot.of(from, hung.place_at(end)) is some(dot) {
       parts.push(Part {
         shape: :hook(dot.point),
         metal: hung.sketch.metal,

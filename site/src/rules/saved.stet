@@ -4,6 +4,7 @@
 import codec
 import json { Json }
 import vectors { vec2, vec3 }
+import ./rehooking
 import ./sculpture { Sculpture, most_wires }
 import ./sketch { Hook, Metal, Sketch, is_loop }
 import ./space { Angle }
@@ -126,7 +127,7 @@ pub fn Saved.can_restore(self) -> Bool { @sketches() is not none }
 pub fn Saved.restore(self) -> Sculpture? {
   var work = Sculpture()
   numbers = @numbers()
-  for at, drawn in try @sketches() { work.add(numbers[at], work.rehung(drawn)) }
+  for at, drawn in try @sketches() { work.add(numbers[at], rehooking.on_opening(drawn, work)) }
   if @latest is some(at) { work.make_latest(numbers[at]) }
   work
 }

@@ -113,12 +113,13 @@ test "a saved hook slides to the closer of two spots where its wire crosses the 
 
   line = Stroke.through([vec2(0.0, 0.0), vec2(0.0, -90.0)])
   for (depth, closest) in [(650.0, 500.0), (750.0, 900.0)] {
-    hook = work.rehung(Sketch { line, start_hook: Hook { number: 3, depth } }).start_hook
+    drawn = Sketch { line, start_hook: Hook { number: 3, depth } }
+    hook = rehooking.on_opening(drawn, work).start_hook
     expect hook?.depth.round() == closest
   }
 }
 
-test "a saved hook that's nowhere near its wire lets go" {
+test "a saved hook that's nowhere near its wire leaves its end free" {
   (start, depth) =
     each((vec2(0.0, 2.0), 700.0), (vec2(300.0, 200.0), 700.0), (vec2(300.0, -200.0), 5000.0))
   work = hooked_on_rod(start, depth).restore() else panic("it's kept")

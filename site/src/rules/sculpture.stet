@@ -1,9 +1,9 @@
-// A sculpture is its wires, in the order that they were drawn.
+// A sculpture is its wires, in the order that they were drawn. The claims here say what adding,
+// correcting or removing one does to the rest.
 import vectors { vec2 }
-import ./perches
+import ./rehooking { has_shape_of, only_came_loose, stayed_slid_or_came_loose }
 import ./sketch { End, Hook, Sketch }
 import ./space { Place, Point }
-import ./span { is_afloat }
 import ./viewpoint { Viewpoint }
 import ./wire { Wire }
 
@@ -59,7 +59,7 @@ spec fn passes_by(places: [Place], end: Place) -> Bool {
 // An end is rounded to the strokes' grid, which at the greatest depth moves it by up to 1.33.
 const hook_play = 1.5
 
-fn has(pieces: [Piece], number: Int) -> Bool { pieces.any(piece => piece.number == number) }
+pub fn has(pieces: [Piece], number: Int) -> Bool { pieces.any(piece => piece.number == number) }
 
 fn is_on(places: [Place], end: Place) -> Bool {
   claim if result { passes_by(places, end) }
@@ -81,7 +81,7 @@ pub fn holds(pieces: [Piece], from: Viewpoint, point: Point, wanted: Hook?) -> B
   pieces.any(piece => piece.number == number and is_on(piece.wire.places, end))
 }
 
-spec fn holds_both(pieces: [Piece], drawn: Sketch) -> Bool {
+pub spec fn holds_both(pieces: [Piece], drawn: Sketch) -> Bool {
   require drawn.line.size() >= 2
 
   holds(pieces, drawn.from, drawn.point_at(:start), drawn.start_hook)
@@ -100,8 +100,8 @@ pub fn Sculpture.can_add(self, number: Int, drawn: Sketch) -> Bool {
     and not has(@pieces, number)
     and drawn.line.size() >= 2
     and drawn.can_float()
-    and holds(@pieces, drawn.from, drawn.line.points[0], drawn.start_hook)
-    and holds(@pieces, drawn.from, drawn.line.points[drawn.line.size() - 1], drawn.end_hook)
+    and holds(@pieces, drawn.from, drawn.point_at(:start), drawn.start_hook)
+    and holds(@pieces, drawn.from, drawn.point_at(:end), drawn.end_hook)
 }
 
 pub fn Sculpture.add(edit self, number: Int, drawn: Sketch) {
@@ -123,7 +123,7 @@ pub fn Sculpture.remove(edit self, number: Int) {
   claim not has(@pieces, number)
   claim if before.find_where(piece => piece.number == number) is some(gone) {
     @pieces.size == before.size - 1
-      and every at, piece in @pieces { is_let_go(before[skip(at, gone)], piece, number) }
+      and every at, piece in @pieces { only_came_loose(before[skip(at, gone)], piece, number) }
   } else {
     identical(@pieces, before)
   }
@@ -133,10 +133,10 @@ pub fn Sculpture.remove(edit self, number: Int) {
   for later in gone + 1..@pieces.size {
     invariant rest.pieces.size == later - 1
     invariant every at in 0..later - 1 {
-      is_let_go(@pieces[skip(at, gone)], rest.pieces[at], number)
+      only_came_loose(@pieces[skip(at, gone)], rest.pieces[at], number)
     }
 
-    piece = @pieces[later].let_go(number)
+    piece = rehooking.after_removal(@pieces[later], number)
     proof holds_without(@pieces[..later], gone, rest.pieces, @pieces[later], piece)
     rest.push(piece)
   }
@@ -152,7 +152,7 @@ spec fn skip(at: Int, gone: Int) -> Int {
 
 proof fn holds_without(before: [Piece], gone: Int, rest: [Piece], was: Piece, now: Piece) {
   require 0 <= gone < before.size, rest.size == before.size - 1
-  require holds_both(before, was.wire.sketch), is_let_go(was, now, before[gone].number)
+  require holds_both(before, was.wire.sketch), only_came_loose(was, now, before[gone].number)
   require every at, piece in rest {
     piece.number == before[skip(at, gone)].number and has_shape_of(before[skip(at, gone)], piece)
   }
@@ -174,50 +174,6 @@ fn Sculpture.push(edit self, piece: Piece) {
   @pieces.push(piece)
 }
 
-fn Piece.let_go(self, number: Int) -> Piece {
-  claim is_let_go(self, result, number)
-  claim result.wire.sketch.can_float() == @wire.sketch.can_float()
-
-  drawn = @wire.sketch
-  if not drawn.hangs_on(number) { return self }
-  (start, end) = (let_go(drawn.start_hook, number), let_go(drawn.end_hook, number))
-  Piece { number: @number, wire: Frozen.of(@wire.on_hooks(start, end)) }
-}
-
-fn let_go(held: Hook?, number: Int) -> Hook? {
-  hook = try held
-  if hook.number == number { hook.loosened() } else { hook }
-}
-
-spec fn is_let_go(before: Piece, after: Piece, number: Int) -> Bool {
-  (was, now) = (before.wire.sketch, after.wire.sketch)
-  is_drawn_alike(before, after)
-    and has_shape_of(before, after)
-    and (was.hangs_on(number) or identical(after, before))
-    and every end: End {
-      if was.hook_at(end) is some(hook) and hook.number == number {
-        now.hook_at(end) == Hook { number: none, depth: hook.depth }
-      } else {
-        now.hook_at(end) == was.hook_at(end)
-      }
-    }
-}
-
-// It has the same number, metal, strokes, viewpoint and sun.
-spec fn is_drawn_alike(before: Piece, after: Piece) -> Bool {
-  now = after.wire.sketch
-  after.number == before.number and identical(now, Sketch {
-    ..before.wire.sketch,
-    start_hook: now.start_hook,
-    end_hook: now.end_hook,
-  })
-}
-
-spec fn has_shape_of(before: Piece, after: Piece) -> Bool {
-  identical(after.wire.places, before.wire.places)
-    and identical(after.wire.guesses, before.wire.guesses)
-}
-
 // Adds a wire, in the place of any that has the same number. That's how one is corrected.
 pub fn Sculpture.put(edit self, number: Int, drawn: Sketch) {
   spec before = old @pieces
@@ -228,7 +184,7 @@ pub fn Sculpture.put(edit self, number: Int, drawn: Sketch) {
 
   claim every at, piece in before {
     @pieces[at].number == piece.number
-      and (piece.number == number or follows(piece, @pieces[at], @pieces[..at]))
+      and (piece.number == number or stayed_slid_or_came_loose(piece, @pieces[at], @pieces[..at]))
   }
 
   // No other wire changes, unless it hangs on one that has moved.
@@ -243,13 +199,14 @@ pub fn Sculpture.put(edit self, number: Int, drawn: Sketch) {
     invariant rebuilt.pieces.size == later and identical(rebuilt.pieces[at].wire.sketch, drawn)
     invariant every done in 0..later { rebuilt.pieces[done].number == @pieces[done].number }
     invariant every done in 0..later {
-      done == at or follows(@pieces[done], rebuilt.pieces[done], rebuilt.pieces[..done])
+      done == at
+        or stayed_slid_or_came_loose(@pieces[done], rebuilt.pieces[done], rebuilt.pieces[..done])
     }
 
     invariant every done in 0..later { done == at or is_spared(@pieces, rebuilt.pieces, done) }
 
     proof still_holds(@pieces[..later], rebuilt.pieces, @pieces[later].wire.sketch)
-    rebuilt.rehang(@pieces[later])
+    rebuilt.push_rehooked(@pieces[later])
   }
 
   self = rebuilt
@@ -276,54 +233,14 @@ proof fn still_holds(before: [Piece], after: [Piece], drawn: Sketch) {
   claim holds_both(after, drawn) or hangs_on_moved(drawn, before, after)
 }
 
-fn Sculpture.rehang(edit self, piece: Piece) {
+fn Sculpture.push_rehooked(edit self, piece: Piece) {
   proved require not @is_full() and not has(@pieces, piece.number) and piece.wire.sketch.can_float()
   spec size = old @pieces.size
   claim @pieces.size == size + 1 and identical(@pieces[..size], old @pieces[..])
-  claim follows(piece, @pieces[size], old @pieces)
+  claim stayed_slid_or_came_loose(piece, @pieces[size], old @pieces)
   claim if holds_both(old @pieces, piece.wire.sketch) { identical(@pieces[size], piece) }
 
-  @push(@followed_by(piece))
-}
-
-// What becomes of a later wire, now that these may have changed.
-fn Sculpture.followed_by(self, piece: Piece) -> Piece {
-  proved require piece.wire.sketch.can_float()
-  claim result.wire.sketch.can_float() and holds_both(@pieces, result.wire.sketch)
-  claim follows(piece, result, @pieces)
-  claim if holds_both(@pieces, piece.wire.sketch) { identical(result, piece) }
-
-  drawn = piece.wire.sketch
-  start_hook = @follow(drawn.from, drawn.point_at(:start), drawn.start_hook)
-  end_hook = @follow(drawn.from, drawn.point_at(:end), drawn.end_hook)
-  if start_hook == drawn.start_hook and end_hook == drawn.end_hook { return piece }
-  hung = if piece.wire.is_held_as_by(start_hook, end_hook) {
-    piece.wire.on_hooks(start_hook, end_hook)
-  } else {
-    Wire(Sketch { ..drawn, start_hook, end_hook })
-  }
-
-  Piece { number: piece.number, wire: Frozen.of(hung) }
-}
-
-fn Sculpture.follow(self, from: Viewpoint, point: Point, held: Hook?) -> Hook? {
-  hook = try held
-  @rehook(from, point, hook) else hook.loosened()
-}
-
-// An end that's still on its wire stays put. Any other is on the same wire at a new depth, or is
-// loose where it was. The wire keeps its shape unless an end has slid.
-spec fn follows(before: Piece, after: Piece, earlier: [Piece]) -> Bool {
-  (was, now) = (before.wire.sketch, after.wire.sketch)
-  has_slid = any end: End { now.hook_at(end)?.depth != was.hook_at(end)?.depth }
-  is_drawn_alike(before, after) and (has_slid or has_shape_of(before, after)) and every end: End {
-    if was.hook_at(end) is some(hook) and not holds(earlier, was.from, was.point_at(end), hook) {
-      now.hook_at(end)?.number == hook.number
-        or now.hook_at(end) == Hook { number: none, depth: hook.depth }
-    } else {
-      now.hook_at(end) == was.hook_at(end)
-    }
-  }
+  @push(rehooking.after_correction(piece, self))
 }
 
 spec fn ends_with(pieces: [Piece], number: Int, drawn: Sketch) -> Bool {
@@ -356,51 +273,4 @@ pub fn Sculpture.middle(self, from: Viewpoint) -> Place {
   var high = low
   for place in places { (low, high) = (low.min(place), high.max(place)) }
   low.mix(high, 0.5)
-}
-
-// A saved hook may be off its wire, if it was written by hand or if that wire used to be matched
-// another way. It then slides along its line of sight to the wire, or else it lets go.
-pub fn Sculpture.rehung(self, drawn: Sketch) -> Sketch {
-  require drawn.line.size() >= 2
-  claim identical(result, Sketch {
-    ..drawn,
-    start_hook: result.start_hook,
-    end_hook: result.end_hook,
-  })
-
-  // So a hook never stops a saved wire from being added, and one that holds is left alone.
-  claim every number: Int {
-    if drawn.can_float() and not @is_full() and not has(@pieces, number) {
-      @can_add(number, result)
-    }
-  }
-
-  claim every number: Int {
-    if @can_add(number, drawn) { identical(result, drawn) }
-  }
-
-  points = drawn.line.points
-  Sketch {
-    ..drawn,
-    start_hook: @rehook(drawn.from, points[0], drawn.start_hook),
-    end_hook: @rehook(drawn.from, points[points.size - 1], drawn.end_hook),
-  }
-}
-
-fn Sculpture.rehook(self, from: Viewpoint, point: Point, wanted: Hook?) -> Hook? {
-  claim holds(@pieces, from, point, result)
-  claim if holds(@pieces, from, point, wanted) { identical(result, wanted) }
-  claim if result is some(hook) {
-    identical(result, wanted) or is_afloat(from.place(point, hook.depth))
-  }
-
-  claim if result is some(hook) { hook.number == wanted?.number }
-
-  if holds(@pieces, from, point, wanted) { return wanted }
-  hook = try wanted
-  holder = try @piece(try hook.number)
-  perches.on_wire(holder, from, point)
-    .map(perch => perch.hook)
-    .sorted_by(other => (other.depth - hook.depth).abs())
-    .first_where(other => perches.can_take(self, from, point, other))
 }

@@ -104,10 +104,9 @@ pub spec fn Sketch.is_hooked_at(self, at: Int) -> Bool {
 pub fn Sketch.can_float(self) -> Bool {
   require @line.size() >= 2
 
-  points = @line.points
-  points.all(point => is_afloat(@from.place(point, nearest)))
-    and is_afloat(@from.place(points[0], @start_hook?.depth else nearest))
-    and is_afloat(@from.place(points[points.size - 1], @end_hook?.depth else nearest))
+  @line.points.all(point => is_afloat(@from.place(point, nearest)))
+    and is_afloat(@from.place(@point_at(:start), @start_hook?.depth else nearest))
+    and is_afloat(@from.place(@point_at(:end), @end_hook?.depth else nearest))
 }
 
 fn Hook.only(self) -> Span { Span { near: @depth, far: @depth } }
