@@ -9,15 +9,40 @@ const meeting_range = 18.0
 // wobble or a square corner isn't, and half a circle is.
 const turning_back = 1.5
 
+// A part is short if it's at most this many times as long as the stroke.
+const short_multiple = 2.0
+
+// A part that isn't short has to be this much shorter than the one between the closest spots. One
+// that saves less is the same spike, met a little way up its sides.
+const least_saving = 72.0
+
+// A stroke can reach across a gap between a ring's tips that's this much longer than itself, since
+// each of its ends may be out by the meeting range.
+const extra_reach = 2.0 * meeting_range
+
 // Lengths that differ by less than this are a tie, which goes to what was drawn first.
 const rounding = 1e-6
 
 pub type Refusal = meets_nothing | too_long
 
-// A spot on the link that follows the point `link`, which is `gap` from an end of the stroke. It's
-// `along` from the shadow's start, and an end that's beyond one of the shadow's tips counts as that
-// much further, which `walked` leaves out.
-data Spot { point: Point, link: Int, along: F64, walked: F64, gap: F64 }
+// Where an end of the stroke could meet the shadow.
+data Spot {
+  point: Point,
+
+  // It's on the link that follows this point of the shadow, and this far from the shadow's start.
+  link: Int,
+  along: F64,
+
+  // How far the stroke's end is from the spot, and how far it's beyond a tip of the shadow. That's
+  // negative beyond the start.
+  gap: F64,
+  past_tip: F64,
+}
+
+// An end that's beyond a tip counts as further out than the tip, so a stroke there lengthens it.
+fn Spot.is_no_later_than(self, other: Spot) -> Bool {
+  @along + @past_tip <= other.along + other.past_tip + rounding
+}
 
 // The closest spot on each link that's in range. A lone point counts as a link.
 fn spots_near(shadow: Stroke, end: Point) -> List<Spot> {
@@ -32,8 +57,8 @@ fn spots_near(shadow: Stroke, end: Point) -> List<Spot> {
     point = start.mix(finish, share)
     gap = (point - end).length()
     if gap <= meeting_range {
-      along = walked + length * if is_past_tip { beside } else { share }
-      spots.push(Spot { point, link, along, walked: walked + length * share, gap })
+      past_tip = if is_past_tip { length * (beside - share) } else { 0.0 }
+      spots.push(Spot { point, link, along: walked + length * share, gap, past_tip })
     }
 
     walked += length
@@ -58,7 +83,7 @@ fn meetings(shadow: Stroke, end: Point) -> List<Spot> {
   found
 }
 
-fn distance_along(one: Spot, other: Spot) -> F64 { (one.walked - other.walked).abs() }
+fn distance_along(one: Spot, other: Spot) -> F64 { (one.along - other.along).abs() }
 
 fn share_strand(one: Spot, other: Spot) -> Bool {
   distance_along(one, other) <= turning_back * (one.point - other.point).length() + rounding
@@ -71,36 +96,48 @@ fn between(first: Spot, last: Spot) -> Part {
   Part { first, last, length: distance_along(first, last) }
 }
 
-// The part between the closest spots, unless that's too long for the stroke and another is shorter.
+// How far the stroke's ends are from it, together.
+fn Part.gap(self) -> F64 { @first.gap + @last.gap }
+
+// The part that a stroke replaces, given where each of its ends meets the shadow, the closest
+// first.
 fn part_for(shadow: Stroke, patch: Stroke, firsts: [Spot], lasts: [Spot], is_ring: Bool) -> Part {
   require not firsts.is_empty(), not lasts.is_empty()
 
-  limit = 2.0 * patch.length() + rounding
+  // It's the part between the closest spots, if that's short.
+  short = short_multiple * patch.length() + rounding
   closest = between(firsts[0], lasts[0])
-  if closest.length <= limit { return closest }
+  if closest.length <= short { return closest }
 
-  // A long part that's only shorter by a little at each end is the same spike, met on its sides.
+  // Other parts lie along a strand that's in range of both ends, or across a ring's joint.
   pairs = firsts.flat_map(first => lasts.map(last => between(first, last)))
-  longest = max(limit, closest.length - 4.0 * meeting_range)
-  var parts = [closest] + pairs.filter(part => part.length <= longest)
+  along_strands = pairs.filter(part => part.length <= max(short, closest.length - least_saving))
+  across_joint = if is_ring { ways_across_joint(shadow, patch, pairs) } else { [] }
 
-  // The way across a joint includes any gap between the tips, which the stroke has to reach over.
-  start = shadow.points[0]
-  opening = (shadow.points[shadow.size() - 1] - start).length()
-  if is_ring and opening <= patch.length() + 2.0 * meeting_range {
-    round = shadow.length() + opening
-    parts += pairs.map(part => Part { ..part, length: round - part.length, is_across_joint: true })
+  // The closest short one wins, since the shortest may be on a strand that the stroke only crosses.
+  // One that would carry the joint far away is left out here.
+  nearby = if passes_joint(shadow, patch) { along_strands + across_joint } else { along_strands }
+  if nearby.filter(part => part.length <= short).min_by(part => part.gap()) is some(best) {
+    return best
   }
 
-  // The closest part that suits the stroke wins, since the shortest may be on a strand that it only
-  // crosses. One that would carry a joint far away can only win by being the shortest.
-  passes_joint = patch.points.any(point => (point - start).length() <= meeting_range)
-  best = parts.min_by(part => {
-    suits = part.length <= limit and (passes_joint or not part.is_across_joint)
-    (if suits { 0.0 } else { part.length }, part.first.gap + part.last.gap)
-  })
+  // Otherwise the shortest of all wins, or the closer of two that are as short.
+  ([closest] + along_strands + across_joint).min_by(part => (part.length, part.gap()))
+    else panic("the closest is one of them")
+}
 
-  best else panic("the closest is one of them")
+// The other way round between each pair of spots. It includes any gap between the shadow's tips, so
+// there's none if the stroke can't reach across that.
+fn ways_across_joint(shadow: Stroke, patch: Stroke, pairs: [Part]) -> List<Part> {
+  opening = (shadow.points[shadow.size() - 1] - shadow.points[0]).length()
+  if opening > patch.length() + extra_reach { return [] }
+  round = shadow.length() + opening
+  pairs.map(part => Part { ..part, length: round - part.length, is_across_joint: true })
+}
+
+// A ring's shadow starts under its joint.
+fn passes_joint(shadow: Stroke, patch: Stroke) -> Bool {
+  patch.points.any(point => (point - shadow.points[0]).length() <= meeting_range)
 }
 
 // Which ends of a stroke meet the shadow, and where.
@@ -140,7 +177,7 @@ pub fn touched_up(shadow: Stroke, patch: Stroke, is_ring: Bool = false) -> Strok
 
 fn replaced(shadow: Stroke, part: Part, patch: [Point]) -> Stroke {
   // The path leads from the earlier spot to the later.
-  (early, late, path) = if part.first.along <= part.last.along + rounding {
+  (early, late, path) = if part.first.is_no_later_than(part.last) {
     (part.first, part.last, copy patch)
   } else {
     (part.last, part.first, patch.reversed())
