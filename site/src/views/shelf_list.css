@@ -43,5 +43,3 @@ p.entry { border: 1px dashed rgb(35 42 85 / 0.3); color: var(--muted-foreground)
   border-radius: 0.45rem;
   background: linear-gradient(#d5e3f7, #f8efea);
 }
-
-polyline { fill: none; stroke-width: 2; stroke-linecap: round; stroke-linejoin: round; vector-effect: non-scaling-stroke; }

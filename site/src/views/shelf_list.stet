@@ -9,6 +9,7 @@ import ../state/own
 import ../state/pencil
 import ../state/saving
 import ../state/shelf
+import ./metal_line { MetalLine }
 
 pub view ShelfList(on.close) {
   var keys = shelf.keys()
@@ -90,11 +91,7 @@ view Entry(stored_at: Str, on.visit, on.delete: Text) {
 view Picture(strands: [Strand]) {
   <svg class="picture" viewBox="0 0 {side} {side}" aria-hidden="true">
     for at, strand in strands key at {
-      metal = strand.metal
-      <polyline
-        points={strand.points().map(point => "{point.x},{point.y}").join(" ")}
-        stroke="hsl({metal.hue} {metal.saturation}% {metal.lightness - 6.0}%)"
-      />
+      <MetalLine points={strand.points()} metal={strand.metal}/>
     }
   </svg>
 }

@@ -1,4 +1,5 @@
 // The row of buttons along the bottom.
+import colors
 import icons { Icon }
 import widgets/menus
 import ../rules/sketch { Metal }
@@ -43,9 +44,10 @@ view MetalMenu() {
   </menus.Menu>
 }
 
+// A style takes a Color, but not text. These are read when the page is built.
+const swatch_colors: List<colors.Color> =
+  Metal.all.map(metal => colors.parse(metal.shade(0.0)) else panic("a shade is a color"))
+
 view Swatch(metal: Metal) {
-  <span
-    class="swatch"
-    style.background-color="hsl({metal.hue} {metal.saturation}% {metal.lightness}%)"
-  ></span>
+  <span class="swatch" style.background-color="{swatch_colors[Int(metal)]}"></span>
 }

@@ -28,7 +28,6 @@ li { display: flex; flex: none; margin: 0; }
 
 .tile svg { flex: 1; width: 100%; height: auto; min-height: 0; }
 .thumbnail { flex: none; width: 1em; height: 1em; overflow: visible; }
-polyline { fill: none; stroke-width: 2; stroke-linecap: round; stroke-linejoin: round; vector-effect: non-scaling-stroke; }
 circle { fill: white; stroke: var(--night); stroke-width: 2; vector-effect: non-scaling-stroke; }
 .tile circle { stroke: #0a58e0; }
 .number { position: absolute; inset: 0.3rem auto auto 0.45rem; font-size: 0.62rem; line-height: 1; }

@@ -8,6 +8,7 @@ import ../state/camera
 import ../state/pencil
 import ../state/studio
 import ./end_tag { EndTag }
+import ./metal_line { MetalLine }
 
 pub view WireList() {
   <ul aria-label="Wires">
@@ -64,7 +65,7 @@ view WireMenu(piece: Piece) {
 }
 
 view Thumbnail(drawn: Sketch, ringed: [End]) {
-  (points, metal) = (drawn.line.points, drawn.metal)
+  points = drawn.line.points
   (low, high) = space.bounds(points) else return
   (middle, size) = (low.mix(high, 0.5), max((high - low).max_abs_component(), 1.0))
 
@@ -73,10 +74,7 @@ view Thumbnail(drawn: Sketch, ringed: [End]) {
     viewBox="{middle.x - size * 0.6} {middle.y - size * 0.6} {size * 1.2} {size * 1.2}"
     aria-hidden="true"
   >
-    <polyline
-      points={points.map(point => "{point.x},{point.y}").join(" ")}
-      stroke="hsl({metal.hue} {metal.saturation}% {metal.lightness - 6.0}%)"
-    />
+    <MetalLine points={points} metal={drawn.metal}/>
     for end in ringed {
       <circle cx={drawn.point_at(end).x} cy={drawn.point_at(end).y} r={size * 0.14}/>
     }
