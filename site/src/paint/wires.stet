@@ -63,7 +63,8 @@ fn bits_of(dots: [Dot], metal: Metal) -> List<Part> {
 fn hooks_of(hung: Wire, from: Viewpoint) -> List<Part> {
   var parts = List<Part>()
   for end in End.all {
-    if hung.sketch.hook_at(end)?.number is not none and Dot.of(from, hung.place_at(end)) is some(dot) {
+    if hung.sketch.hook_at(end)?.number is not none
+        and Dot.of(from, hung.place_at(end)) is some(dot) {
       parts.push(Part {
         shape: :hook(dot.point),
         metal: hung.sketch.metal,

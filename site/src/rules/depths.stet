@@ -20,7 +20,8 @@ pub fn solve(clues: [Clue], likely_depth: F64) -> List<Depth> {
   List.filled_by(clues.size, at => clues[at].allowed.closest(depths[at]))
 }
 
-// A guess runs straight between the known depths on its two sides, and a loose end stays level.
+// A guess runs straight between the known depths on its two sides. One that has a known depth on
+// just one side stays level.
 fn bridged(clues: [Clue], likely_depth: F64) -> List<F64> {
   claim result.size == clues.size
 

@@ -9,10 +9,11 @@ import ./viewpoint { Viewpoint, nearest, project }
 // A hand is never exact, so a shadow may miss a lane by this much of the picture.
 pub const reach = 18.0
 
-// Where the shadow shows when the wire is at `depth`, and how deep that shadow is itself.
-pub data End { shadow: Point, depth: F64, shadow_depth: F64 }
+// Where a lane stops. That's where the shadow shows when the wire is at `depth`, and how deep that
+// shadow is itself.
+pub data Bound { shadow: Point, depth: F64, shadow_depth: F64 }
 
-pub data Lane { near: End, far: End }
+pub data Lane { near: Bound, far: Bound }
 
 // Returns none if all of the lane is behind the eye.
 pub fn Lane.of(from: Viewpoint, light: Sun, point: Point, depths: Span) -> Lane? {
@@ -23,16 +24,16 @@ pub fn Lane.of(from: Viewpoint, light: Sun, point: Point, depths: Span) -> Lane?
   // Only the part in front of the eye can be drawn on.
   cut = (nearest - near.z) / (far.z - near.z)
   shares = [if near.z < nearest { cut } else { 0.0 }, if far.z < nearest { cut } else { 1.0 }]
-  ends = shares.map(share => {
+  bounds = shares.map(share => {
     local = near.mix(far, share)
-    End {
+    Bound {
       shadow: project(local),
       depth: mix(depths.near, depths.far, share),
       shadow_depth: local.z,
     }
   })
 
-  Lane { near: ends[0], far: ends[1] }
+  Lane { near: bounds[0], far: bounds[1] }
 }
 
 fn Lane.share_beside(self, shadow: Point) -> F64 {

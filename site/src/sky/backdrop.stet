@@ -18,11 +18,11 @@ const sea_level = 0.6
 // The haze hides half of the clouds' shading at this depth.
 const haze_depth = 4200.0
 
-pub data Backdrop { from: Viewpoint, light: Sun, ring: Halo?, frame: Frame }
+pub data Backdrop { from: Viewpoint, light: Sun, halo: Halo?, frame: Frame }
 
 pub fn Backdrop.of(shown: Scene, size: Frame) -> Backdrop {
-  ring = Halo.around(shown.pieces().flat_map(piece => piece.wire.places), shown.light)
-  Backdrop { from: shown.from, light: shown.light, ring, frame: size }
+  halo = Halo.around(shown.pieces().flat_map(piece => piece.wire.places), shown.light)
+  Backdrop { from: shown.from, light: shown.light, halo, frame: size }
 }
 
 // Each pixel has four bytes, which are red, green, blue and opacity.
@@ -130,13 +130,13 @@ fn Backdrop.add_clouds(self, edit bitmap: Bitmap, clouds: Billows) {
 
 // The halo lies on the flat sea and ignores the billows, as the shadow does.
 fn Backdrop.add_halo(self, edit bitmap: Bitmap) {
-  ring = @ring else return
+  halo = @halo else return
   for y in 0..bitmap.rows {
     row = @row(bitmap, y)
     if row.first.y >= 0.0 { continue }
     depth = @from.eye.y / -row.first.y
     for x in 0..bitmap.columns {
-      distance = ring.distance(@from.eye + row.sight(x) * depth)
+      distance = halo.distance(@from.eye + row.sight(x) * depth)
       if distance < glory.outer_edge { bitmap.set(x, y, glory.tint(bitmap.get(x, y), distance)) }
     }
   }
