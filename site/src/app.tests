@@ -36,6 +36,23 @@ test "drawing ends the demonstration for good, even in the middle of its walk" {
   expect tab.count(css(".playing")) == 0
 }
 
+test "README.md's first wire goes as it says" {
+  set_time_limit(120s)
+  tab = open_tab("/")
+  tab.set_frame_rate(5)
+  expect tab.count(css(".playing")) == 1
+  hand.draw(tab, [(440.0, 300.0), (760.0, 300.0)])
+  expect hand.prompt(tab) == "Now draw its shadow on the clouds"
+  hand.draw(tab, [(550.0, 560.0), (840.0, 560.0)])
+  expect hand.prompt(tab) == "Walk around it, or draw another"
+  for _ in 0..3 { tab.press("left") }
+  wait(1s)
+  expect not hand.shows_rod(tab)
+  tab.click("As drawn")
+  wait(2s)
+  expect hand.shows_only_rod(tab)
+}
+
 test "the help can be read while a wire waits for its shadow" {
   tab = hand.open_still()
   hand.draw(tab, hand.rod)
